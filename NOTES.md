@@ -1,0 +1,20 @@
+# Notes
+
+## Open questions about the spec
+- **What if the product is too large for a double?** The spec only refuses infinite entries that come
+  in. No bound can hold for an infinite answer, so the product is refused too, as `too_large`. That
+  goes by the computed answer: with huge scales and few slices, the permitted error alone can
+  overflow where the exact product would cancel. More slices cure that.
+- **How few device calls are "sparing"?** Taken as one call for each slice, and not one for each
+  pair of slices, unless a sum is too long for one call.
+
+## Rules that must always hold
+1. Every answer is within the stated bound of the exact product, for any finite entries, however
+   large, small or mixed.
+2. The device's sums are exact. It's never given a sum that's long enough to overflow.
+3. A matrix with an infinite or undefined entry is refused before the device does any work, and no
+   answer is ever infinite or undefined.
+4. I pay for no more device work than I chose: `s` slices cost at most `s (s + 1) / 2` slice
+   products, in at most `s` calls unless the sums have to be broken up.
+5. The demo's density is the molecule's ground state, with all of its electrons, or the demo says
+   that it couldn't find it.
