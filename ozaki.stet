@@ -2,4 +2,4 @@
 
 pub module
 
-part matrix
+part matrix, accelerator

@@ -1,0 +1,37 @@
+// The device's interface, and a simulation of the device.
+
+part of ozaki
+
+import ./internal/kernel
+
+// The most products that the device adds into one sum. Each is at most 2^14 in size, so a sum stays
+// within 2^30.
+pub const max_depth = 65_536
+
+// The sizes in one call: there are `rows` by `columns` sums, each of `depth` products.
+pub data Shape { rows: Size, columns: Size, depth: Size }
+
+pub port Accelerator {
+  // Multiplies the transpose of `left` by `right`, and overwrites `sums` with the answer:
+  //
+  //     sums[i * columns + j] = the sum over t of left[t * rows + i] * right[t * columns + j]
+  //
+  // Both operands are stored by depth, so that any stretch of a long sum is a plain slice of each.
+  multiply(shape: Shape, left: [i8], right: [i8], edit sums: [i32])
+    require shape.depth <= max_depth
+    require left.size == shape.depth * shape.rows, right.size == shape.depth * shape.columns
+    require sums.size == shape.rows * shape.columns
+}
+
+// An accelerator that runs on this processor, and counts the work that it's given.
+pub type Simulator { pub readonly calls: Int, pub readonly byte_products: Int }
+
+pub fn Simulator.new() -> Simulator { Simulator { calls: 0, byte_products: 0 } }
+
+pub Simulator is Accelerator {
+  fn multiply(edit self, shape: Shape, left: [i8], right: [i8], edit sums: [i32]) {
+    @calls += 1
+    @byte_products += sums.size * shape.depth
+    kernel.multiply(shape, left, right, edit sums)
+  }
+}
