@@ -26,3 +26,9 @@ pub fn Matrix.at(self, row: Int, column: Int) -> F64 {
 pub fn Matrix.transposed(self) -> Matrix {
   Matrix.filled_by(@columns, @rows, (row, column) => @at(column, row))
 }
+
+// Returns the row and column of the first entry that's infinite or undefined.
+fn Matrix.find_not_finite(self) -> (Int, Int)? {
+  at = try @entries.find_where(entry => not entry.is_finite())
+  (at / @columns, at % @columns)
+}

@@ -1,5 +1,115 @@
 // Multiplies matrices of doubles on an accelerator that can only multiply bytes.
+//
+//     with Accelerator = Simulator.new() {
+//       product = ozaki.multiply(left, right, slices: 8)
+//       Console.print("{product.matrix.at(0, 0)}")
+//     }
 
 pub module
 
 part matrix, accelerator
+
+import parallel
+import ./internal/slicing { first_slice_bits }
+import ./internal/totals { Totals }
+
+// Each slice adds eight bits of accuracy.
+pub type SliceCount = Int where it >= 1
+
+pub type Side = left | right
+
+pub type Refusal =
+  | mismatched(left_columns: Size, right_rows: Size)
+  | not_finite(side: Side, row: Int, column: Int)
+  | too_large(row: Int, column: Int)
+
+pub Refusal is Shown {
+  fn text(self) -> Text {
+    match self {
+      :mismatched(columns, rows) =>
+        "the left matrix has {columns} columns, but the right has {rows} rows"
+      :not_finite(side, row, column) =>
+        "entry ({row}, {column}) of the {side.name} matrix is infinite or undefined"
+      :too_large(row, column) => "entry ({row}, {column}) of the product is too large for a double"
+    }
+  }
+}
+
+// A row's or a column's scale is 2^exponent, the least power of two that's above all of its entries
+// in size. One that has only zeros has no exponent.
+pub type Product {
+  pub readonly matrix: Matrix,
+  pub readonly row_exponents: List<Int?>,
+  pub readonly column_exponents: List<Int?>,
+}
+
+// Multiplies two matrices, using at most slices * (slices + 1) / 2 products of slices.
+pub fn multiply(left: Matrix, right: Matrix, slices: SliceCount = 8) -> Product fails Refusal
+    uses Accelerator {
+  if left.columns != right.rows { fail :mismatched(left.columns, right.rows) }
+  if left.find_not_finite() is some((row, column)) { fail :not_finite(:left, row, column) }
+  if right.find_not_finite() is some((row, column)) { fail :not_finite(:right, row, column) }
+
+  rows = slicing.split_columns(left.transposed(), slices, :largest_first)
+  columns = slicing.split_columns(right, slices, :smallest_first)
+  totals = multiply_slices(rows, columns, left.columns, slices)
+  matrix = scale_back(totals, rows.exponents, columns.exponents)
+  if matrix.find_not_finite() is some((row, column)) { fail :too_large(row, column) }
+  Product { matrix, row_exponents: rows.exponents, column_exponents: columns.exponents }
+}
+
+// The product of the left's slice i and the right's slice j has a weight of 256^-(i + j), so the
+// pairs with the same i + j, a *level*, can share a sum. Levels from `slices` on are left out,
+// being no larger than what slicing has already rounded off.
+//
+// The two sides' slices are stored in opposite orders, so a level's pairs line up as one long sum,
+// which is one call unless it's longer than the device allows.
+fn multiply_slices(
+  left: slicing.Slices,
+  right: slicing.Slices,
+  depth: Size,
+  slices: SliceCount,
+) -> Totals {
+  (rows, columns) = (left.exponents.size, right.exponents.size)
+  var totals = Totals.new(rows * columns), sums = List.filled(rows * columns, i32(0))
+  if left.count == 0 or right.count == 0 { return totals }
+
+  for level in reverse 0..min(slices, left.count + right.count - 1) {
+    first = max(0, level - (right.count - 1))
+    last = min(level, left.count - 1)
+    left_bytes = left.bytes[first * depth * rows..]
+    right_bytes = right.bytes[(right.count - 1 - (level - first)) * depth * columns..]
+    length = (last - first + 1) * depth
+    for start in 0..length by max_depth {
+      end = min(start + max_depth, length)
+      Accelerator.multiply(
+        Shape { rows, columns, depth: end - start },
+        left_bytes[start * rows..end * rows],
+        right_bytes[start * columns..end * columns],
+        edit sums,
+      )
+
+      totals.add(sums)
+    }
+
+    if level > 0 { totals.carry() }
+  }
+
+  totals
+}
+
+// Rounds each total to a double, at its row's and its column's scales.
+fn scale_back(totals: Totals, row_exponents: [Int?], column_exponents: [Int?]) -> Matrix {
+  (rows, columns) = (row_exponents.size, column_exponents.size)
+  var entries = List.filled(rows * columns, 0.0)
+  parallel.each_index(rows, row => {
+    row_exponent = row_exponents[row] else return
+    for column, edit entry in entries.chunk(row, columns) {
+      column_exponent = column_exponents[column] else continue
+      exponent = row_exponent + column_exponent - 2 * first_slice_bits
+      entry = totals.nearest(row * columns + column, exponent)
+    }
+  })
+
+  Matrix { rows, columns, entries }
+}

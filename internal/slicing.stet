@@ -10,7 +10,7 @@
 // which are left out tend to cancel.
 
 import parallel
-import ../ozaki { Matrix }
+import ../ozaki { Matrix, SliceCount }
 
 // The first digit is at most 64 in size. One more bit could make it 128, which isn't a signed byte.
 pub const first_slice_bits = 6
@@ -27,7 +27,7 @@ pub type Order = largest_first | smallest_first
 pub data Slices { exponents: List<Int?>, count: Size, bytes: List<i8> }
 
 // Cuts a matrix of finite entries into `wanted` slices, or fewer if that many hold it exactly.
-pub fn split_columns(matrix: Matrix, wanted: Size, order: Order) -> Slices {
+pub fn split_columns(matrix: Matrix, wanted: SliceCount, order: Order) -> Slices {
   (exponents, needed) = measure_columns(matrix)
   count = min(wanted, needed)
   if count == 0 { return Slices { exponents, count, bytes: [] } }

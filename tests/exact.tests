@@ -53,3 +53,25 @@ pub fn awkward_matrix(edit rng: Rng, rows: Size, columns: Size, spread: Spread) 
 
   Matrix { rows, columns, entries }
 }
+
+// Returns an entry of the exact product, times 2^2148.
+pub fn product_entry(left: Matrix, right: Matrix, row: Int, column: Int) -> Integer {
+  others = column_of(right, column)
+  var sum = Integer.from_int(0)
+  for at, entry in row_of(left, row) { sum = sum.add(whole(entry).mul(whole(others[at]))) }
+  sum
+}
+
+// Returns the exact product with each entry rounded once, or none if one of them overflows.
+pub fn rounded_product(left: Matrix, right: Matrix) -> Matrix? {
+  var entries = List<F64>()
+  for row in 0..left.rows {
+    for column in 0..right.columns {
+      entries.push(
+        try product_entry(left, right, row, column).divide_to_float(Integer.from_int(1).shl(2148))
+      )
+    }
+  }
+
+  Matrix { rows: left.rows, columns: right.columns, entries }
+}
