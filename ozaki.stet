@@ -2,7 +2,7 @@
 //
 //     with Accelerator = Simulator.new() {
 //       product = ozaki.multiply(left, right, slices: 8)
-//       Console.print("{product.matrix.at(0, 0)}")
+//       Console.print("{product.matrix.at(0, 0)} +/- {product.error_bound(0, 0)}")
 //     }
 
 pub module
@@ -41,6 +41,32 @@ pub type Product {
   pub readonly matrix: Matrix,
   pub readonly row_exponents: List<Int?>,
   pub readonly column_exponents: List<Int?>,
+  depth: Size,
+  slices: SliceCount,
+}
+
+// Returns how far an entry can be from the exact product's. With s slices, sums of k terms, and
+// scales R and C, that's
+//
+//     5 s k R C / 256^s  +  |entry| / 2^53  +  2^-1074
+//
+// The last two parts are for rounding the entry to a double. In units of R C / 256^s, slicing moves
+// each of the k terms by at most 2 for each factor. The first level that's left out has s - 1 pairs
+// of at most 4 each, and each level after it is under a 256th of the one before. In all, that's
+// less than 4.02 s.
+pub fn Product.error_bound(self, row: Int, column: Int) -> F64 {
+  require 0 <= row < @matrix.rows, 0 <= column < @matrix.columns
+
+  row_exponent = @row_exponents[row] else return 0.0
+  column_exponent = @column_exponents[column] else return 0.0
+
+  // By 1,000 slices the first part is far too small for a double, whatever the scales are.
+  slices = min(@slices, 1000)
+  truncation = (5.0 * F64(slices) * F64(@depth)).ldexp(row_exponent + column_exponent - 8 * slices)
+  rounding = @matrix.at(row, column).abs().ldexp(-53) + 5e-324
+
+  // The sum may itself have been rounded down.
+  (truncation + rounding).nextafter(F64.infinity())
 }
 
 // Multiplies two matrices, using at most slices * (slices + 1) / 2 products of slices.
@@ -55,7 +81,13 @@ pub fn multiply(left: Matrix, right: Matrix, slices: SliceCount = 8) -> Product 
   totals = multiply_slices(rows, columns, left.columns, slices)
   matrix = scale_back(totals, rows.exponents, columns.exponents)
   if matrix.find_not_finite() is some((row, column)) { fail :too_large(row, column) }
-  Product { matrix, row_exponents: rows.exponents, column_exponents: columns.exponents }
+  Product {
+    matrix,
+    row_exponents: rows.exponents,
+    column_exponents: columns.exponents,
+    depth: left.columns,
+    slices,
+  }
 }
 
 // The product of the left's slice i and the right's slice j has a weight of 256^-(i + j), so the
