@@ -1,0 +1,109 @@
+// Finds a molecule's electron density by squaring a matrix again and again, which is Niklasson's
+// second-order spectral projection (SP2).
+//
+// The Hamiltonian is first mapped to a matrix X whose eigenvalues are between 0 and 1, with the
+// lowest energy nearest to 1. Both X^2 and 2X - X^2 keep their order and push them toward 0 or 1.
+// Each step takes the one that moves the trace toward the number of electron pairs, so in the end X
+// is the projection on the occupied orbitals.
+
+import math
+import ozaki { Matrix, SliceCount }
+
+// A gap of a millionth of the energies' range takes about 75 steps.
+const max_steps = 100
+
+// A density that misses any of its equations by more than this is refused.
+pub const tolerance = 1e-3
+
+// An entry of `matrix` is an atom's electrons on the diagonal, and a bond order elsewhere. `energy`
+// is in electronvolts. `residual` is the most by which the density misses one of its equations.
+pub data Density { matrix: Matrix, energy: F64, residual: F64, products: Int }
+
+pub type NotFound = no_gap | inaccurate(residual: F64)
+
+pub NotFound is Shown {
+  fn text(self) -> Text {
+    match self {
+      :no_gap => "there's no gap between the occupied orbitals and the empty ones"
+      :inaccurate(residual) =>
+        "the density is off by {residual.to_fixed(3)}, so it needs more slices"
+    }
+  }
+}
+
+// Returns the density when the lowest `pairs` orbitals of a symmetric Hamiltonian hold two
+// electrons each.
+pub fn ground_state(hamiltonian: Matrix, pairs: Size, slices: SliceCount) -> Density {
+  require hamiltonian.rows == hamiltonian.columns, pairs <= hamiltonian.rows
+
+  size = hamiltonian.rows
+  (lowest, highest) = energy_range(hamiltonian)
+  var x = Matrix.filled_by(size, size, (i, j) => {
+    ((if i == j { highest } else { 0.0 }) - hamiltonian.at(i, j)) / (highest - lowest)
+  })
+
+  var steps = List<Step>()
+  while steps.size < max_steps {
+    square = ozaki.multiply(x, x, slices).matrix
+    step = Step { impurity: trace_of(x) - trace_of(square), lowers: trace_of(x) > F64(pairs) }
+    if has_settled(steps, step.impurity) {
+      // A density commutes with its Hamiltonian, and XH is the transpose of HX.
+      hx = ozaki.multiply(hamiltonian, x, slices).matrix
+      residual = max(
+        distance(hx, hx.transposed()) / (highest - lowest),
+        max(distance(x, square), (trace_of(x) - F64(pairs)).abs()),
+      )
+
+      if residual > tolerance { fail NotFound.inaccurate(residual) }
+      matrix = Matrix.filled_by(size, size, (i, j) => 2.0 * x.at(i, j))
+      return Density { matrix, energy: 2.0 * trace_of(hx), residual, products: steps.size + 2 }
+    }
+
+    steps.push(step)
+    x = if step.lowers {
+      square
+    } else {
+      Matrix.filled_by(size, size, (i, j) => 2.0 * x.at(i, j) - square.at(i, j))
+    }
+  }
+
+  fail NotFound.no_gap
+}
+
+// `impurity` is the trace of X - X^2 before the step, which is 0 for a projection.
+data Step { impurity: F64, lowers: Bool }
+
+// In exact arithmetic the impurity is positive, and two steps in opposite directions bring it under
+// 4.41 times its square (Kruchinina, Rudberg and Rubensson, 2016). When that fails, the products'
+// errors have taken over, and more steps would waste device calls. This suits any slice count.
+fn has_settled(steps: [Step], impurity: F64) -> Bool {
+  if impurity <= 0.0 { return true }
+  [.., earlier, later] = steps else return false
+  earlier.lowers != later.lowers and impurity > 4.41 * earlier.impurity * earlier.impurity
+}
+
+// Returns limits on the orbitals' energies, from Gershgorin's circles. They're widened, since no
+// step can move an eigenvalue of X that's exactly 0 or 1.
+fn energy_range(hamiltonian: Matrix) -> (F64, F64) {
+  var lowest = 0.0, highest = 0.0
+  for i in 0..hamiltonian.rows {
+    center = hamiltonian.at(i, i)
+    radius = hamiltonian.entries.chunk(i, hamiltonian.columns).sum(x => x.abs()) - center.abs()
+    (lowest, highest) = (min(lowest, center - radius), max(highest, center + radius))
+  }
+
+  (lowest - 0.1, highest + 0.1)
+}
+
+fn trace_of(matrix: Matrix) -> F64 {
+  math.exact_sum(List.filled_by(matrix.rows, i => matrix.at(i, i)))
+}
+
+// Returns the largest difference between two matrices' entries.
+pub fn distance(a: Matrix, b: Matrix) -> F64 {
+  require a.entries.size == b.entries.size
+
+  var largest = 0.0
+  for at, entry in a.entries { largest = max(largest, (entry - b.entries[at]).abs()) }
+  largest
+}

@@ -1,0 +1,93 @@
+import ozaki { Accelerator, Simulator }
+import ./molecule { Element, Molecule, flake }
+
+with Accelerator = Simulator.new()
+
+data Orbital { energy: F64, weights: List<F64> }
+
+// Jacobi's method, which shares nothing with SP2. The lowest energy comes first.
+fn orbitals(hamiltonian: Matrix) -> List<Orbital> {
+  n = hamiltonian.rows
+  var h = copy hamiltonian.entries
+  var v = List.filled_by(n * n, at => if at / n == at % n { 1.0 } else { 0.0 })
+  for _ in 0..20 {
+    for p in 0..n {
+      for q in p + 1..n {
+        if h[p * n + q].abs() < 1e-18 { continue }
+        angle = (2.0 * h[p * n + q] / (h[q * n + q] - h[p * n + p])).atan() / 2.0
+        (c, s) = (angle.cos(), angle.sin())
+        for k in 0..n {
+          rotate(edit h, p * n + k, q * n + k, c, s)
+          rotate(edit v, p * n + k, q * n + k, c, s)
+        }
+
+        for k in 0..n { rotate(edit h, k * n + p, k * n + q, c, s) }
+      }
+    }
+  }
+
+  List
+    .filled_by(n, i => Orbital { energy: h[i * n + i], weights: v.chunk(i, n) })
+    .sorted_by(orbital => orbital.energy)
+}
+
+fn rotate(edit xs: [F64], i: Int, j: Int, c: F64, s: F64) {
+  (xs[i], xs[j]) = (c * xs[i] - s * xs[j], s * xs[i] + c * xs[j])
+}
+
+fn density_of(occupied: [Orbital], size: Size) -> Matrix {
+  Matrix.filled_by(size, size, (i, j) => 2.0 * occupied.sum(it => it.weights[i] * it.weights[j]))
+}
+
+const benzene = Molecule.drawn(["CCC", "CCC"])
+
+test "benzene has the textbook's energy and bond orders" {
+  density = ground_state(benzene.hamiltonian(), 3, 8)
+  expect density.energy.is_near(8.0 * -2.7, 1e-13)
+  expect density.matrix.at(0, 0).is_near(1.0, 1e-14)
+  expect density.matrix.at(0, 1).is_near(2.0 / 3.0, 1e-14)
+}
+
+test "a level that's half full has no one density" {
+  expect ground_state(benzene.hamiltonian(), 2, 8) fails NotFound.no_gap
+}
+
+test "one slice is too few" {
+  expect ground_state(
+    Molecule.drawn(["CNCCB", "CCCCC"]).hamiltonian(),
+    5,
+    1,
+  ) fails NotFound.inaccurate(_)
+}
+
+type Pairs = Int where 0 <= it <= 10
+type Enough = Int where 3 <= it <= 9
+
+test "a small molecule's density is that of its lowest orbitals" (
+  elements: [Element; 10],
+  pairs: Pairs,
+  slices: Enough,
+) {
+  set_time_limit(120s)
+  atoms = List.filled_by(10, at => molecule.Atom { element: elements[at], x: at % 5, y: at / 5 })
+  hamiltonian = Molecule { atoms }.hamiltonian()
+  all = orbitals(hamiltonian)
+  gap = if 0 < pairs < 10 { all[pairs].energy - all[pairs - 1].energy } else { 1.0 }
+  density = ground_state(hamiltonian, pairs, slices) catch NotFound(reason) {
+    if gap < 1e-3 { return }
+    panic("{reason}, though the gap is {gap}")
+  }
+
+  // An error in a product matters more when the gap is smaller.
+  expect distance(density.matrix, density_of(all[..pairs], 10)) * gap
+    <= 1e3.ldexp(-8 * slices) + 1e-13
+}
+
+test "so is the flake's, in few device calls" {
+  set_time_limit(300s)
+  occupied = orbitals(flake.hamiltonian())[..48].list()
+  density = ground_state(flake.hamiltonian(), 48, 8)
+  expect distance(density.matrix, density_of(occupied, 96)) < 1e-13
+  expect density.energy.is_near(2.0 * occupied.sum(orbital => orbital.energy), 1e-11)
+  expect density.products <= 30 and Accelerator.calls <= 8 * density.products
+}
