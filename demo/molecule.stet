@@ -44,10 +44,12 @@ pub fn Molecule.drawn(lines: [Str]) -> Molecule {
   Molecule { atoms }
 }
 
+pub fn Atom.bonds_downward(self) -> Bool { (@x + @y) % 2 == 0 }
+
 fn are_bonded(a: Atom, b: Atom) -> Bool {
-  is_beside = a.y == b.y and (a.x - b.x).abs() == 1
-  is_above_or_below = a.x == b.x and (a.y - b.y).abs() == 1 and (a.x + min(a.y, b.y)) % 2 == 0
-  is_beside or is_above_or_below
+  if a.y == b.y { return (a.x - b.x).abs() == 1 }
+  upper = if a.y < b.y { a } else { b }
+  a.x == b.x and (a.y - b.y).abs() == 1 and upper.bonds_downward()
 }
 
 pub fn Molecule.electrons(self) -> Int { @atoms.sum(atom => atom.element.electrons) }
