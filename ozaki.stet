@@ -72,6 +72,20 @@ pub fn Product.error_bound(self, row: Int, column: Int) -> F64 {
 // Multiplies two matrices, using at most slices * (slices + 1) / 2 products of slices.
 pub fn multiply(left: Matrix, right: Matrix, slices: SliceCount = 8) -> Product fails Refusal
     uses Accelerator {
+  // Bad input is refused before the device does any work, and nothing else is, unless it overflows.
+  spec is_valid = left.columns == right.rows and is_finite(left) and is_finite(right)
+  claim is_valid == (succeeds or fails :too_large(_, _))
+  claim if not is_valid { Accelerator.multiply never called }
+
+  claim if succeeds {
+    is_finite(result.matrix)
+      and result.matrix.rows == left.rows
+      and result.matrix.columns == right.columns
+  }
+
+  // No sum is long enough to overflow, whatever its bytes are.
+  claim before Accelerator.multiply(shape, _, _, _) { shape.depth * 128 * 128 < 1 << 31 }
+
   if left.columns != right.rows { fail :mismatched(left.columns, right.rows) }
   if left.find_not_finite() is some((row, column)) { fail :not_finite(:left, row, column) }
   if right.find_not_finite() is some((row, column)) { fail :not_finite(:right, row, column) }
@@ -88,6 +102,10 @@ pub fn multiply(left: Matrix, right: Matrix, slices: SliceCount = 8) -> Product 
     depth: left.columns,
     slices,
   }
+}
+
+spec fn is_finite(matrix: Matrix) -> Bool {
+  every entry in matrix.entries { entry.is_finite() }
 }
 
 // The product of the left's slice i and the right's slice j has a weight of 256^-(i + j), so the

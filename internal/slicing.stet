@@ -110,12 +110,33 @@ simd fn cut_row(entries: [F64], units: [Int], edit digits: [u64], edit places: [
 inline fn shift_rounded(significand: Int, shift: Int) -> Int {
   require -(1 << 53) < significand < 1 << 53, shift >= 1
 
+  claim 2 * (result * (1 << shift) - significand).abs() <= 1 << shift
+
   if shift > 53 { 0 } else { (significand + (1 << (shift - 1))) >> shift }
 }
 
 // Returns the eight digits of `n` as the bytes of a word. Adding 128 to each digit makes it an
 // ordinary unsigned one, so one addition does all of the carrying.
-inline fn signed_digits(n: Window) -> u64 { (u64.wrap(n) +% digit_offsets) ^ digit_offsets }
+inline fn signed_digits(n: Window) -> u64 {
+  claim n
+    == digit(result, 0)
+      + digit(result, 1)
+      + digit(result, 2)
+      + digit(result, 3)
+      + digit(result, 4)
+      + digit(result, 5)
+      + digit(result, 6)
+      + digit(result, 7)
+
+  (u64.wrap(n) +% digit_offsets) ^ digit_offsets
+}
+
+// What one of a word's bytes is worth, as a signed digit.
+spec fn digit(word: u64, place: Int) -> Int {
+  require 0 <= place < 8
+
+  Int(i8.wrap(word >> (8 * place))) * (1 << (8 * place))
+}
 
 simd fn pick_digits(digits: [u64], places: [i16], place: i16, edit slice: [i8]) {
   require places.size == digits.size, slice.size == digits.size
