@@ -35,3 +35,10 @@ pub Simulator is Accelerator {
     kernel.multiply(shape, left, right, edit sums)
   }
 }
+
+// The longest sum that the device is given fits in an i32, and so does each of its partial sums.
+pub proof fn sums_fit(pairs: [(i8, i8)]) {
+  claim if pairs.size <= max_depth {
+    i32.min_value() <= pairs.sum(((a, b)) => a * b) <= i32.max_value()
+  }
+}

@@ -86,6 +86,14 @@ pub fn multiply(left: Matrix, right: Matrix, slices: SliceCount = 8) -> Product 
   // No sum is long enough to overflow, whatever its bytes are.
   claim before Accelerator.multiply(shape, _, _, _) { shape.depth * 128 * 128 < 1 << 31 }
 
+  // The device does no more than the caller chose to pay for.
+  claim before Accelerator.multiply(shape, _, _, _) {
+    shape.rows == left.rows and shape.columns == right.columns
+  }
+
+  claim 2 * depth_so_far() <= slices * (slices + 1) * left.columns
+  claim if slices * left.columns <= 65_536 { Accelerator.multiply.calls.size <= slices }
+
   if left.columns != right.rows { fail :mismatched(left.columns, right.rows) }
   if left.find_not_finite() is some((row, column)) { fail :not_finite(:left, row, column) }
   if right.find_not_finite() is some((row, column)) { fail :not_finite(:right, row, column) }
@@ -104,6 +112,10 @@ pub fn multiply(left: Matrix, right: Matrix, slices: SliceCount = 8) -> Product 
   }
 }
 
+spec fn depth_so_far() -> Int {
+  Accelerator.multiply.calls.sum(call => call.args.shape.depth)
+}
+
 spec fn is_finite(matrix: Matrix) -> Bool {
   every entry in matrix.entries { entry.is_finite() }
 }
@@ -120,17 +132,33 @@ fn multiply_slices(
   depth: Size,
   slices: SliceCount,
 ) -> Totals {
+  claim 2 * depth_so_far() <= slices * (slices + 1) * depth
+  claim if slices * depth <= max_depth { Accelerator.multiply.calls.size <= slices }
+
   (rows, columns) = (left.exponents.size, right.exponents.size)
   var totals = Totals.new(rows * columns), sums = List.filled(rows * columns, i32(0))
   if left.count == 0 or right.count == 0 { return totals }
 
-  for level in reverse 0..min(slices, left.count + right.count - 1) {
+  levels = min(slices, left.count + right.count - 1)
+  for level in reverse 0..levels {
+    invariant 2 * depth_so_far() <= (levels * (levels + 1) - level * (level + 1)) * depth
+    invariant if slices * depth <= max_depth { Accelerator.multiply.calls.size <= levels - level }
+
     first = max(0, level - (right.count - 1))
     last = min(level, left.count - 1)
     left_bytes = left.bytes[first * depth * rows..]
     right_bytes = right.bytes[(right.count - 1 - (level - first)) * depth * columns..]
     length = (last - first + 1) * depth
-    for start in 0..length by max_depth {
+    spec depth_before = depth_so_far()
+    spec calls_before = Accelerator.multiply.calls.size
+    var start = 0
+    while start < length {
+      invariant 0 <= start <= length and depth_so_far() == depth_before + start
+      invariant if length <= max_depth {
+        (start == 0 or start == length)
+          and Accelerator.multiply.calls.size == calls_before + min(start, 1)
+      }
+
       end = min(start + max_depth, length)
       Accelerator.multiply(
         Shape { rows, columns, depth: end - start },
@@ -140,6 +168,7 @@ fn multiply_slices(
       )
 
       totals.add(sums)
+      start = end
     }
 
     if level > 0 { totals.carry() }
