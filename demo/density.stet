@@ -45,13 +45,14 @@ pub fn ground_state(hamiltonian: Matrix, pairs: Size, slices: SliceCount) -> Den
   var steps = List<Step>()
   while steps.size < max_steps {
     square = ozaki.multiply(x, x, slices).matrix
-    step = Step { impurity: trace_of(x) - trace_of(square), lowers: trace_of(x) > F64(pairs) }
-    if has_settled(steps, step.impurity) {
+    impurity = trace_of(x) - trace_of(square)
+    excess = trace_of(x) - F64(pairs)
+    if has_settled(steps, impurity) {
       // A density commutes with its Hamiltonian, and XH is the transpose of HX.
       hx = ozaki.multiply(hamiltonian, x, slices).matrix
       residual = max(
         distance(hx, hx.transposed()) / (highest - lowest),
-        max(distance(x, square), (trace_of(x) - F64(pairs)).abs()),
+        max(distance(x, square), excess.abs()),
       )
 
       if residual > tolerance { fail NotFound.inaccurate(residual) }
@@ -59,8 +60,9 @@ pub fn ground_state(hamiltonian: Matrix, pairs: Size, slices: SliceCount) -> Den
       return Density { matrix, energy: 2.0 * trace_of(hx), residual, products: steps.size + 2 }
     }
 
-    steps.push(step)
-    x = if step.lowers {
+    lowers = should_lower(steps, impurity, excess)
+    steps.push(Step { impurity, lowers })
+    x = if lowers {
       square
     } else {
       Matrix.filled_by(size, size, (i, j) => 2.0 * x.at(i, j) - square.at(i, j))
@@ -72,6 +74,17 @@ pub fn ground_state(hamiltonian: Matrix, pairs: Size, slices: SliceCount) -> Den
 
 // `impurity` is the trace of X - X^2 before the step, which is 0 for a projection.
 data Step { impurity: F64, lowers: Bool }
+
+// Steers by the trace's excess until the right number of eigenvalues are near 1, and the rest
+// near 0. Then the steps take turns. By the end the excess is only noise, and following it could
+// repeat one step, which doubles the error at one end each time.
+fn should_lower(steps: [Step], impurity: F64, excess: F64) -> Bool {
+  if impurity < 0.01 and excess.abs() < 0.5 and steps.last() is some(last) {
+    return not last.lowers
+  }
+
+  excess > 0.0
+}
 
 // In exact arithmetic the impurity is positive, and two steps in opposite directions bring it under
 // 4.41 times its square (Kruchinina, Rudberg and Rubensson, 2016). When that fails, the products'

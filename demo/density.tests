@@ -60,6 +60,12 @@ test "one slice is too few" {
   ) fails NotFound.inaccurate(_)
 }
 
+test "noise in the trace doesn't steer the last steps" {
+  hamiltonian = Molecule.drawn(["NNNNN", "NBBNC"]).hamiltonian()
+  density = ground_state(hamiltonian, 7, 6)
+  expect distance(density.matrix, density_of(orbitals(hamiltonian)[..7], 10)) < 1e-12
+}
+
 type Pairs = Int where 0 <= it <= 10
 type Enough = Int where 3 <= it <= 9
 
