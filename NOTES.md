@@ -18,3 +18,14 @@
    products, in at most `s` calls unless the sums have to be broken up.
 5. The demo's density is the molecule's ground state, with all of its electrons, or the demo says
    that it couldn't find it.
+
+## Other rules
+- A refusal names the first bad entry, by rows and counting from 0. Sizes are checked first, then
+  the left matrix, and then the right.
+- A matrix may have no rows or no columns. A sum of no terms is 0.
+- A slice count under 1, or an index outside a matrix, is the caller's bug, and panics.
+- An answer's bits don't depend on the processor or the number of cores, and the product of the
+  transposes is exactly the transpose of the product. So a symmetric matrix's square is symmetric.
+- `error_bound` is infinite if the bound is too large for a double.
+- The demo gives up after 100 squarings, as it has to if the highest occupied level is only partly
+  full. With few slices, rounding may split such a level, and it then finds one of the ground states.
