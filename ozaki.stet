@@ -9,9 +9,8 @@ pub module
 
 part matrix, accelerator
 
-import parallel
 import ./internal/slicing { first_slice_bits }
-import ./internal/totals { Totals }
+import ./internal/totals { Pair, Totals }
 
 // Each slice adds eight bits of accuracy.
 pub type SliceCount = Int where it >= 1
@@ -74,25 +73,25 @@ pub fn multiply(left: Matrix, right: Matrix, slices: SliceCount = 8) -> Product 
     uses Accelerator {
   // Bad input is refused before the device does any work, and nothing else is, unless it overflows.
   spec is_valid = left.columns == right.rows and is_finite(left) and is_finite(right)
-  claim is_valid == (succeeds or fails :too_large(_, _))
-  claim if not is_valid { Accelerator.multiply never called }
+  tested claim is_valid == (succeeds or fails :too_large(_, _))
+  tested claim if not is_valid { Accelerator.multiply never called }
 
-  claim if succeeds {
-    is_finite(result.matrix)
-      and result.matrix.rows == left.rows
-      and result.matrix.columns == right.columns
+  tested claim if succeeds {
+    result.matrix.rows == left.rows and result.matrix.columns == right.columns
   }
 
+  tested claim if succeeds { is_finite(result.matrix) }
+
   // No sum is long enough to overflow, whatever its bytes are.
-  claim before Accelerator.multiply(shape, _, _, _) { shape.depth * 128 * 128 < 1 << 31 }
+  tested claim before Accelerator.multiply(shape, _, _, _) { shape.depth * 128 * 128 < 1 << 31 }
 
   // The device does no more than the caller chose to pay for.
-  claim before Accelerator.multiply(shape, _, _, _) {
+  tested claim before Accelerator.multiply(shape, _, _, _) {
     shape.rows == left.rows and shape.columns == right.columns
   }
 
-  claim 2 * depth_so_far() <= slices * (slices + 1) * left.columns
-  claim if slices * left.columns <= 65_536 { Accelerator.multiply.calls.size <= slices }
+  tested claim 2 * depth_so_far() <= slices * (slices + 1) * left.columns
+  tested claim if slices * left.columns <= 65_536 { Accelerator.multiply.calls.size <= slices }
 
   if left.columns != right.rows { fail :mismatched(left.columns, right.rows) }
   if left.find_not_finite() is some((row, column)) { fail :not_finite(:left, row, column) }
@@ -100,9 +99,21 @@ pub fn multiply(left: Matrix, right: Matrix, slices: SliceCount = 8) -> Product 
 
   rows = slicing.split_columns(left.transposed(), slices, :largest_first)
   columns = slicing.split_columns(right, slices, :smallest_first)
-  totals = multiply_slices(rows, columns, left.columns, slices)
-  matrix = scale_back(totals, rows.exponents, columns.exponents)
-  if matrix.find_not_finite() is some((row, column)) { fail :too_large(row, column) }
+  var pair = Pair.zeros(left.rows * right.columns)
+  totals = multiply_slices(rows, columns, left.columns, slices, edit pair)
+
+  // The last pair's low sums are those of level 1. Any scale will do for zeros.
+  (entries, are_finite) = totals.round(
+    pair,
+    rows.exponents.map(exponent => (exponent else 0) - first_slice_bits - 8),
+    columns.exponents.map(exponent => (exponent else 0) - first_slice_bits),
+  )
+
+  matrix = Matrix { rows: left.rows, columns: right.columns, entries }
+  if not are_finite and matrix.find_not_finite() is some((row, column)) {
+    fail :too_large(row, column)
+  }
+
   Product {
     matrix,
     row_exponents: rows.exponents,
@@ -125,18 +136,20 @@ spec fn is_finite(matrix: Matrix) -> Bool {
 // being no larger than what slicing has already rounded off.
 //
 // The two sides' slices are stored in opposite orders, so a level's pairs line up as one long sum,
-// which is one call unless it's longer than the device allows.
+// which is one call unless it's longer than the device allows. The last two levels' sums
+// are left in `pair`.
 fn multiply_slices(
   left: slicing.Slices,
   right: slicing.Slices,
   depth: Size,
   slices: SliceCount,
+  edit pair: Pair,
 ) -> Totals {
-  claim 2 * depth_so_far() <= slices * (slices + 1) * depth
-  claim if slices * depth <= max_depth { Accelerator.multiply.calls.size <= slices }
+  tested claim 2 * depth_so_far() <= slices * (slices + 1) * depth
+  tested claim if slices * depth <= max_depth { Accelerator.multiply.calls.size <= slices }
 
   (rows, columns) = (left.exponents.size, right.exponents.size)
-  var totals = Totals.new(rows * columns), sums = List.filled(rows * columns, i32(0))
+  var totals = Totals.new(rows, columns)
   if left.count == 0 or right.count == 0 { return totals }
 
   levels = min(slices, left.count + right.count - 1)
@@ -151,6 +164,8 @@ fn multiply_slices(
     length = (last - first + 1) * depth
     spec depth_before = depth_so_far()
     spec calls_before = Accelerator.multiply.calls.size
+    is_high = level % 2 == 0
+    edit sums = if is_high { pair.high } else { pair.low }
     var start = 0
     while start < length {
       invariant 0 <= start <= length and depth_so_far() == depth_before + start
@@ -167,28 +182,15 @@ fn multiply_slices(
         edit sums,
       )
 
-      totals.add(sums)
+      if end < length {
+        totals.add(sums, if is_high { 256 } else { 1 })
+      }
+
       start = end
     }
 
-    if level > 0 { totals.carry() }
+    if is_high and level > 0 { totals.carry(pair) }
   }
 
   totals
-}
-
-// Rounds each total to a double, at its row's and its column's scales.
-fn scale_back(totals: Totals, row_exponents: [Int?], column_exponents: [Int?]) -> Matrix {
-  (rows, columns) = (row_exponents.size, column_exponents.size)
-  var entries = List.filled(rows * columns, 0.0)
-  parallel.each_index(rows, row => {
-    row_exponent = row_exponents[row] else return
-    for column, edit entry in entries.chunk(row, columns) {
-      column_exponent = column_exponents[column] else continue
-      exponent = row_exponent + column_exponent - 2 * first_slice_bits
-      entry = totals.nearest(row * columns + column, exponent)
-    }
-  })
-
-  Matrix { rows, columns, entries }
 }

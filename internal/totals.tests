@@ -2,13 +2,15 @@ import big { Integer }
 
 // Rounds one total of the sums, which are given from the largest weight, 2^exponent, down.
 fn rounded(sums: [i32], exponent: Int) -> F64 {
-  var totals = Totals.new(1)
+  var totals = Totals.new(1, 1), pair = Pair.zeros(1)
   for at, sum in reverse sums {
-    totals.add([sum])
-    if at > 0 { totals.carry() }
+    if at % 2 == 1 { pair.low[0] = sum } else { pair.high[0] = sum }
+    if at % 2 == 0 and at > 0 { totals.carry(pair) }
   }
 
-  totals.nearest(0, exponent)
+  (entries, is_finite) = totals.round(pair, [exponent], [-8])
+  expect is_finite == entries[0].is_finite()
+  entries[0]
 }
 
 test "large sums that cancel leave the small one" {
@@ -21,6 +23,22 @@ test "a tie goes to the even double, unless a far smaller sum breaks it" {
   (last, offset) = each((0, 0.0), (-1, 0.0), (1, 16.0))
   sums = [sign, 0, 0, 0, 0, 0, 0, 8 * sign, 0, 0, 0, 0, i32(last) * sign]
   expect rounded(sums, 56) == F64(sign) * (1.0.ldexp(56) + offset)
+}
+
+test "a tie is broken the same way however small the total is" {
+  (lead, sign, last) = (each(0..40), each(1, -1), each(-1, 0, 1))
+  var sums = List.filled(16, i32(0))
+  for bit in [lead, lead + 53] { sums[bit / 8] = i32(sign * (128 >> (bit % 8))) }
+  sums[15] = i32(sign * last)
+  expect rounded(sums, lead - 7) == F64(sign) * if last > 0 { 1.0 + F64.epsilon() } else { 1.0 }
+}
+
+test "a total of more than 53 bits is rounded only once" {
+  var totals = Totals.new(1, 1)
+  totals.carry(Pair { low: [1], high: [0] })
+  totals.add([1 << 30], 1 << 23)
+  (entries, _) = totals.round(Pair { low: [1], high: [0] }, [0], [0])
+  expect entries == [F64((1 << 53) + 2)]
 }
 
 test "a subnormal is rounded only once" {
