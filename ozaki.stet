@@ -9,6 +9,7 @@ pub module
 
 part matrix, accelerator
 
+import ./internal/scales
 import ./internal/slicing { first_slice_bits }
 import ./internal/totals { Pair, Totals }
 
@@ -94,13 +95,17 @@ pub fn multiply(left: Matrix, right: Matrix, slices: SliceCount = 8) -> Product 
   tested claim if slices * left.columns <= 65_536 { Accelerator.multiply.calls.size <= slices }
 
   if left.columns != right.rows { fail :mismatched(left.columns, right.rows) }
-  if left.find_not_finite() is some((row, column)) { fail :not_finite(:left, row, column) }
-  if right.find_not_finite() is some((row, column)) { fail :not_finite(:right, row, column) }
+  rows = scales.of_rows(left) else fail not_finite(left, :left)
+  columns = scales.of_columns(right) else fail not_finite(right, :right)
 
-  rows = slicing.split_columns(left.transposed(), slices, :largest_first)
-  columns = slicing.split_columns(right, slices, :smallest_first)
   var pair = Pair.zeros(left.rows * right.columns)
-  totals = multiply_slices(rows, columns, left.columns, slices, edit pair)
+  totals = multiply_slices(
+    slicing.split(left, :left, rows, slices),
+    slicing.split(right, :right, columns, slices),
+    Shape { rows: left.rows, columns: right.columns, depth: left.columns },
+    slices,
+    edit pair,
+  )
 
   // The last pair's low sums are those of level 1. Any scale will do for zeros.
   (entries, are_finite) = totals.round(
@@ -123,6 +128,11 @@ pub fn multiply(left: Matrix, right: Matrix, slices: SliceCount = 8) -> Product 
   }
 }
 
+fn not_finite(matrix: Matrix, side: Side) -> Refusal {
+  (row, column) = matrix.find_not_finite() else panic("every entry is finite")
+  :not_finite(side, row, column)
+}
+
 spec fn depth_so_far() -> Int {
   Accelerator.multiply.calls.sum(call => call.args.shape.depth)
 }
@@ -141,14 +151,14 @@ spec fn is_finite(matrix: Matrix) -> Bool {
 fn multiply_slices(
   left: slicing.Slices,
   right: slicing.Slices,
-  depth: Size,
+  shape: Shape,
   slices: SliceCount,
   edit pair: Pair,
 ) -> Totals {
-  tested claim 2 * depth_so_far() <= slices * (slices + 1) * depth
-  tested claim if slices * depth <= max_depth { Accelerator.multiply.calls.size <= slices }
+  tested claim 2 * depth_so_far() <= slices * (slices + 1) * shape.depth
+  tested claim if slices * shape.depth <= max_depth { Accelerator.multiply.calls.size <= slices }
 
-  (rows, columns) = (left.exponents.size, right.exponents.size)
+  Shape { rows, columns, depth } = shape
   var totals = Totals.new(rows, columns)
   if left.count == 0 or right.count == 0 { return totals }
 

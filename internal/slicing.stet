@@ -1,134 +1,242 @@
-// Scales each column of a matrix by a power of two, and cuts its entries into signed bytes.
+// Scales each row of the left matrix and each column of the right by a power of two, and cuts their
+// entries into signed bytes.
 //
-// A column's *scale* is 2^e, the least power of two that's above all of its entries in size. Each
-// entry is rounded to a multiple of 2^(e + 2 - 8 * count), and written in base 256 with digits from
-// -128 to 127:
+// Such a row or column is a *line*, and its *scale* is 2^e, the least power of two that's above all
+// of its entries in size. Each entry is rounded to a multiple of 2^(e + 2 - 8 * count), and written
+// in base 256 with digits from -128 to 127:
 //
 //     entry ~ 2^(e - 6) * (d[0] + d[1] / 256 + d[2] / 256^2 + ...)
 //
 // Slice i holds every entry's d[i]. Digits with signs of their own mean that the parts of a product
 // which are left out tend to cancel.
 
+import arrays
 import parallel
-import ../ozaki { Matrix, SliceCount }
+import cpu/simd512
+import ../ozaki { Matrix, Side, SliceCount }
+import ./bands
+import ./scales { Scales }
 
 // The first digit is at most 64 in size. One more bit could make it 128, which isn't a signed byte.
 pub const first_slice_bits = 6
 
 const digit_offsets: u64 = 0x8080_8080_8080_8080
 
-// A double's 53 bits, at any offset within a byte.
-type Window = Int where -(1 << 60) <= it <= 1 << 60
+// What's added to a number before its fraction is dropped, in units of 2^-63.
+type Rounding = Int where half <= it <= half_and_offsets
 
-pub type Order = largest_first | smallest_first
+const half = 1 << 62
 
-// The slices are stored one after another, and each has the matrix's layout. An exponent is the e
-// of a column's scale, or none for a column of zeros.
-pub data Slices { exponents: List<Int?>, count: Size, bytes: List<i8> }
+// Above the last eight digits, the fraction is more digits. Each has an offset of 128, or half of
+// the place above it. This stands for all of those, since it's longer than a double's bits.
+const half_and_offsets = Int(digit_offsets >> 1)
 
-// Cuts a matrix of finite entries into `wanted` slices, or fewer if that many hold it exactly.
-pub fn split_columns(matrix: Matrix, wanted: SliceCount, order: Order) -> Slices {
-  (exponents, needed) = measure_columns(matrix)
+// The slices are stored one after another, each by depth, as the device wants. The left matrix has
+// its largest slice first, and the right has its smallest first.
+pub data Slices { count: Size, bytes: List<i8> }
+
+// Up to eight slices in a row, whose digits are worked out together as the bytes of a word.
+// `units` has the exponent of the lowest one's unit for each line.
+data Group { matrix: read Matrix, side: Side, units: [i32], rounding: Rounding, size: Size }
+
+// Cuts a matrix into `wanted` slices, or fewer if that many hold it exactly.
+pub fn split(matrix: Matrix, side: Side, scales: Scales, wanted: SliceCount) -> Slices {
+  needed = if scales.span is some(bits) { 1 + (bits - first_slice_bits).ceil_div(8) } else { 0 }
   count = min(wanted, needed)
-  if count == 0 { return Slices { exponents, count, bytes: [] } }
-
-  // The last digit of each column counts in units of 2^unit. Any unit will do for zeros.
-  units = exponents.map(exponent => (exponent else 0) - first_slice_bits - 8 * (count - 1))
   size = matrix.entries.size
-  var digits = List.filled(size, u64(0)), places = List.filled(size, i16(0))
-  parallel.each_index(matrix.rows, row => {
-    cut_row(
-      matrix.entries.chunk(row, matrix.columns),
-      units,
-      edit digits.chunk(row, matrix.columns),
-      edit places.chunk(row, matrix.columns),
-    )
-  })
-
   var bytes = List.filled(count * size, i8(0))
-  parallel.each_index(count, index => {
-    place = match order {
-      :largest_first => count - 1 - index
-      :smallest_first => index
-    }
+  for below in 0..count by 8 {
+    group_size = min(8, count - below)
+    units = scales.exponents.map(
+      exponent => i32((exponent else 0) - first_slice_bits - 8 * (count - 1 - below))
+    )
+    first = if side is :left { count - below - group_size } else { below }
+    rounding = if below == 0 { half } else { half_and_offsets }
+    group = Group { matrix, side, units, rounding, size: group_size }
+    edit part = bytes[first * size..][..group_size * size]
+    ends: [Int; 7] = arrays.filled_by(k => min(k + 1, group_size) * size)
+    [a, b, c, d, e, f, g] = ends
+    cut_group(
+      group,
+      edit part[..a],
+      edit part[a..b],
+      edit part[b..c],
+      edit part[c..d],
+      edit part[d..e],
+      edit part[e..f],
+      edit part[f..g],
+      edit part[g..],
+    )
+  }
 
-    pick_digits(digits, places, i16(place), edit bytes.chunk(index, size))
-  })
-
-  Slices { exponents, count, bytes }
+  Slices { count, bytes }
 }
 
-// Returns each column's exponent, and the number of slices that would hold every entry exactly.
-simd fn measure_columns(matrix: Matrix) -> (List<Int?>, Size) {
-  var largest = List.filled(matrix.columns, 0.0)
-  var lowest_bits = List.filled(matrix.columns, Int.max_value())
-  for row in 0..matrix.rows {
-    for column, entry in matrix.entries.chunk(row, matrix.columns) {
-      if entry == 0.0 { continue }
-      (significand, exponent) = take_apart(entry)
-      largest[column] = max(largest[column], entry.abs())
-      lowest_bits[column] =
-        min(lowest_bits[column], exponent + u64.wrap(significand).trailing_zeros())
+// A parallel loop can edit only one stretch of each list, so it's given the slices one by one.
+fn cut_group(
+  group: Group,
+  edit a: [i8],
+  edit b: [i8],
+  edit c: [i8],
+  edit d: [i8],
+  edit e: [i8],
+  edit f: [i8],
+  edit g: [i8],
+  edit h: [i8],
+) {
+  width = group.units.size
+  depth = a.size / width
+  height = bands.height(depth).round_up(8)
+  size = height * width
+  parallel.each_index(depth.ceil_div(height), band => {
+    steps = min(height, depth - band * height)
+    stride = min(steps, max(1024 / width, 1).round_up(8))
+    var scratch = Scratch.new(group, stride)
+    for step in 0..steps by stride {
+      at = step * width
+      scratch.cut(group, band * height + step, min(stride, steps - step))
+      scratch.store(group, 0, edit a.chunk_up_to(band, size)[at..])
+      if group.size > 1 {
+        scratch.store(group, 1, edit b.chunk_up_to(band, size)[at..])
+      }
+
+      if group.size > 2 {
+        scratch.store(group, 2, edit c.chunk_up_to(band, size)[at..])
+      }
+
+      if group.size > 3 {
+        scratch.store(group, 3, edit d.chunk_up_to(band, size)[at..])
+      }
+
+      if group.size > 4 {
+        scratch.store(group, 4, edit e.chunk_up_to(band, size)[at..])
+      }
+
+      if group.size > 5 {
+        scratch.store(group, 5, edit f.chunk_up_to(band, size)[at..])
+      }
+
+      if group.size > 6 {
+        scratch.store(group, 6, edit g.chunk_up_to(band, size)[at..])
+      }
+
+      if group.size > 7 {
+        scratch.store(group, 7, edit h.chunk_up_to(band, size)[at..])
+      }
+    }
+  })
+}
+
+// Room for a few steps of depth, of which `used` entries have been cut. `digits` has eight parts,
+// one for each byte of the words.
+type Scratch { entries: List<F64>, words: List<u64>, digits: List<i8>, used: Size = 0 }
+
+fn Scratch.new(group: Group, steps: Size) -> Scratch {
+  size = (steps * group.units.size).round_up(64)
+  Scratch {
+    entries: List.filled(if group.side is :left { size } else { 0 }, 0.0),
+    words: List.filled(size, 0),
+    digits: List.filled(8 * size, 0),
+  }
+}
+
+fn Scratch.cut(edit self, group: Group, first: Size, steps: Size) {
+  width = group.units.size
+  @used = steps * width
+  if group.side is :left { copy_columns(group.matrix, first, edit @entries[..@used]) }
+  entries = if group.side is :left { @entries[..] } else { group.matrix.entries[first * width..] }
+  cut_rows(entries[..@used], group.units, group.rounding, edit @words[..@used])
+  deal_bytes(@words, edit @digits)
+}
+
+fn Scratch.store(self, group: Group, index: Size, edit slice: [i8]) {
+  byte = if group.side is :left { group.size - 1 - index } else { index }
+  slice[..@used].copy_from(@digits[byte * @words.size..][..@used])
+}
+
+// Fills `out` with the columns from `first` on, one after another.
+simd fn copy_columns(matrix: Matrix, first: Size, edit out: [F64]) {
+  Matrix { rows, columns, entries } = matrix
+  count = out.size / rows
+  (whole_rows, whole_columns) = (rows / 8 * 8, count / 8 * 8)
+  for column in 0..whole_columns by 8 {
+    for row in 0..whole_rows by 8 {
+      source = entries[row * columns + first + column..][..7 * columns + 8]
+      entries.prefetch((row + 32) * columns + first + column)
+      var square = [[0.0; 8]; 8]
+      for i in 0..8 {
+        for k in 0..8 { square[i][k] = source[i * columns + k] }
+      }
+
+      turned = transposed(square)
+      edit target = out[column * rows + row..][..7 * rows + 8]
+      for i in 0..8 {
+        for k in 0..8 { target[i * rows + k] = turned[i][k] }
+      }
     }
   }
 
-  exponents: List<Int?> = largest.map(size => if size == 0.0 { none } else { some(size.frexp().1) })
-  var needed = 0
-  for column, exponent in exponents {
-    top = exponent else continue
-    needed = max(needed, 1 + (top - first_slice_bits - lowest_bits[column]).ceil_div(8))
+  for column in 0..count {
+    for row in (if column < whole_columns { whole_rows } else { 0 })..rows {
+      out[column * rows + row] = entries[row * columns + first + column]
+    }
   }
+}
 
-  (exponents, needed)
+// Finds each entry's eight digits from its line's unit up. The bits that are shifted out at the top
+// belong to higher digits.
+simd fn cut_rows(entries: [F64], units: [i32], rounding: Rounding, edit words: [u64]) {
+  simd512.enable()
+  for row in 0..entries.size / units.size {
+    edit line = words.chunk(row, units.size)
+    for at, entry in entries.chunk(row, units.size) {
+      (significand, exponent) = take_apart(entry)
+      shift = exponent - units[at]
+      n = shift_rounded(significand, max(-shift, 0), rounding)
+      line[at] = signed_digits(if shift < 64 { n <<% max(shift, 0) } else { 0 })
+    }
+  }
 }
 
 // Returns the whole number and the power of two whose product is a finite double.
 inline fn take_apart(x: F64) -> (Int, Int) {
   bits = x.bits()
   field = Int((bits >> 52) & 0x7ff)
-  size = Int(bits & ((1 << 52) - 1)) + if field == 0 { 0 } else { 1 << 52 }
-  (if (bits >> 63) == 0 { size } else { -size }, max(field, 1) - 1075)
+  size = Int(bits & ((1 << 52) - 1)) | if field == 0 { 0 } else { 1 << 52 }
+  (if Int.wrap(bits) < 0 { -size } else { size }, max(field, 1) - 1075)
 }
 
-// However many slices there are, an entry has at most eight digits in a row that aren't 0. This
-// finds those, and the place of the lowest, counting up from the last slice.
-simd fn cut_row(entries: [F64], units: [Int], edit digits: [u64], edit places: [i16]) {
-  require units.size == entries.size, digits.size == entries.size, places.size == entries.size
+// Returns significand / 2^shift, plus `rounding`, without its fraction.
+inline fn shift_rounded(significand: Int, shift: Int, rounding: Rounding) -> Int {
+  require -(1 << 53) < significand < 1 << 53, shift >= 0
 
-  for column, entry in entries {
-    (significand, exponent) = take_apart(entry)
-    shift = exponent - units[column]
-    digits[column] = signed_digits(
-      if shift >= 0 { significand << (shift & 7) } else { shift_rounded(significand, -shift) }
-    )
-
-    places[column] = i16(max(shift, 0) >> 3)
+  tested claim if rounding == half {
+    2 * (result * (1 << shift) - significand).abs() <= 1 << shift
   }
+
+  // By 62 places the answer is 0, as it is for any more.
+  places = min(shift, 62)
+  (significand + (rounding >> (63 - places))) >> places
 }
 
-// Returns the whole number nearest to significand / 2^shift.
-inline fn shift_rounded(significand: Int, shift: Int) -> Int {
-  require -(1 << 53) < significand < 1 << 53, shift >= 1
-
-  claim 2 * (result * (1 << shift) - significand).abs() <= 1 << shift
-
-  if shift > 53 { 0 } else { (significand + (1 << (shift - 1))) >> shift }
-}
-
-// Returns the eight digits of `n` as the bytes of a word. Adding 128 to each digit makes it an
-// ordinary unsigned one, so one addition does all of the carrying.
-inline fn signed_digits(n: Window) -> u64 {
-  claim n
-    == digit(result, 0)
-      + digit(result, 1)
-      + digit(result, 2)
-      + digit(result, 3)
-      + digit(result, 4)
-      + digit(result, 5)
-      + digit(result, 6)
-      + digit(result, 7)
+// Returns the lowest eight digits of `n` as the bytes of a word. Adding 128 to each digit makes it
+// an ordinary unsigned one, so one addition does all of the carrying.
+inline fn signed_digits(n: Int) -> u64 {
+  tested claim (n - worth(result)) % (1 << 64) == 0
+  tested claim if -(1 << 62) <= n <= 1 << 62 { n == worth(result) }
 
   (u64.wrap(n) +% digit_offsets) ^ digit_offsets
+}
+
+spec fn worth(word: u64) -> Int {
+  digit(word, 0)
+    + digit(word, 1)
+    + digit(word, 2)
+    + digit(word, 3)
+    + digit(word, 4)
+    + digit(word, 5)
+    + digit(word, 6)
+    + digit(word, 7)
 }
 
 // What one of a word's bytes is worth, as a signed digit.
@@ -138,11 +246,42 @@ spec fn digit(word: u64, place: Int) -> Int {
   Int(i8.wrap(word >> (8 * place))) * (1 << (8 * place))
 }
 
-simd fn pick_digits(digits: [u64], places: [i16], place: i16, edit slice: [i8]) {
-  require places.size == digits.size, slice.size == digits.size
+// Copies byte k of every word to part k of `digits`.
+simd fn deal_bytes(words: [u64], edit digits: [i8]) {
+  stride = words.size
+  for at in 0..words.size / 64 {
+    source = words[64 * at..][..64]
+    var square = [[u64(0); 8]; 8]
+    for i in 0..8 {
+      var row = [u64(0); 8], bytes = [u8(0); 64], turned = [u8(0); 64]
+      for k in 0..8 { row[k] = source[8 * i + k] }
+      for k in 0..64 { bytes[k] = u8.wrap(row[k / 8] >> (8 * (k % 8))) }
+      for k in 0..64 { turned[k] = bytes[8 * (k % 8) + k / 8] }
+      for k in 0..8 { square[i][k] = turned.load_le64(8 * k) }
+    }
 
-  for at, word in digits {
-    index = Int(place) - places[at]
-    slice[at] = if 0 <= index < 8 { i8.wrap(word >> (8 * index)) } else { 0 }
+    parts = transposed(square)
+    edit target = digits[64 * at..][..7 * stride + 64]
+    for i in 0..8 {
+      for k in 0..64 {
+        target[i * stride + k] = i8.wrap(parts[i][k / 8] >> (8 * (k % 8)))
+      }
+    }
   }
+}
+
+inline fn transposed<T: Plain>(square: [[T; 8]; 8]) -> [[T; 8]; 8] {
+  swap_corners(swap_corners(swap_corners(square, 1), 2), 4)
+}
+
+// In each block that's twice `size` on a side, swaps the top right quarter with the bottom left.
+inline fn swap_corners<T: Plain>(square: [[T; 8]; 8], size: Int) -> [[T; 8]; 8] {
+  var out = square
+  for i in 0..8 {
+    for k in 0..8 {
+      out[i][k] = if (k & size) == (i & size) { square[i][k] } else { square[i ^ size][k ^ size] }
+    }
+  }
+
+  out
 }
