@@ -44,6 +44,12 @@ test "they're exact on each side of a tile's edges" {
   )
 }
 
+test "they're exact across several bands, strips and blocks" {
+  set_time_limit(120s)
+  (rows, columns, depth) = each((53, 113, 9), (77, 49, 6), (530, 3, 5), (5, 65, 513), (18, 2, 1030))
+  expect_exact(Shape { rows, columns, depth }, 1)
+}
+
 test "the longest sums of the largest bytes don't overflow" {
   (a, b) = each((-128, -128), (127, -128), (127, 127))
   left = List.filled(max_depth, i8(a))
