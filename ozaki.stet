@@ -9,6 +9,7 @@ pub module
 
 part matrix, accelerator
 
+import ./internal/buffers { Buffers }
 import ./internal/scales
 import ./internal/slicing { first_slice_bits }
 import ./internal/totals { Pair, Totals }
@@ -98,22 +99,25 @@ pub fn multiply(left: Matrix, right: Matrix, slices: SliceCount = 8) -> Product 
   rows = scales.of_rows(left) else fail not_finite(left, :left)
   columns = scales.of_columns(right) else fail not_finite(right, :right)
 
-  var pair = Pair.zeros(left.rows * right.columns)
-  totals = multiply_slices(
-    slicing.split(left, :left, rows, slices),
-    slicing.split(right, :right, columns, slices),
+  (left_count, right_count) = (slicing.count_for(rows, slices), slicing.count_for(columns, slices))
+  var zeros = Buffers.zeros(
+    left.rows * right.columns,
+    left_count * left.entries.size,
+    right_count * right.entries.size,
+  )
+  var pair = take zeros.pair, totals = Totals.new(take zeros.entries, right.columns)
+  multiply_slices(
+    slicing.split(left, :left, rows, left_count, take zeros.left),
+    slicing.split(right, :right, columns, right_count, take zeros.right),
     Shape { rows: left.rows, columns: right.columns, depth: left.columns },
     slices,
     edit pair,
+    edit totals,
   )
 
-  // The last pair's low sums are those of level 1. Any scale will do for zeros.
-  (entries, are_finite) = totals.round(
-    pair,
-    rows.exponents.map(exponent => (exponent else 0) - first_slice_bits - 8),
-    columns.exponents.map(exponent => (exponent else 0) - first_slice_bits),
-  )
-
+  // The last pair's low sums are those of level 1, whose weight is 2^-8.
+  (entries, are_finite) =
+    totals.round(pair, rows.lowered_by(first_slice_bits + 8), columns.lowered_by(first_slice_bits))
   matrix = Matrix { rows: left.rows, columns: right.columns, entries }
   if not are_finite and matrix.find_not_finite() is some((row, column)) {
     fail :too_large(row, column)
@@ -154,13 +158,13 @@ fn multiply_slices(
   shape: Shape,
   slices: SliceCount,
   edit pair: Pair,
-) -> Totals {
+  edit totals: Totals,
+) {
   tested claim 2 * depth_so_far() <= slices * (slices + 1) * shape.depth
   tested claim if slices * shape.depth <= max_depth { Accelerator.multiply.calls.size <= slices }
 
   Shape { rows, columns, depth } = shape
-  var totals = Totals.new(rows, columns)
-  if left.count == 0 or right.count == 0 { return totals }
+  if left.count == 0 or right.count == 0 { return }
 
   levels = min(slices, left.count + right.count - 1)
   for level in reverse 0..levels {
@@ -201,6 +205,4 @@ fn multiply_slices(
 
     if is_high and level > 0 { totals.carry(pair) }
   }
-
-  totals
 }

@@ -16,6 +16,11 @@ const infinity_bits = 0x7ff << 52
 // This is above the exponent of any bit of a double.
 const no_bit = 1024
 
+// Returns each line's exponent less `bits`. Any exponent will do for a line of zeros.
+pub fn Scales.lowered_by(self, bits: Int) -> List<i32> {
+  @exponents.map(exponent => i32((exponent else 0) - bits))
+}
+
 // Returns none if an entry is infinite or undefined.
 pub fn of_rows(matrix: Matrix) -> Scales? {
   Matrix { rows, columns, entries } = matrix

@@ -39,17 +39,26 @@ pub data Slices { count: Size, bytes: List<i8> }
 // `units` has the exponent of the lowest one's unit for each line.
 data Group { matrix: read Matrix, side: Side, units: [i32], rounding: Rounding, size: Size }
 
-// Cuts a matrix into `wanted` slices, or fewer if that many hold it exactly.
-pub fn split(matrix: Matrix, side: Side, scales: Scales, wanted: SliceCount) -> Slices {
-  needed = if scales.span is some(bits) { 1 + (bits - first_slice_bits).ceil_div(8) } else { 0 }
-  count = min(wanted, needed)
+// Returns `wanted`, or fewer if that many slices hold the matrix exactly.
+pub fn count_for(scales: Scales, wanted: SliceCount) -> Size {
+  bits = scales.span else return 0
+  min(wanted, 1 + (bits - first_slice_bits).ceil_div(8))
+}
+
+// Cuts a matrix into `count` slices, which overwrite `bytes`.
+pub fn split(
+  matrix: Matrix,
+  side: Side,
+  scales: Scales,
+  count: Size,
+  take bytes: List<i8>,
+) -> Slices {
+  require bytes.size == count * matrix.entries.size
+
   size = matrix.entries.size
-  var bytes = List.filled(count * size, i8(0))
   for below in 0..count by 8 {
     group_size = min(8, count - below)
-    units = scales.exponents.map(
-      exponent => i32((exponent else 0) - first_slice_bits - 8 * (count - 1 - below))
-    )
+    units = scales.lowered_by(first_slice_bits + 8 * (count - 1 - below))
     first = if side is :left { count - below - group_size } else { below }
     rounding = if below == 0 { half } else { half_and_offsets }
     group = Group { matrix, side, units, rounding, size: group_size }

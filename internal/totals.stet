@@ -11,12 +11,13 @@ import ./bands
 // The device's latest sums for two levels. Those in `high` weigh 256 times as much.
 pub data Pair { low: List<i32>, high: List<i32> }
 
-// A band's lists are made and freed by the core that works on it, which is much faster.
-pub type Totals { columns: Size, height: Size, bands: List<Band> }
+// Total i is the carry that's kept in entries[i], with its finished bits as the places after the
+// point. Rounding turns the entries into the product's, so the carries take no memory of their own.
+pub type Totals { entries: List<F64>, columns: Size, height: Size, finished: List<Places> }
 
-// `finished` has 16 bits of every total for each pair that has been passed, the smallest first.
-// Total i is carries[i], with its finished bits as the places after the point.
-type Band { carries: List<Int> = [], finished: List<List<u16>> = [] }
+// A band's 16 bits of each total, for each pair that has been passed, the smallest first. These are
+// made and freed by the core that works on the band, which is much faster.
+type Places = List<List<u16>>
 
 // The smallest double above 0 is 2^this.
 const least_exponent = -1074
@@ -32,23 +33,32 @@ pub fn Pair.zeros(size: Size) -> Pair {
   Pair { low: List.filled(size, 0), high: List.filled(size, 0) }
 }
 
-pub fn Totals.new(rows: Size, columns: Size) -> Totals {
+pub fn Totals.new(take zeros: List<F64>, columns: Size) -> Totals {
+  rows = if zeros.is_empty() { 0 } else { zeros.size / columns }
   height = bands.height(rows)
-  count = if columns == 0 { 0 } else { rows.ceil_div(height) }
-  Totals { columns, height, bands: List.filled(count, Band {}) }
+  Totals { entries: zeros, columns, height, finished: List.filled(rows.ceil_div(height), []) }
 }
 
 // Adds sums to the totals right away, at `weight` times the current weight.
 pub fn Totals.add(edit self, sums: [i32], weight: Int) {
-  size = @height * @columns
-  @bands.parallel_each((index, edit band) => band.add(sums.chunk_up_to(index, size), weight))
+  @entries.parallel_chunks(@height * @columns, (start, edit band) => {
+    for at, edit entry in band { entry = holding(held_in(entry) + weight * sums[start + at]) }
+  })
 }
 
 // Adds a pair, whose low sums have the current weight, and makes that weight 2^16 times as large.
 pub fn Totals.carry(edit self, pair: Pair) {
   size = @height * @columns
-  @bands.parallel_each((index, edit band) => {
-    band.carry(pair.low.chunk_up_to(index, size), pair.high.chunk_up_to(index, size))
+  edit entries = @entries[..]
+  edit finished = @finished[..]
+  parallel.each_index(finished.size, band => {
+    finished[band].push(
+      carry_band(
+        pair.low.chunk_up_to(band, size),
+        pair.high.chunk_up_to(band, size),
+        edit entries.chunk_up_to(band, size),
+      )
+    )
   })
 }
 
@@ -57,91 +67,97 @@ pub fn Totals.carry(edit self, pair: Pair) {
 pub fn Totals.round(
   take self,
   pair: Pair,
-  row_exponents: [Int],
-  column_exponents: [Int],
+  row_exponents: [i32],
+  column_exponents: [i32],
 ) -> (List<F64>, Bool) {
   (height, size) = (@height, @height * @columns)
-  var all = take @bands
-  var entries = List.filled(pair.low.size, 0.0), finite = List.filled(all.size, true)
-  parallel.each_index(all.size, index => {
-    finite[index] = replace(edit all[index], Band {}).round(
-      pair.low.chunk_up_to(index, size),
-      pair.high.chunk_up_to(index, size),
-      row_exponents[index * height..].first_items(height),
+  var entries = take @entries, finished = take @finished
+  var finite = List.filled(finished.size, true)
+  parallel.each_index(finished.size, band => {
+    finite[band] = round_band(
+      finished[band].take(),
+      pair.low.chunk_up_to(band, size),
+      pair.high.chunk_up_to(band, size),
+      row_exponents[band * height..].first_items(height),
       column_exponents,
-      edit entries.chunk_up_to(index, size),
+      edit entries.chunk_up_to(band, size),
     )
   })
 
   (entries, not finite.has(false))
 }
 
-fn Band.add(edit self, sums: [i32], weight: Int) {
-  @carries.grow_to(sums.size, 0)
-  for at, edit carry in @carries { carry += weight * sums[at] }
+// Returns the double that's n places after 0 in order, which holds n exactly. No carry comes near
+// the infinities, which are almost 2^63 places away.
+inline fn holding(n: Int) -> F64 { F64.from_ordered_bits(u64.wrap(n) ^ (1 << 63)) }
+
+inline fn held_in(entry: F64) -> Int { Int.wrap(entry.ordered_bits() ^ (1 << 63)) }
+
+inline fn with_pair(entry: F64, low: i32, high: i32) -> Int {
+  held_in(entry) + (Int(low) + 256 * Int(high))
 }
 
-simd fn Band.carry(edit self, low: [i32], high: [i32]) {
-  require high.size == low.size
+// Returns the places that are finished.
+simd fn carry_band(low: [i32], high: [i32], edit entries: [F64]) -> List<u16> {
+  require low.size == entries.size, high.size == entries.size
 
   simd512.enable()
-  @carries.grow_to(low.size, 0)
-  edit carries = @carries[..low.size]
-  var places = List.filled(low.size, u16(0))
-  for at, edit carry in carries {
-    total = carry + (Int(low[at]) + 256 * Int(high[at]))
+  var places = List.filled(entries.size, u16(0))
+  for at, edit entry in entries {
+    total = with_pair(entry, low[at], high[at])
     places[at] = u16(total & 0xffff)
-    carry = total >> 16
+    entry = holding(total >> 16)
   }
 
-  @finished.push(places)
+  places
 }
 
-simd fn Band.round(
-  take self,
+// Returns whether the entries are all finite.
+simd fn round_band(
+  take finished: Places,
   low: [i32],
   high: [i32],
-  row_exponents: [Int],
-  column_exponents: [Int],
+  row_exponents: [i32],
+  column_exponents: [i32],
   edit entries: [F64],
 ) -> Bool {
   simd512.enable()
-  columns = column_exponents.size
-  var carries = take @carries
-  carries.grow_to(low.size, 0)
-  count = @finished.size
+  (columns, count) = (column_exponents.size, finished.size)
   zeros = List.filled(columns, u16(0))
-  var rest = List.filled(columns, u16(0)), is_finite = true
+  var rest = List.filled(columns, u16(0)), wholes = List.filled(columns, 0), is_finite = true
   for row, row_exponent in row_exponents {
-    edit line = entries.chunk(row, columns)
-    if count > 3 { rest.fill(0) }
-    for places in @finished[..max(count - 3, 0)] {
-      for at, place in places.chunk(row, columns) { rest[at] |= place }
+    first = if count >= 1 { finished[count - 1].chunk(row, columns) } else { zeros[..] }
+    second = if count >= 2 { finished[count - 2].chunk(row, columns) } else { zeros[..] }
+    third = if count >= 3 { finished[count - 3].chunk(row, columns) } else { zeros[..] }
+    if count > 3 {
+      rest.fill(0)
+      for places in finished[..count - 3] {
+        for at, place in places.chunk(row, columns) { rest[at] |= place }
+      }
     }
 
-    first = if count >= 1 { @finished[count - 1].chunk(row, columns) } else { zeros[..] }
-    second = if count >= 2 { @finished[count - 2].chunk(row, columns) } else { zeros[..] }
-    third = if count >= 3 { @finished[count - 3].chunk(row, columns) } else { zeros[..] }
-    (lows, highs, tops) =
-      (low.chunk(row, columns), high.chunk(row, columns), carries.chunk(row, columns))
-    var doubts = 0
+    // An entry that can't be rounded quickly is marked as undefined, for the second loop.
+    (lows, highs) = (low.chunk(row, columns), high.chunk(row, columns))
+    edit line = entries.chunk(row, columns)
+    var marks = 0
     for at, edit entry in line {
-      whole = tops[at] + (Int(lows[at]) + 256 * Int(highs[at]))
-      exponent = row_exponent + column_exponents[at]
+      whole = with_pair(entry, lows[at], highs[at])
+      exponent = Int(row_exponent) + column_exponents[at]
       places = (Int(first[at]) << 33)
         | (Int(second[at]) << 17)
         | (Int(third[at]) << 1)
         | Int(rest[at] != 0)
       is_quick = can_round_quickly(whole, places, exponent)
       entry = if is_quick { round_quickly(whole, places, exponent) } else { F64.nan() }
-      doubts |= Int(not is_quick)
+      wholes[at] = whole
+      marks |= Int(not is_quick)
     }
 
-    if doubts == 0 { continue }
+    if marks == 0 { continue }
     for at, edit entry in line {
       if not entry.is_nan() { continue }
-      whole = tops[at] + (Int(lows[at]) + 256 * Int(highs[at]))
-      entry = nearest(whole, @finished, row * columns + at, row_exponent + column_exponents[at])
+      exponent = Int(row_exponent) + column_exponents[at]
+      entry = nearest(wholes[at], finished, row * columns + at, exponent)
       is_finite = is_finite and entry.is_finite()
     }
   }
@@ -161,7 +177,7 @@ inline fn can_round_quickly(whole: Int, places: Int, exponent: Int) -> Bool {
 
 // Returns the double that's nearest to (whole + places / 2^49) * 2^exponent. Only the sum rounds.
 inline fn round_quickly(whole: Int, places: Int, exponent: Int) -> F64 {
-  scale = F64.from_bits(u64.wrap(exponent +% 1023) <<% 52)
+  scale = F64.from_bits(u64.wrap(exponent + 1023) <<% 52)
   (F64(whole) + F64(places) / F64(1 << quick_places)) * scale
 }
 
