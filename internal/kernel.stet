@@ -19,6 +19,9 @@ const tile_rows = 8
 // For this many steps of depth, a strip of the right operand fills half of the first-level cache.
 const block_depth = 512
 
+// How far ahead the left operand is fetched. The processor doesn't foresee its short runs.
+const prefetch_quads = 6
+
 // Four steps of depth for 16 rows or columns, with the four bytes of each one together.
 type Quad = [i8; 4 * lanes]
 type RaisedQuad = [u8; 4 * lanes]
@@ -43,7 +46,6 @@ pub fn multiply(shape: Shape, left: [i8], right: [i8], edit sums: [i32]) {
 
 fn multiply_band(shape: Shape, left: [i8], right: [i8], edit band: [i32]) {
   Shape { rows, columns, depth } = shape
-  band.fill(0)
 
   // The blocks are about equally deep, since a shallow one would cost more for each step.
   most_quads = depth.ceil_div(4 * depth.ceil_div(block_depth))
@@ -63,9 +65,9 @@ fn multiply_band(shape: Shape, left: [i8], right: [i8], edit band: [i32]) {
 
       // Two strips of two vectors are faster than one of three and one of one.
       first += match (columns - first).ceil_div(lanes) {
-        1 => multiply_strip<1>(panels, strip, edit packed, edit band, first)
-        2 | 4 => multiply_strip<2>(panels, strip, edit packed, edit band, first)
-        else => multiply_strip<3>(panels, strip, edit packed, edit band, first)
+        1 => multiply_strip<1>(panels, strip, edit packed, edit band, first, step == 0)
+        2 | 4 => multiply_strip<2>(panels, strip, edit packed, edit band, first, step == 0)
+        else => multiply_strip<3>(panels, strip, edit packed, edit band, first, step == 0)
       }
     }
   }
@@ -74,21 +76,28 @@ fn multiply_band(shape: Shape, left: [i8], right: [i8], edit band: [i32]) {
 simd fn Panels.pack(edit self, block: Block) {
   count = block.depth.ceil_div(4)
   whole = block.whole_quads(@excess.size * lanes)
-  for panel, edit excess in @excess {
-    edit quads = @quads.chunk(panel, count)
-    var sums = [i32(0); lanes]
-    for index, edit packed in quads[..whole] {
-      quad = gather(block.steps(index, panel * lanes, lanes), block.stride, 0)
-      packed = quad
-      add_products(edit sums, [128; 4 * lanes], quad)
+  @excess.fill([0; lanes])
+  span = @excess.size * lanes
+  for index in 0..whole {
+    source = block.steps(index, 0, span)
+    ahead = block.bytes[min(4 * (index + prefetch_quads) * block.stride, block.bytes.size)..]
+    for t in 0..4 {
+      for offset in [0, span / 2, span - 1] { ahead.prefetch(t * block.stride + offset) }
     }
 
-    for index in whole..count {
-      quads[index] = block.gather_at_edge(index, panel * lanes)
-      add_products(edit sums, [128; 4 * lanes], quads[index])
+    for panel, edit excess in @excess {
+      quad = gather(source[panel * lanes..][..3 * block.stride + lanes], block.stride, 0)
+      @quads[panel * count + index] = quad
+      add_products(edit excess, [128; 4 * lanes], quad)
     }
+  }
 
-    excess = sums
+  for index in whole..count {
+    for panel, edit excess in @excess {
+      quad = block.gather_at_edge(index, panel * lanes)
+      @quads[panel * count + index] = quad
+      add_products(edit excess, [128; 4 * lanes], quad)
+    }
   }
 }
 
@@ -99,6 +108,7 @@ fn multiply_strip<n>(
   edit scratch: [RaisedQuad],
   edit band: [i32],
   first: Size,
+  is_first_block: Bool,
 ) -> Size {
   count = right.depth.ceil_div(4)
   columns = right.stride
@@ -114,6 +124,14 @@ fn multiply_strip<n>(
   }
 
   for row in 0..height by tile_rows {
+    edit out = band[row * columns + first..]
+    overwrites = is_first_block
+      and width == n * lanes
+      and (height - row >= tile_rows or height - row == tile_rows / 2)
+    if is_first_block and not overwrites {
+      for line in 0..min(tile_rows, height - row) { out[line * columns..][..width].fill(0) }
+    }
+
     tile = Tile {
       left: left.quads.chunk(row / lanes, count),
       excess: left.excess[row / lanes],
@@ -121,9 +139,9 @@ fn multiply_strip<n>(
       right,
       to_pack: if row == 0 { whole } else { 0 },
       width,
+      overwrites,
     }
 
-    edit out = band[row * columns + first..]
     if height - row > tile_rows / 2 {
       multiply_tile<tile_rows, n>(tile, edit packed, edit out)
     } else {
@@ -135,14 +153,22 @@ fn multiply_strip<n>(
 }
 
 // A tile's rows begin at `lane` of a left panel. It packs the first `to_pack` quads of `right`.
-data Tile { left: [Quad], excess: read Sums, lane: Size, right: Block, to_pack: Size, width: Size }
+data Tile {
+  left: [Quad],
+  excess: read Sums,
+  lane: Size,
+  right: Block,
+  to_pack: Size,
+  width: Size,
+  overwrites: Bool,
+}
 
 // Adds m rows of n vectors to `out`, which goes from the tile's corner to the end of the band.
 simd fn multiply_tile<m, n>(tile: Tile, edit packed: [RaisedQuad], edit out: [i32]) {
   require packed.size == n * tile.left.size, tile.to_pack <= tile.left.size
   require tile.lane <= lanes - m, (n - 1) * lanes < tile.width <= n * lanes
 
-  Tile { left, excess, lane, right, to_pack, width } = tile
+  Tile { left, excess, lane, right, to_pack, width, overwrites } = tile
   var sums = [[[i32(0); lanes]; n]; m]
   for row in 0..m {
     for v in 0..n {
@@ -174,7 +200,20 @@ simd fn multiply_tile<m, n>(tile: Tile, edit packed: [RaisedQuad], edit out: [i3
     }
   }
 
-  add_tile(sums, width, edit out, right.stride)
+  if overwrites {
+    store_tile(sums, edit out, right.stride)
+  } else {
+    add_tile(sums, width, edit out, right.stride)
+  }
+}
+
+inline fn store_tile<m, n>(sums: [[Sums; n]; m], edit out: [i32], columns: Size) {
+  for row in 0..m {
+    edit line = out[row * columns..][..n * lanes]
+    for v in 0..n {
+      for k in 0..lanes { line[lanes * v + k] = sums[row][v][k] }
+    }
+  }
 }
 
 inline fn add_tile<m, n>(take sums: [[Sums; n]; m], width: Size, edit out: [i32], columns: Size) {

@@ -12,7 +12,6 @@
 
 import arrays
 import parallel
-import cpu/simd512
 import ../ozaki { Matrix, Side, SliceCount }
 import ./bands
 import ./scales { Scales }
@@ -36,8 +35,16 @@ const half_and_offsets = Int(digit_offsets >> 1)
 pub data Slices { count: Size, bytes: List<i8> }
 
 // Up to eight slices in a row, whose digits are worked out together as the bytes of a word.
-// `units` has the exponent of the lowest one's unit for each line.
-data Group { matrix: read Matrix, side: Side, units: [i32], rounding: Rounding, size: Size }
+// `units` has the exponent of the lowest one's unit for each line. If one multiplication can put an
+// entry in halves of that unit, `factors` has what to multiply by, and otherwise it's empty.
+data Group {
+  matrix: read Matrix,
+  side: Side,
+  units: [i32],
+  factors: [F64],
+  rounding: Rounding,
+  size: Size,
+}
 
 // Returns `wanted`, or fewer if that many slices hold the matrix exactly.
 pub fn count_for(scales: Scales, wanted: SliceCount) -> Size {
@@ -61,7 +68,9 @@ pub fn split(
     units = scales.lowered_by(first_slice_bits + 8 * (count - 1 - below))
     first = if side is :left { count - below - group_size } else { below }
     rounding = if below == 0 { half } else { half_and_offsets }
-    group = Group { matrix, side, units, rounding, size: group_size }
+    has_factors = count <= 8 and units.all(unit => -1022 <= 1 - unit <= 1023)
+    factors: List<F64> = if has_factors { units.map(unit => 1.0.ldexp(1 - unit)) } else { [] }
+    group = Group { matrix, side, units, factors, rounding, size: group_size }
     edit part = bytes[first * size..][..group_size * size]
     ends: [Int; 7] = arrays.filled_by(k => min(k + 1, group_size) * size)
     [a, b, c, d, e, f, g] = ends
@@ -154,7 +163,12 @@ fn Scratch.cut(edit self, group: Group, first: Size, steps: Size) {
   @used = steps * width
   if group.side is :left { copy_columns(group.matrix, first, edit @entries[..@used]) }
   entries = if group.side is :left { @entries[..] } else { group.matrix.entries[first * width..] }
-  cut_rows(entries[..@used], group.units, group.rounding, edit @words[..@used])
+  if group.factors.is_empty() {
+    cut_by_shifting(entries[..@used], group.units, group.rounding, edit @words[..@used])
+  } else {
+    cut_by_multiplying(entries[..@used], group.factors, edit @words[..@used])
+  }
+
   deal_bytes(@words, edit @digits)
 }
 
@@ -192,18 +206,44 @@ simd fn copy_columns(matrix: Matrix, first: Size, edit out: [F64]) {
   }
 }
 
+// The usual case, where all of an entry's digits fit in one word.
+simd fn cut_by_multiplying(entries: [F64], factors: [F64], edit words: [u64]) {
+  fill_words(entries, factors, edit words, (entry, factor) => {
+    // An entry is under its scale, which is at most 2^63 halves, so nothing is ever clamped.
+    halves = (entry * factor).floor().to_int_clamped(-Int.max_value(), Int.max_value() - 1023)
+    signed_digits((halves + 1) >> 1)
+  })
+}
+
 // Finds each entry's eight digits from its line's unit up. The bits that are shifted out at the top
 // belong to higher digits.
-simd fn cut_rows(entries: [F64], units: [i32], rounding: Rounding, edit words: [u64]) {
-  simd512.enable()
-  for row in 0..entries.size / units.size {
-    edit line = words.chunk(row, units.size)
-    for at, entry in entries.chunk(row, units.size) {
-      (significand, exponent) = take_apart(entry)
-      shift = exponent - units[at]
-      n = shift_rounded(significand, max(-shift, 0), rounding)
-      line[at] = signed_digits(if shift < 64 { n <<% max(shift, 0) } else { 0 })
+simd fn cut_by_shifting(entries: [F64], units: [i32], rounding: Rounding, edit words: [u64]) {
+  fill_words(entries, units, edit words, (entry, unit) => {
+    (significand, exponent) = take_apart(entry)
+    shift = exponent - unit
+    n = shift_rounded(significand, max(-shift, 0), rounding)
+    signed_digits(if shift < 64 { n <<% max(shift, 0) } else { 0 })
+  })
+}
+
+// Makes a word of each entry and its line's item, eight at a time.
+inline fn fill_words<T: Plain>(
+  entries: [F64],
+  lines: [T],
+  edit words: [u64],
+  word: fn(F64, T) -> u64,
+) {
+  width = lines.size
+  for step in 0..entries.size / width {
+    source = entries.chunk(step, width)
+    edit target = words.chunk(step, width)
+    for at in 0..width / 8 {
+      var row = [u64(0); 8]
+      for k in 0..8 { row[k] = word(source[8 * at + k], lines[8 * at + k]) }
+      for k in 0..8 { target[8 * at + k] = row[k] }
     }
+
+    for at in width / 8 * 8..width { target[at] = word(source[at], lines[at]) }
   }
 }
 

@@ -5,7 +5,6 @@
 // finishes 16 bits of every total, and the rest is carried.
 
 import parallel
-import cpu/simd512
 import ./bands
 
 // The device's latest sums for two levels. Those in `high` weigh 256 times as much.
@@ -18,6 +17,11 @@ pub type Totals { entries: List<F64>, columns: Size, height: Size, finished: Lis
 // A band's 16 bits of each total, for each pair that has been passed, the smallest first. These are
 // made and freed by the core that works on the band, which is much faster.
 type Places = List<List<u16>>
+
+// To leave this range, a sum would need 2^36 terms, from a terabyte of entries.
+type Carry = Int where -(1 << 61) <= it < 1 << 61
+
+const lanes = 8
 
 // The smallest double above 0 is 2^this.
 const least_exponent = -1074
@@ -87,29 +91,47 @@ pub fn Totals.round(
   (entries, not finite.has(false))
 }
 
-// Returns the double that's n places after 0 in order, which holds n exactly. No carry comes near
-// the infinities, which are almost 2^63 places away.
-inline fn holding(n: Int) -> F64 { F64.from_ordered_bits(u64.wrap(n) ^ (1 << 63)) }
+// Returns a double whose low 62 bits are a carry's. With the next bit clear it's never undefined,
+// which would lose them.
+inline fn holding(n: Carry) -> F64 {
+  tested claim held_in(result) == n
 
-inline fn held_in(entry: F64) -> Int { Int.wrap(entry.ordered_bits() ^ (1 << 63)) }
+  F64.from_bits(u64.wrap(n) & ((1 << 62) - 1))
+}
+
+inline fn held_in(entry: F64) -> Carry { (Int.wrap(entry.bits()) <<% 2) >> 2 }
 
 inline fn with_pair(entry: F64, low: i32, high: i32) -> Int {
-  held_in(entry) + (Int(low) + 256 * Int(high))
+  held_in(entry) + (Int(low) + (Int(high) << 8))
 }
 
 // Returns the places that are finished.
 simd fn carry_band(low: [i32], high: [i32], edit entries: [F64]) -> List<u16> {
   require low.size == entries.size, high.size == entries.size
 
-  simd512.enable()
   var places = List.filled(entries.size, u16(0))
-  for at, edit entry in entries {
-    total = with_pair(entry, low[at], high[at])
-    places[at] = u16(total & 0xffff)
-    entry = holding(total >> 16)
+  for at in 0..entries.size / lanes {
+    edit part = entries.chunk(at, lanes)
+    totals = with_pairs(part, low.chunk(at, lanes), high.chunk(at, lanes))
+    edit finished = places.chunk(at, lanes)
+    for k in 0..lanes { finished[k] = u16(totals[k] & 0xffff) }
+    for k in 0..lanes { part[k] = holding(totals[k] >> 16) }
+  }
+
+  for at in entries.size / lanes * lanes..entries.size {
+    total = with_pair(entries[at], low[at], high[at])
+    (places[at], entries[at]) = (u16(total & 0xffff), holding(total >> 16))
   }
 
   places
+}
+
+inline fn with_pairs(entries: [F64], low: [i32], high: [i32]) -> [Int; lanes] {
+  var totals = [0; lanes], lows = [0; lanes], highs = [0; lanes]
+  for k in 0..lanes { lows[k] = low[k] }
+  for k in 0..lanes { highs[k] = high[k] }
+  for k in 0..lanes { totals[k] = held_in(entries[k]) + lows[k] + (highs[k] << 8) }
+  totals
 }
 
 // Returns whether the entries are all finite.
@@ -121,10 +143,9 @@ simd fn round_band(
   column_exponents: [i32],
   edit entries: [F64],
 ) -> Bool {
-  simd512.enable()
   (columns, count) = (column_exponents.size, finished.size)
   zeros = List.filled(columns, u16(0))
-  var rest = List.filled(columns, u16(0)), wholes = List.filled(columns, 0), is_finite = true
+  var rest = List.filled(columns, u16(0)), is_finite = true
   for row, row_exponent in row_exponents {
     first = if count >= 1 { finished[count - 1].chunk(row, columns) } else { zeros[..] }
     second = if count >= 2 { finished[count - 2].chunk(row, columns) } else { zeros[..] }
@@ -136,43 +157,61 @@ simd fn round_band(
       }
     }
 
-    // An entry that can't be rounded quickly is marked as undefined, for the second loop.
     (lows, highs) = (low.chunk(row, columns), high.chunk(row, columns))
     edit line = entries.chunk(row, columns)
-    var marks = 0
-    for at, edit entry in line {
-      whole = with_pair(entry, lows[at], highs[at])
-      exponent = Int(row_exponent) + column_exponents[at]
-      places = (Int(first[at]) << 33)
-        | (Int(second[at]) << 17)
-        | (Int(third[at]) << 1)
-        | Int(rest[at] != 0)
-      is_quick = can_round_quickly(whole, places, exponent)
-      entry = if is_quick { round_quickly(whole, places, exponent) } else { F64.nan() }
-      wholes[at] = whole
-      marks |= Int(not is_quick)
-    }
+    var at: Size = 0
+    while at < columns {
+      while at + lanes <= columns {
+        wholes = with_pairs(line[at..][..lanes], lows[at..][..lanes], highs[at..][..lanes])
+        var places = [0; lanes], exponents = [0; lanes], doubts = 0
+        for k in 0..lanes {
+          places[k] = top_places(first[at + k], second[at + k], third[at + k], rest[at + k])
+        }
 
-    if marks == 0 { continue }
-    for at, edit entry in line {
-      if not entry.is_nan() { continue }
-      exponent = Int(row_exponent) + column_exponents[at]
-      entry = nearest(wholes[at], finished, row * columns + at, exponent)
-      is_finite = is_finite and entry.is_finite()
+        for k in 0..lanes { exponents[k] = Int(row_exponent) + column_exponents[at + k] }
+        for k in 0..lanes {
+          doubts |= if can_round_quickly(wholes[k], places[k], exponents[k]) { 0 } else { 1 << k }
+        }
+
+        if doubts != 0 { break }
+        for k in 0..lanes {
+          line[at + k] = round_quickly(wholes[k], places[k], exponents[k])
+        }
+
+        at += lanes
+      }
+
+      end = min(at + lanes, columns)
+      for column in at..end {
+        whole = with_pair(line[column], lows[column], highs[column])
+        places = top_places(first[column], second[column], third[column], rest[column])
+        exponent = Int(row_exponent) + column_exponents[column]
+        line[column] = if can_round_quickly(whole, places, exponent) {
+          round_quickly(whole, places, exponent)
+        } else {
+          nearest(whole, finished, row * columns + column, exponent)
+        }
+
+        is_finite = is_finite and line[column].is_finite()
+      }
+
+      at = end
     }
   }
 
   is_finite
 }
 
+inline fn top_places(first: u16, second: u16, third: u16, rest: u16) -> Int {
+  (Int(first) << 33) | (Int(second) << 17) | (Int(third) << 1) | Int(min(rest, 1))
+}
+
 // `whole` has to be exact as a double, the answer can't be subnormal or too large, and a last place
 // that stands for others has to be well below the bit that's rounded by.
 inline fn can_round_quickly(whole: Int, places: Int, exponent: Int) -> Bool {
-  (-(1 << 53) < whole)
-    & (whole < 1 << 53)
-    & (exponent >= quick_places - 1022)
-    & (exponent <= 1023 - 54)
-    & (((places & 1) == 0) | (whole >= 128) | (whole < -128))
+  whole.abs() < 1 << 53
+    and quick_places - 1022 <= exponent <= 1023 - 54
+    and whole.abs() >= (places & 1) << 8
 }
 
 // Returns the double that's nearest to (whole + places / 2^49) * 2^exponent. Only the sum rounds.
