@@ -44,9 +44,9 @@ pub fn ground_state(hamiltonian: Matrix, pairs: Size, slices: SliceCount) -> Den
 
   var steps = List<Step>()
   while steps.size < max_steps {
-    square = ozaki.multiply(x, x, slices).matrix
-    impurity = trace_of(x) - trace_of(square)
-    excess = trace_of(x) - F64(pairs)
+    var square = ozaki.multiply(x, x, slices).matrix
+    trace = trace_of(x)
+    (impurity, excess) = (trace - trace_of(square), trace - F64(pairs))
     if has_settled(steps, impurity) {
       // A density commutes with its Hamiltonian, and XH is the transpose of HX.
       hx = ozaki.multiply(hamiltonian, x, slices).matrix
@@ -56,20 +56,24 @@ pub fn ground_state(hamiltonian: Matrix, pairs: Size, slices: SliceCount) -> Den
       )
 
       if residual > tolerance { fail NotFound.inaccurate(residual) }
-      matrix = Matrix.filled_by(size, size, (i, j) => 2.0 * x.at(i, j))
+      matrix = Matrix { ..x, entries: x.entries.map(entry => 2.0 * entry) }
       return Density { matrix, energy: 2.0 * trace_of(hx), residual, products: steps.size + 2 }
     }
 
     lowers = should_lower(steps, impurity, excess)
     steps.push(Step { impurity, lowers })
-    x = if lowers {
-      square
-    } else {
-      Matrix.filled_by(size, size, (i, j) => 2.0 * x.at(i, j) - square.at(i, j))
-    }
+    if not lowers { reflect(edit square.entries, x.entries) }
+    x = square
   }
 
   fail NotFound.no_gap
+}
+
+// Turns X^2 into 2X - X^2.
+simd fn reflect(edit square: [F64], x: [F64]) {
+  require square.size == x.size
+
+  for at, edit entry in square { entry = 2.0 * x[at] - entry }
 }
 
 // `impurity` is the trace of X - X^2 before the step, which is 0 for a projection.

@@ -5,11 +5,14 @@
 // rearranges all of its right operand for each one.
 const fewest = 4
 
+// A shorter band isn't worth the simulator's rearranging, or another core's time.
+const shortest = 16
+
 // Any taller, and the simulator's share of its left operand would crowd the cache.
 const tallest = 128
 
 // Returns the number of rows in each band but the last, which is a multiple of four.
 pub fn height(rows: Size) -> Int {
   count = fewest * rows.ceil_div(fewest * tallest)
-  if count == 0 { 4 } else { rows.ceil_div(count).round_up(4) }
+  max(shortest, rows.ceil_div(max(count, 1)).round_up(4))
 }
