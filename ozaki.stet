@@ -77,23 +77,27 @@ pub fn multiply(left: Matrix, right: Matrix, slices: SliceCount = 8) -> Product 
   spec is_valid = left.columns == right.rows and is_finite(left) and is_finite(right)
   tested claim is_valid == (succeeds or fails :too_large(_, _))
   tested claim if not is_valid { Accelerator.multiply never called }
+  claim (left.columns != right.rows) == fails :mismatched(_, _)
+  claim if fails :mismatched(_, _) or fails :not_finite(_, _, _) {
+    Accelerator.multiply never called
+  }
 
-  tested claim if succeeds {
+  claim if succeeds {
     result.matrix.rows == left.rows and result.matrix.columns == right.columns
   }
 
   tested claim if succeeds { is_finite(result.matrix) }
 
   // No sum is long enough to overflow, whatever its bytes are.
-  tested claim before Accelerator.multiply(shape, _, _, _) { shape.depth * 128 * 128 < 1 << 31 }
+  claim before Accelerator.multiply(shape, _, _, _) { shape.depth * 128 * 128 < 1 << 31 }
 
   // The device does no more than the caller chose to pay for.
-  tested claim before Accelerator.multiply(shape, _, _, _) {
+  claim before Accelerator.multiply(shape, _, _, _) {
     shape.rows == left.rows and shape.columns == right.columns
   }
 
-  tested claim 2 * depth_so_far() <= slices * (slices + 1) * left.columns
-  tested claim if slices * left.columns <= 65_536 { Accelerator.multiply.calls.size <= slices }
+  claim 2 * depth_so_far() <= slices * (slices + 1) * left.columns
+  claim if slices * left.columns <= 65_536 { Accelerator.multiply.calls.size <= slices }
 
   if left.columns != right.rows { fail :mismatched(left.columns, right.rows) }
   rows = scales.of_rows(left) else fail not_finite(left, :left)
@@ -150,8 +154,8 @@ spec fn is_finite(matrix: Matrix) -> Bool {
 // being no larger than what slicing has already rounded off.
 //
 // The two sides' slices are stored in opposite orders, so a level's pairs line up as one long sum,
-// which is one call unless it's longer than the device allows. The last two levels' sums
-// are left in `pair`.
+// which is one call unless it's longer than the device allows. The last two levels' sums are left
+// in `pair`, and the rest are added to `totals`.
 fn multiply_slices(
   left: slicing.Slices,
   right: slicing.Slices,
@@ -160,8 +164,8 @@ fn multiply_slices(
   edit pair: Pair,
   edit totals: Totals,
 ) {
-  tested claim 2 * depth_so_far() <= slices * (slices + 1) * shape.depth
-  tested claim if slices * shape.depth <= max_depth { Accelerator.multiply.calls.size <= slices }
+  claim 2 * depth_so_far() <= slices * (slices + 1) * shape.depth
+  claim if slices * shape.depth <= max_depth { Accelerator.multiply.calls.size <= slices }
 
   Shape { rows, columns, depth } = shape
   if left.count == 0 or right.count == 0 { return }

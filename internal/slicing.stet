@@ -259,7 +259,7 @@ inline fn take_apart(x: F64) -> (Int, Int) {
 inline fn shift_rounded(significand: Int, shift: Int, rounding: Rounding) -> Int {
   require -(1 << 53) < significand < 1 << 53, shift >= 0
 
-  tested claim if rounding == half {
+  claim if rounding == half {
     2 * (result * (1 << shift) - significand).abs() <= 1 << shift
   }
 
@@ -271,8 +271,8 @@ inline fn shift_rounded(significand: Int, shift: Int, rounding: Rounding) -> Int
 // Returns the lowest eight digits of `n` as the bytes of a word. Adding 128 to each digit makes it
 // an ordinary unsigned one, so one addition does all of the carrying.
 inline fn signed_digits(n: Int) -> u64 {
-  tested claim (n - worth(result)) % (1 << 64) == 0
-  tested claim if -(1 << 62) <= n <= 1 << 62 { n == worth(result) }
+  claim (n - worth(result)) % (1 << 64) == 0
+  claim if -(1 << 62) <= n <= 1 << 62 { n == worth(result) }
 
   (u64.wrap(n) +% digit_offsets) ^ digit_offsets
 }

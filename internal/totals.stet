@@ -94,7 +94,7 @@ pub fn Totals.round(
 // Returns a double whose low 62 bits are a carry's. With the next bit clear it's never undefined,
 // which would lose them.
 inline fn holding(n: Carry) -> F64 {
-  tested claim held_in(result) == n
+  claim held_in(result) == n
 
   F64.from_bits(u64.wrap(n) & ((1 << 62) - 1))
 }

@@ -75,6 +75,27 @@ test "an infinite or undefined entry is refused before the device is called" {
   expect Accelerator.calls == 0
 }
 
+type Place = Int where 0 <= it < 37 * 37
+
+test "the first bad entry is found anywhere in a larger matrix" (places: (Place, Place)) {
+  good = Matrix.filled_by(37, 37, (_, _) => F64.max_value())
+  var bad = copy good
+  bad.entries[places.0] = F64.nan()
+  bad.entries[places.1] = -F64.infinity()
+  first = min(places.0, places.1)
+  (i, j) = (first / 37, first % 37)
+  expect multiply(bad, each(good, bad)) fails :not_finite(:left, i, j)
+  expect multiply(good, bad) fails :not_finite(:right, i, j)
+  expect Accelerator.calls == 0
+}
+
+test "an entry that's too large is found anywhere in a larger product" (place: Place) {
+  (i, j) = (place / 37, place % 37)
+  left = Matrix.filled_by(37, 1, (at, _) => if at == i { 1e200 } else { 1.0 })
+  right = Matrix.filled_by(1, 37, (_, at) => if at == j { 1e200 } else { 1.0 })
+  expect multiply(left, right, slices: 2) fails :too_large(i, j)
+}
+
 test "sizes that don't match are refused" {
   expect multiply(zeros(2, 3), zeros(2, 3)) fails :mismatched(3, 2)
 }
