@@ -74,10 +74,9 @@ fn multiply_band(shape: Shape, left: [i8], right: [i8], edit band: [i32]) {
 }
 
 simd fn Panels.pack(edit self, block: Block) {
-  count = block.depth.ceil_div(4)
-  whole = block.whole_quads(@excess.size * lanes)
-  @excess.fill([0; lanes])
   span = @excess.size * lanes
+  (count, whole) = (block.depth.ceil_div(4), block.whole_quads(span))
+  @excess.fill([0; lanes])
   for index in 0..whole {
     source = block.steps(index, 0, span)
     ahead = block.bytes[min(4 * (index + prefetch_quads) * block.stride, block.bytes.size)..]
@@ -124,6 +123,7 @@ fn multiply_strip<n>(
   }
 
   for row in 0..height by tile_rows {
+    // In the first block, a tile with no overhang stores its sums, and any other adds to zeros.
     edit out = band[row * columns + first..]
     overwrites = is_first_block
       and width == n * lanes

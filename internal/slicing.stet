@@ -10,7 +10,6 @@
 // Slice i holds every entry's d[i]. Digits with signs of their own mean that the parts of a product
 // which are left out tend to cancel.
 
-import arrays
 import parallel
 import ../ozaki { Matrix, Side, SliceCount }
 import ./bands
@@ -29,6 +28,9 @@ const half = 1 << 62
 // Above the last eight digits, the fraction is more digits. Each has an offset of 128, or half of
 // the place above it. This stands for all of those, since it's longer than a double's bits.
 const half_and_offsets = Int(digit_offsets >> 1)
+
+// About this many entries go through every stage together, while they're in the nearest cache.
+const entries_at_once = 1024
 
 // The slices are stored one after another, each by depth, as the device wants. The left matrix has
 // its largest slice first, and the right has its smallest first.
@@ -72,8 +74,8 @@ pub fn split(
     factors: List<F64> = if has_factors { units.map(unit => 1.0.ldexp(1 - unit)) } else { [] }
     group = Group { matrix, side, units, factors, rounding, size: group_size }
     edit part = bytes[first * size..][..group_size * size]
-    ends: [Int; 7] = arrays.filled_by(k => min(k + 1, group_size) * size)
-    [a, b, c, d, e, f, g] = ends
+    ends = List.filled_by(7, k => min(k + 1, group_size) * size)
+    (a, b, c, d, e, f, g) = (ends[0], ends[1], ends[2], ends[3], ends[4], ends[5], ends[6])
     cut_group(
       group,
       edit part[..a],
@@ -91,6 +93,7 @@ pub fn split(
 }
 
 // A parallel loop can edit only one stretch of each list, so it's given the slices one by one.
+// Those past the group's size are empty.
 fn cut_group(
   group: Group,
   edit a: [i8],
@@ -108,7 +111,7 @@ fn cut_group(
   size = height * width
   parallel.each_index(depth.ceil_div(height), band => {
     steps = min(height, depth - band * height)
-    stride = min(steps, max(1024 / width, 1).round_up(8))
+    stride = min(steps, max(entries_at_once / width, 1).round_up(8))
     var scratch = Scratch.new(group, stride)
     for step in 0..steps by stride {
       at = step * width

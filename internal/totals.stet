@@ -161,6 +161,7 @@ simd fn round_band(
     edit line = entries.chunk(row, columns)
     var at: Size = 0
     while at < columns {
+      // This stops at the row's last few entries, or at a vector that has a hard one.
       while at + lanes <= columns {
         wholes = with_pairs(line[at..][..lanes], lows[at..][..lanes], highs[at..][..lanes])
         var places = [0; lanes], exponents = [0; lanes], doubts = 0
@@ -202,6 +203,7 @@ simd fn round_band(
   is_finite
 }
 
+// Returns the places after the point in units of 2^-49, with the last set if any of `rest` are.
 inline fn top_places(first: u16, second: u16, third: u16, rest: u16) -> Int {
   (Int(first) << 33) | (Int(second) << 17) | (Int(third) << 1) | Int(min(rest, 1))
 }
