@@ -9,8 +9,8 @@ pub module
 
 part matrix, accelerator
 
-import ./internal/buffers { Buffers }
 import ./internal/scales
+import ./internal/setup { Setup }
 import ./internal/slicing { first_slice_bits }
 import ./internal/totals { Pair, Totals }
 
@@ -103,16 +103,11 @@ pub fn multiply(left: Matrix, right: Matrix, slices: SliceCount = 8) -> Product 
   rows = scales.of_rows(left) else fail not_finite(left, :left)
   columns = scales.of_columns(right) else fail not_finite(right, :right)
 
-  (left_count, right_count) = (slicing.count_for(rows, slices), slicing.count_for(columns, slices))
-  var zeros = Buffers.zeros(
-    left.rows * right.columns,
-    left_count * left.entries.size,
-    right_count * right.entries.size,
-  )
-  var pair = take zeros.pair, totals = Totals.new(take zeros.entries, right.columns)
+  var lists = Setup.new(left, rows, right, columns, slices)
+  var pair = take lists.pair, totals = Totals.new(take lists.entries, right.columns)
   multiply_slices(
-    slicing.split(left, :left, rows, left_count, take zeros.left),
-    slicing.split(right, :right, columns, right_count, take zeros.right),
+    lists.left,
+    lists.right,
     Shape { rows: left.rows, columns: right.columns, depth: left.columns },
     slices,
     edit pair,

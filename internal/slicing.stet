@@ -34,7 +34,7 @@ const entries_at_once = 1024
 
 // The slices are stored one after another, each by depth, as the device wants. The left matrix has
 // its largest slice first, and the right has its smallest first.
-pub data Slices { count: Size, bytes: List<i8> }
+pub data Slices { count: Size = 0, bytes: List<i8> = [] }
 
 // Up to eight slices in a row, whose digits are worked out together as the bytes of a word.
 // `units` has the exponent of the lowest one's unit for each line. If one multiplication can put an
@@ -48,23 +48,12 @@ data Group {
   size: Size,
 }
 
-// Returns `wanted`, or fewer if that many slices hold the matrix exactly.
-pub fn count_for(scales: Scales, wanted: SliceCount) -> Size {
-  bits = scales.span else return 0
-  min(wanted, 1 + (bits - first_slice_bits).ceil_div(8))
-}
-
-// Cuts a matrix into `count` slices, which overwrite `bytes`.
-pub fn split(
-  matrix: Matrix,
-  side: Side,
-  scales: Scales,
-  count: Size,
-  take bytes: List<i8>,
-) -> Slices {
-  require bytes.size == count * matrix.entries.size
-
+// Cuts a matrix into `wanted` slices, or fewer if that many hold it exactly.
+pub fn split(matrix: Matrix, side: Side, scales: Scales, wanted: SliceCount) -> Slices {
+  span = scales.span else return Slices {}
+  count = min(wanted, 1 + (span - first_slice_bits).ceil_div(8))
   size = matrix.entries.size
+  var bytes = List.filled(count * size, i8(0))
   for below in 0..count by 8 {
     group_size = min(8, count - below)
     units = scales.lowered_by(first_slice_bits + 8 * (count - 1 - below))

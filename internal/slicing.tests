@@ -4,18 +4,12 @@ import ../tests/exact { Spread }
 
 fn column(entries: [F64]) -> Matrix { Matrix { rows: entries.size, columns: 1, entries } }
 
-fn split_side(matrix: Matrix, side: Side, measured: Scales?, wanted: SliceCount) -> Slices {
-  found = measured else panic("not finite")
-  count = count_for(found, wanted)
-  split(matrix, side, found, count, List.filled(count * matrix.entries.size, 7))
-}
-
 fn split_columns(matrix: Matrix, wanted: SliceCount) -> Slices {
-  split_side(matrix, :right, scales.of_columns(matrix), wanted)
+  split(matrix, :right, scales.of_columns(matrix) else panic("not finite"), wanted)
 }
 
 fn split_rows(matrix: Matrix, wanted: SliceCount) -> Slices {
-  split_side(matrix, :left, scales.of_rows(matrix), wanted)
+  split(matrix, :left, scales.of_rows(matrix) else panic("not finite"), wanted)
 }
 
 test "an entry is written with signed digits" {

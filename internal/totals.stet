@@ -8,7 +8,7 @@ import parallel
 import ./bands
 
 // The device's latest sums for two levels. Those in `high` weigh 256 times as much.
-pub data Pair { low: List<i32>, high: List<i32> }
+pub data Pair { low: List<i32> = [], high: List<i32> = [] }
 
 // Total i is the carry that's kept in entries[i], with its finished bits as the places after the
 // point. Rounding turns the entries into the product's, so the carries take no memory of their own.
