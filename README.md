@@ -51,29 +51,49 @@ sums of at most 65,536 terms (accelerator.stet). Slice products of the same weig
 a longer sum is broken into several. `Simulator` provides the port and counts its work. To use
 another device, provide the port yourself. Its sums are trusted.
 
-## The demo and the benchmark
+## The demo and the benchmarks
     stet build demo/main.stet -o tmp/demo && tmp/demo
     stet build bench/main.stet -o tmp/bench && tmp/bench 500 500 500 8
+    stet build bench/load.stet -o tmp/load && tmp/load
 
 The demo finds the electron density of a made-up flake of 96 carbon, boron and nitrogen atoms, in
 Hückel's model, by squaring a matrix until it settles. That takes 26 products and 208 device calls.
-It draws the molecule, and then repeats the run with each slice count, in 0.1 s altogether.
+It draws the molecule, and then repeats the run with each slice count, in under 0.1 s altogether.
 
-The benchmark takes rows, depth, columns and slices. With 8 slices, on four cores with AVX-512, square
-matrices take about 7 ms at 300 on a side, 17 ms at 500, and 3 s and 0.9 GB at 4,000.
+The first benchmark takes rows, depth, columns and slices, and times one product. The second is a
+chemist's run of many, where half of the large products have 8 slices, a quarter 4 and a quarter 12.
+These are its best times on four cores with AVX-512. They were up to twice as long when the machine
+was busy.
+
+| Work | Each | In all |
+|-|-:|-:|
+| 100 densities of the flake | 3.3 ms | 0.33 s |
+| 80 products, 300 by 300 times 300 by 300 | 1.6 ms | 0.13 s |
+| 80 products, 500 by 500 times 500 by 500 | 6.6 ms | 0.53 s |
+| 80 products, 437 by 437 times 437 by 150 | 1.9 ms | 0.15 s |
+
+The run peaks at about 24 MB. One product of 4,000 on a side takes about 3 s and 0.85 GB with 8
+slices. A product uses up to four cores for each 512 rows.
 
 ## What's proved, and what's tested
 Proved, for every call of `multiply`:
-- Mismatched sizes and infinite or undefined entries are refused before any device call. The only
-  other refusal is `too_large`. An answer has the right size, and all of its entries are finite.
+- Sizes are refused exactly when they don't match. A refusal of the sizes, or of an infinite or
+  undefined entry, comes before any device call. Finding such entries is only tested.
+- An answer has the right size.
 - The device is never given a sum that's long enough to overflow 32 bits, whatever the bytes are.
 - The device does the work of at most `s (s + 1) / 2` slice products. That takes at most `s` calls
   if `s k` is at most 65,536.
 
-Two steps of slicing are proved too: dropping an entry's low bits rounds it to the nearest, and its
-signed digits add up to it exactly.
+Three small steps are proved too. A number of up to 62 bits is exactly the sum of its signed digits,
+and a carry comes back unchanged from the double that holds it. Where low bits are dropped by
+shifting, which is for more than 8 slices or the tiniest scales, the last slice is rounded to the
+nearest. The usual way, by multiplying, is only tested.
 
 Only tested:
+- That a matrix is refused as infinite or undefined exactly when it has such an entry, and that every
+  entry of an answer is finite. These are `tested claim`s on `multiply`.
+- That the answer's bits, the scales and the device's work are those of a plain version on big
+  integers (tests/plain.tests).
 - The error bound, the final rounding and when `too_large` happens, against exact arithmetic on big
   integers. The inputs include subnormals, huge entries, ties, cancellation and the worst digits.
   The argument for the bound is above `error_bound`, in ozaki.stet.
