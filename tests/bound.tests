@@ -72,6 +72,17 @@ test "every entry is within its bound" (
   }
 }
 
+type Depth = Int where 5 <= it <= 600
+
+test "so is every entry that's a long sum" (depth: Depth, few: Few, seed: Int) {
+  set_time_limit(120s)
+  spreads: (Spread, Spread) = each((:even, :even), (:mixed, :even), (:near_underflow, :anything))
+  var rng = random.new(seed)
+  left = exact.awkward_matrix(edit rng, 2, depth, spreads.0)
+  right = exact.awkward_matrix(edit rng, depth, 2, spreads.1)
+  expect_within_bound(left, right, few, multiply(left, right, few))
+}
+
 test "so is every entry of a product that spans several tiles" {
   set_time_limit(120s)
   var rng = random.new(1)
@@ -88,6 +99,17 @@ test "the worst digits come close to the bound, and stay within it" {
   product = multiply(matrix, matrix, slices)
   expect_within_bound(matrix, matrix, slices, product)
   expect (product.matrix.at(0, 0) - entry * entry).abs() > product.error_bound(0, 0) / 2.0
+}
+
+test "so does a long sum of them, whose errors all add up" {
+  set_time_limit(120s)
+  entry = F64(0x40_0000_0000_0000 - 0x8080_8080_8080).ldexp(-54)
+  (depth, slices) = each((1000, 1), (1000, 3), (14_000, 5))  // The last is broken up.
+  left = Matrix.filled_by(1, depth, (_, _) => entry)
+  product = multiply(left, left.transposed(), slices)
+  expect_within_bound(left, left.transposed(), slices, product)
+  error = product.matrix.at(0, 0) - F64(depth) * entry * entry
+  expect error.abs() > product.error_bound(0, 0) / 2.0
 }
 
 test "the bound is infinite if the scales make it too large for a double" {

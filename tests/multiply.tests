@@ -67,6 +67,15 @@ test "a sum that would overflow the device is broken up" {
   expect Accelerator.calls == 3 + 5 + 3
 }
 
+test "with enough slices, a sum that's broken up is still the exact one, in every band" {
+  set_time_limit(120s)
+  var rng = random.new(1)
+  left = exact.awkward_matrix(edit rng, 18, 4001, :mixed)
+  right = exact.awkward_matrix(edit rng, 4001, 2, :mixed)
+  expect multiply(left, right, slices: 99).matrix == exact.rounded_product(left, right)
+  expect Accelerator.calls > 2 * 17 - 1  // Each side takes 17 slices.
+}
+
 test "an infinite or undefined entry is refused before the device is called" {
   bad = each(F64.infinity(), -F64.infinity(), F64.nan())
   matrix = Matrix { rows: 2, columns: 3, entries: [1.0, 2.0, 3.0, 4.0, 5.0, bad] }

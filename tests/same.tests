@@ -51,6 +51,18 @@ test "so are ones that are long in any direction" {
   expect_same(left, right, each(3, 8, 12))
 }
 
+test "so are sums of mixed digits that have to be broken up" {
+  set_time_limit(300s)
+
+  // The longest level has 65,536 terms, one more, and enough for three calls. In the last case,
+  // levels of both weights are broken up, in the middle of a slice and after others are carried.
+  (depth, slices) = each((8192, 8), (65_537, 1), (44_000, 3), (7001, 13))
+  var rng = random.new(depth)
+  left = exact.awkward_matrix(edit rng, 2, depth, :mixed)
+  right = exact.awkward_matrix(edit rng, depth, if depth < 10_000 { 3 } else { 1 }, :mixed)
+  expect_same(left, right, slices)
+}
+
 test "so are the powers of the demo's Hamiltonian" {
   set_time_limit(300s)
   var power = flake.hamiltonian()
