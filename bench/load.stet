@@ -5,6 +5,7 @@ import ozaki { Accelerator, Matrix, Simulator }
 import random { Rng }
 import ../demo/density
 import ../demo/molecule { flake }
+import ./digest { digest }
 
 fn main() {
   var device = Simulator.new()
@@ -49,13 +50,4 @@ fn multiply_many(rows: Size, depth: Size, columns: Size) {
 fn any_entry(edit rng: Rng) -> F64 {
   bits = rng.next()
   F64.from_bits((bits & 0x800f_ffff_ffff_ffff) | (u64(1023 + rng.below(20)) << 52))
-}
-
-fn digest(matrix: Matrix) -> Text {
-  var hash = u64(0)
-  for entry in matrix.entries {
-    hash = (hash.rotate_left(5) ^ entry.bits()) *% 0x517c_c1b7_2722_0a95
-  }
-
-  hash.hex(16)
 }
