@@ -19,7 +19,7 @@ pub const tolerance = 1e-3
 // is in electronvolts. `residual` is the most by which the density misses one of its equations.
 pub data Density { matrix: Matrix, energy: F64, residual: F64, products: Int }
 
-pub type NotFound = no_gap | inaccurate(residual: F64)
+pub type NotFound = no_gap | inaccurate(residual: F64) | excited
 
 pub NotFound is Shown {
   fn text(self) -> Text {
@@ -27,6 +27,7 @@ pub NotFound is Shown {
       :no_gap => "there's no gap between the occupied orbitals and the empty ones"
       :inaccurate(residual) =>
         "the density is off by {residual.to_fixed(3)}, so it needs more slices"
+      :excited => "the density has electrons in orbitals that are above empty ones"
     }
   }
 }
@@ -48,16 +49,10 @@ pub fn ground_state(hamiltonian: Matrix, pairs: Size, slices: SliceCount) -> Den
     trace = trace_of(x)
     (impurity, excess) = (trace - trace_of(square), trace - F64(pairs))
     if has_settled(steps, impurity) {
-      // A density commutes with its Hamiltonian, and XH is the transpose of HX.
-      hx = ozaki.multiply(hamiltonian, x, slices).matrix
-      residual = max(
-        distance(hx, hx.transposed()) / (highest - lowest),
-        max(distance(x, square), excess.abs()),
-      )
-
-      if residual > tolerance { fail NotFound.inaccurate(residual) }
+      fermi_level = highest - watershed(steps) * (highest - lowest)
+      (energy, residual) = check(hamiltonian, pairs, Candidate { x, square, fermi_level }, slices)
       matrix = Matrix { ..x, entries: x.entries.map(entry => 2.0 * entry) }
-      return Density { matrix, energy: 2.0 * trace_of(hx), residual, products: steps.size + 2 }
+      return Density { matrix, energy, residual, products: steps.size + 2 }
     }
 
     lowers = should_lower(steps, impurity, excess)
@@ -67,6 +62,70 @@ pub fn ground_state(hamiltonian: Matrix, pairs: Size, slices: SliceCount) -> Den
   }
 
   fail NotFound.no_gap
+}
+
+// `x` is meant to be the projection on the orbitals whose energies are under `fermi_level`.
+data Candidate { x: read Matrix, square: read Matrix, fermi_level: F64 }
+
+// Returns a candidate's energy and residual, if it's the ground state. This takes nothing on trust
+// from the steps that found it, and a wrong Fermi level can only get it refused.
+fn check(hamiltonian: Matrix, pairs: Size, candidate: Candidate, slices: SliceCount) -> (F64, F64) {
+  Candidate { x, square, fermi_level } = candidate
+  (lowest, highest) = energy_range(hamiltonian)
+
+  // A density commutes with its Hamiltonian, and XH is the transpose of HX.
+  hx = ozaki.multiply(hamiltonian, x, slices).matrix
+  residual = max(
+    distance(hx, hx.transposed()) / (highest - lowest),
+    max(distance(x, square), (trace_of(x) - F64(pairs)).abs()),
+  )
+
+  if residual > tolerance { fail NotFound.inaccurate(residual) }
+
+  // Any orbitals of the right number get this far. With F as the Fermi level, the eigenvalues of
+  // (H - F)(1 - 2X) are how far each occupied one is under F, and how far each empty one is over
+  // it. So none of those may be negative, beyond the tolerance.
+  margins = Matrix.filled_by(x.rows, x.rows, (i, j) => {
+    shift = if i == j { tolerance * (highest - lowest) - fermi_level } else { 0.0 }
+    hamiltonian.at(i, j) + shift + 2.0 * (fermi_level * x.at(i, j) - hx.at(i, j))
+  })
+
+  if not is_positive_definite(margins) { fail NotFound.excited }
+  (2.0 * trace_of(hx), residual)
+}
+
+// Returns the eigenvalue of the first X that these steps take to a half. It parts those that went
+// to 1 from those that went to 0.
+fn watershed(steps: [Step]) -> F64 {
+  var value = 0.5
+  for step in reverse steps {
+    value = if step.lowers { value.sqrt() } else { 1.0 - (1.0 - value).sqrt() }
+  }
+
+  value
+}
+
+// Says whether a symmetric matrix's eigenvalues are all positive, as they are exactly if its pivots
+// are. Only the upper triangle is read.
+simd fn is_positive_definite(take matrix: Matrix) -> Bool {
+  size = matrix.rows
+  var entries = take matrix.entries
+  for k in 0..size {
+    pivot = entries[k * size + k]
+    if not (pivot > 0.0) { return false }
+    for i in k + 1..size {
+      factor = entries[k * size + i] / pivot
+      subtract(edit entries[i * size..][i..size], factor, entries[..i * size][k * size..][i..size])
+    }
+  }
+
+  true
+}
+
+inline fn subtract(edit row: [F64], factor: F64, other: [F64]) {
+  require row.size == other.size
+
+  for at, edit entry in row { entry -= factor * other[at] }
 }
 
 // Turns X^2 into 2X - X^2.

@@ -66,6 +66,51 @@ test "noise in the trace doesn't steer the last steps" {
   expect distance(density.matrix, density_of(orbitals(hamiltonian)[..7], 10)) < 1e-12
 }
 
+// Checks the projection on some orbitals, as if the steps had ended there.
+fn check_orbitals(hamiltonian: Matrix, occupied: [Orbital], fermi_level: F64) -> F64 {
+  density = density_of(occupied, hamiltonian.rows)
+  x = Matrix { ..density, entries: density.entries.map(entry => entry / 2.0) }
+  square = ozaki.multiply(x, x).matrix
+  check(hamiltonian, occupied.size, Candidate { x, square, fermi_level }, 8).0
+}
+
+test "the check passes the lowest orbitals, and no others at any Fermi level" {
+  set_time_limit(120s)
+  hamiltonian = Molecule.drawn(["CNC", "BCC"]).hamiltonian()
+  all = orbitals(hamiltonian)
+  (chosen, pairs) = (each(0..64), each(0..=6))
+  occupied = List.filled_by(6, at => at).filter(at => (chosen >> at) % 2 == 1).map(at => all[at])
+
+  // This level has `pairs` orbitals under it.
+  edges: List<F64> = [-99.0] + all.map(orbital => orbital.energy) + [99.0]
+  fermi_level = (edges[pairs] + edges[pairs + 1]) / 2.0
+  if chosen == (1 << pairs) - 1 {
+    energy = check_orbitals(hamiltonian, occupied, fermi_level)
+    expect energy.is_near(2.0 * occupied.sum(orbital => orbital.energy), 1e-12)
+  } else {
+    expect check_orbitals(hamiltonian, occupied, fermi_level) fails NotFound.excited
+  }
+}
+
+test "it refuses the flake's lowest excited state, even at an orbital's own level" {
+  set_time_limit(300s)
+  all = orbitals(flake.hamiltonian())
+  (below, above) = (all[47].energy, all[48].energy)
+  for fermi_level in [below, (below + above) / 2.0, above, F64.nan()] {
+    expect check_orbitals(
+      flake.hamiltonian(),
+      all[..47] + [all[48]],
+      fermi_level,
+    ) fails NotFound.excited
+  }
+}
+
+test "a matrix is positive definite only if every pivot is positive" {
+  (corner, expected) = each((5.0, true), (4.0, false), (-1.0, false), (F64.nan(), false))
+  entries: List<F64> = [1.0, 0.0, 2.0, 0.0, 3.0, 0.0, 2.0, 0.0, corner]
+  expect is_positive_definite(Matrix { rows: 3, columns: 3, entries }) == expected
+}
+
 type Pairs = Int where 0 <= it <= 10
 type Enough = Int where 3 <= it <= 9
 
