@@ -9,6 +9,7 @@ pub module
 
 part matrix, accelerator
 
+import ./internal/doubles { exactly }
 import ./internal/scales
 import ./internal/setup { Setup }
 import ./internal/slicing { first_slice_bits }
@@ -74,19 +75,29 @@ pub fn Product.error_bound(self, row: Int, column: Int) -> F64 {
 pub fn multiply(left: Matrix, right: Matrix, slices: SliceCount = 8) -> Product fails Refusal
     uses Accelerator {
   // Bad input is refused before the device does any work, and nothing else is, unless it overflows.
-  spec is_valid = left.columns == right.rows and is_finite(left) and is_finite(right)
-  tested claim is_valid == (succeeds or fails :too_large(_, _))
-  tested claim if not is_valid { Accelerator.multiply never called }
+  spec is_valid = left.columns == right.rows and left.is_finite() and right.is_finite()
+  claim is_valid == (succeeds or fails :too_large(_, _))
+  claim if not is_valid { Accelerator.multiply never called }
   claim (left.columns != right.rows) == fails :mismatched(_, _)
-  claim if fails :mismatched(_, _) or fails :not_finite(_, _, _) {
-    Accelerator.multiply never called
+
+  // A refusal names the sizes, or else the first bad entry of the first matrix that has one.
+  claim if fails :mismatched(columns, rows) { columns == left.columns and rows == right.rows }
+  claim if fails :not_finite(:left, row, column) { left.is_first_not_finite(row, column) }
+  claim if fails :not_finite(:right, row, column) {
+    left.is_finite() and right.is_first_not_finite(row, column)
+  }
+
+  // The scales that an answer reports are the input's.
+  claim if succeeds {
+    left.has_scales(:left, result.row_exponents)
+      and right.has_scales(:right, result.column_exponents)
   }
 
   claim if succeeds {
     result.matrix.rows == left.rows and result.matrix.columns == right.columns
   }
 
-  tested claim if succeeds { is_finite(result.matrix) }
+  tested claim if succeeds { result.matrix.is_finite() }
 
   // No sum is long enough to overflow, whatever its bytes are.
   claim before Accelerator.multiply(shape, _, _, _) { shape.depth * 128 * 128 < 1 << 31 }
@@ -132,16 +143,16 @@ pub fn multiply(left: Matrix, right: Matrix, slices: SliceCount = 8) -> Product 
 }
 
 fn not_finite(matrix: Matrix, side: Side) -> Refusal {
+  claim result is :not_finite(named, row, column)
+    and named == side
+    and matrix.is_first_not_finite(row, column)
+
   (row, column) = matrix.find_not_finite() else panic("every entry is finite")
   :not_finite(side, row, column)
 }
 
 spec fn depth_so_far() -> Int {
   Accelerator.multiply.calls.sum(call => call.args.shape.depth)
-}
-
-spec fn is_finite(matrix: Matrix) -> Bool {
-  every entry in matrix.entries { entry.is_finite() }
 }
 
 // The product of the left's slice i and the right's slice j has a weight of 256^-(i + j), so the

@@ -1,0 +1,61 @@
+// What a double's bits mean. A proof can't follow floating-point arithmetic exactly, so the package
+// works on the bits, and its claims are about whole numbers.
+
+// Without their signs, doubles are in the same order as their bits, and the undefined ones are
+// last.
+pub const infinity_bits = 0x7ff << 52
+
+// The smallest double above 0 is 2^this.
+pub const least_exponent = -1074
+
+// Returns the bits of a double's size.
+pub inline fn size_bits(x: F64) -> Int {
+  claim x.is_finite() == (result < infinity_bits)
+
+  Int(x.bits() & ~(u64(1) << 63))
+}
+
+// Returns the least e such that the double with these bits is under 2^e, unless it's 0.
+pub inline fn exponent_above(bits: Int) -> Int {
+  require bits >= 0
+
+  if bits < 1 << 52 { u64(bits).bit_width() + least_exponent } else { (bits >> 52) - 1022 }
+}
+
+// A finite double's exact value, times 2^1074. That's always a whole number.
+pub spec fn exactly(x: F64) -> Int {
+  if x.bits() >= 1 << 63 { -worth(size_bits(x)) } else { worth(size_bits(x)) }
+}
+
+// The same, for the double with these bits and no sign. The bits of infinity give 2^1024's.
+pub spec fn worth(bits: Int) -> Int {
+  doublings = max(bits / (1 << 52) - 1, 0)
+  (bits - doublings * (1 << 52)) * pow2(doublings)
+}
+
+// `exponent_above` is what it says.
+pub proof fn is_just_above(bits: Int) {
+  require 0 <= bits < infinity_bits
+  claim (worth(bits) == 0) == (bits == 0)
+  claim 0 <= worth(bits) < pow2(exponent_above(bits) + 1074)
+  claim if bits > 0 { pow2(exponent_above(bits) + 1074) <= 2 * worth(bits) }
+
+  if bits < 1 << 52 {
+    pow2_is_shift(u64(bits).bit_width())
+  } else {
+    pow2_of_sum(53, bits / (1 << 52) - 1)
+    pow2_is_shift(53)
+  }
+}
+
+pub proof fn worth_grows(low: Int, high: Int) {
+  require 0 <= low <= high
+  claim 0 <= worth(low) <= worth(high)
+
+  (lower, higher) = (max(low / (1 << 52) - 1, 0), max(high / (1 << 52) - 1, 0))
+  pow2_grows(lower, higher)
+  if lower < higher {
+    prove worth(low) <= (1 << 53) * pow2(lower)
+    prove worth(high) >= (1 << 52) * pow2(higher)
+  }
+}
