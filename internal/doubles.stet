@@ -59,3 +59,12 @@ pub proof fn worth_grows(low: Int, high: Int) {
     prove worth(high) >= (1 << 52) * pow2(higher)
   }
 }
+
+// Gives the prover a power of two as a number, so that it can multiply by it.
+pub proof fn pow2_step(n: Int, step: Int) {
+  require n >= 0, 0 <= step <= 64
+  claim pow2(n + step) == pow2(n) * (1 << step)
+
+  pow2_of_sum(n, step)
+  pow2_is_shift(step)
+}

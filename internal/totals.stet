@@ -4,8 +4,12 @@
 // two levels at a time, since each visit to the totals costs more than its arithmetic. A visit
 // finishes 16 bits of every total, and the rest is carried.
 
+part proofs/totals
+
 import parallel
 import ./bands
+import ./doubles { pow2_step }
+import ./rounding { enough_bits, is_nearest, stands_for, to_double }
 
 // The device's latest sums for two levels. Those in `high` weigh 256 times as much.
 pub data Pair { low: List<i32> = [], high: List<i32> = [] }
@@ -21,14 +25,13 @@ type Places = List<List<u16>>
 // To leave this range, a sum would need 2^36 terms, from a terabyte of entries.
 type Carry = Int where -(1 << 61) <= it < 1 << 61
 
+// A carry with a pair added to it.
+type Whole = Int where -(1 << 62) < it < 1 << 62
+
+// The sum of a row's and a column's.
+type Exponent = Int where -(1 << 32) <= it <= 1 << 32
+
 const lanes = 8
-
-// The smallest double above 0 is 2^this.
-const least_exponent = -1074
-
-// A number this large has a double's 53 bits, one more to round by, and one to spare, even if it's
-// negative and a fraction makes it a bit shorter. A smaller one has room for another byte.
-const enough_bits = 1 << 55
 
 // The quick way to round reads 48 places after the point, and one more stands for all the rest.
 const quick_places = 49
@@ -91,6 +94,21 @@ pub fn Totals.round(
   (entries, not finite.has(false))
 }
 
+// A total, in units of its smallest place.
+spec fn total_of(whole: Int, finished: [List<u16>], at: Int) -> Int {
+  whole * pow2(16 * finished.size) + fraction(finished, at, finished.size)
+}
+
+// Says that x is the double that's nearest to a total, if the current weight is 2^exponent.
+spec fn is_total(x: F64, whole: Int, finished: [List<u16>], at: Int, exponent: Int) -> Bool {
+  is_nearest(x, total_of(whole, finished, at), pow2(16 * finished.size), exponent)
+}
+
+pub spec fn exponent_at(row_exponents: [i32], column_exponents: [i32], at: Int) -> Int {
+  columns = max(column_exponents.size, 1)
+  Int(row_exponents.get(at / columns) else 0) + (column_exponents.get(at % columns) else 0)
+}
+
 // Returns a double whose low 62 bits are a carry's. With the next bit clear it's never undefined,
 // which would lose them.
 inline fn holding(n: Carry) -> F64 {
@@ -101,7 +119,7 @@ inline fn holding(n: Carry) -> F64 {
 
 inline fn held_in(entry: F64) -> Carry { (Int.wrap(entry.bits()) <<% 2) >> 2 }
 
-inline fn with_pair(entry: F64, low: i32, high: i32) -> Int {
+inline fn with_pair(entry: F64, low: i32, high: i32) -> Whole {
   held_in(entry) + (Int(low) + (Int(high) << 8))
 }
 
@@ -126,8 +144,12 @@ simd fn carry_band(low: [i32], high: [i32], edit entries: [F64]) -> List<u16> {
   places
 }
 
-inline fn with_pairs(entries: [F64], low: [i32], high: [i32]) -> [Int; lanes] {
-  var totals = [0; lanes], lows = [0; lanes], highs = [0; lanes]
+inline fn with_pairs(entries: [F64], low: [i32], high: [i32]) -> [Whole; lanes] {
+  require entries.size == lanes, low.size == lanes, high.size == lanes
+
+  claim every k in 0..lanes { result[k] == with_pair(entries[k], low[k], high[k]) }
+
+  var totals = [Whole(0); lanes], lows = [0; lanes], highs = [0; lanes]
   for k in 0..lanes { lows[k] = low[k] }
   for k in 0..lanes { highs[k] = high[k] }
   for k in 0..lanes { totals[k] = held_in(entries[k]) + lows[k] + (highs[k] << 8) }
@@ -143,112 +165,297 @@ simd fn round_band(
   column_exponents: [i32],
   edit entries: [F64],
 ) -> Bool {
+  require entries.size == row_exponents.size * column_exponents.size
+  require low.size == entries.size, high.size == entries.size
+
+  claim result == every entry in entries { entry.is_finite() }
+  claim every at, entry in entries {
+    is_total(
+      entry,
+      with_pair((old entries)[at], low[at], high[at]),
+      finished,
+      at,
+      exponent_at(row_exponents, column_exponents, at),
+    )
+  }
+
   (columns, count) = (column_exponents.size, finished.size)
   zeros = List.filled(columns, u16(0))
   var rest = List.filled(columns, u16(0)), is_finite = true
   for row, row_exponent in row_exponents {
-    first = if count >= 1 { finished[count - 1].chunk(row, columns) } else { zeros[..] }
-    second = if count >= 2 { finished[count - 2].chunk(row, columns) } else { zeros[..] }
-    third = if count >= 3 { finished[count - 3].chunk(row, columns) } else { zeros[..] }
-    if count > 3 {
-      rest.fill(0)
-      for places in finished[..count - 3] {
-        for at, place in places.chunk(row, columns) { rest[at] |= place }
-      }
+    invariant rest.size == columns and (count > 3 or every place in rest { place == 0 })
+    invariant is_finite == every at in 0..row * columns { entries[at].is_finite() }
+    invariant every at in row * columns..entries.size { identical(entries[at], (old entries)[at]) }
+    invariant every at in 0..row * columns {
+      is_total(
+        entries[at],
+        with_pair((old entries)[at], low[at], high[at]),
+        finished,
+        at,
+        exponent_at(row_exponents, column_exponents, at),
+      )
     }
 
-    (lows, highs) = (low.chunk(row, columns), high.chunk(row, columns))
-    edit line = entries.chunk(row, columns)
-    var at: Size = 0
-    while at < columns {
-      // This stops at the row's last few entries, or at a vector that has a hard one.
-      while at + lanes <= columns {
-        wholes = with_pairs(line[at..][..lanes], lows[at..][..lanes], highs[at..][..lanes])
-        var places = [0; lanes], exponents = [0; lanes], doubts = 0
-        for k in 0..lanes {
-          places[k] = top_places(first[at + k], second[at + k], third[at + k], rest[at + k])
-        }
-
-        for k in 0..lanes { exponents[k] = Int(row_exponent) + column_exponents[at + k] }
-        for k in 0..lanes {
-          doubts |= if can_round_quickly(wholes[k], places[k], exponents[k]) { 0 } else { 1 << k }
-        }
-
-        if doubts != 0 { break }
-        for k in 0..lanes {
-          line[at + k] = round_quickly(wholes[k], places[k], exponents[k])
-        }
-
-        at += lanes
-      }
-
-      end = min(at + lanes, columns)
-      for column in at..end {
-        whole = with_pair(line[column], lows[column], highs[column])
-        places = top_places(first[column], second[column], third[column], rest[column])
-        exponent = Int(row_exponent) + column_exponents[column]
-        line[column] = if can_round_quickly(whole, places, exponent) {
-          round_quickly(whole, places, exponent)
-        } else {
-          nearest(whole, finished, row * columns + column, exponent)
-        }
-
-        is_finite = is_finite and line[column].is_finite()
-      }
-
-      at = end
+    if count > 3 { merge_places(finished, count - 3, row * columns, edit rest) }
+    line = Line {
+      finished,
+      start: row * columns,
+      first: if count >= 1 { finished[count - 1].chunk(row, columns) } else { zeros[..] },
+      second: if count >= 2 { finished[count - 2].chunk(row, columns) } else { zeros[..] },
+      third: if count >= 3 { finished[count - 3].chunk(row, columns) } else { zeros[..] },
+      rest,
+      low: low.chunk(row, columns),
+      high: high.chunk(row, columns),
+      row_exponent,
+      column_exponents,
     }
+
+    prove every column in 0..columns { line.has_places(column) } by {
+      reads_places(
+        finished,
+        row * columns + column,
+        line.first[column],
+        line.second[column],
+        line.third[column],
+        rest[column],
+      )
+    }
+
+    prove every at in row * columns..(row + 1) * columns {
+      exponent_at(row_exponents, column_exponents, at)
+        == Int(row_exponent) + column_exponents[at - row * columns]
+    } by {
+      prove at / columns == row and at % columns == at - row * columns
+    }
+
+    is_finite = line.round(edit entries.chunk(row, columns)) and is_finite
   }
 
   is_finite
 }
 
+// Makes an item of `rest` 0 only if its total has nothing in its `count` smallest places.
+inline fn merge_places(finished: [List<u16>], count: Size, start: Size, edit rest: [u16]) {
+  require count <= finished.size
+
+  claim every k, merged in rest { (merged == 0) == (fraction(finished, start + k, count) == 0) }
+
+  rest.fill(0)
+  for index in 0..count {
+    invariant every k, merged in rest {
+      (merged == 0) == (fraction(finished, start + k, index) == 0)
+    }
+
+    for at, place in finished[index][start..][..rest.size] {
+      invariant every k, merged in rest {
+        (merged == 0)
+          == (fraction(finished, start + k, if k < at { index + 1 } else { index }) == 0)
+      }
+
+      rest[at] |= place
+    }
+  }
+}
+
+// A row of a band's totals, which begins at `start`. `first` has their largest finished places.
+data Line {
+  finished: [List<u16>],
+  start: Size,
+  first: [u16],
+  second: [u16],
+  third: [u16],
+  rest: [u16],
+  low: [i32],
+  high: [i32],
+  row_exponent: i32,
+  column_exponents: [i32],
+}
+
+// Returns whether the entries are all finite.
+inline fn Line.round(self, edit entries: [F64]) -> Bool {
+  proved require every column in 0..entries.size { @has_places(column) }
+
+  claim result == every entry in entries { entry.is_finite() }
+  claim every column, entry in entries { @is_rounded(column, (old entries)[column], entry) }
+
+  var at: Size = 0, is_finite = true
+  while at < entries.size {
+    invariant at <= entries.size and @is_rounded_up_to(at, old entries, entries)
+    invariant is_finite == every k in 0..at { entries[k].is_finite() }
+
+    // This stops at the row's last few entries, or at a vector that has a hard one.
+    while at + lanes <= entries.size {
+      invariant at <= entries.size and @is_rounded_up_to(at, old entries, entries)
+      invariant is_finite == every k in 0..at { entries[k].is_finite() }
+
+      if not @round_lanes(at, edit entries[at..][..lanes]) { break }
+      at += lanes
+    }
+
+    end = min(at + lanes, entries.size)
+    for column in at..end {
+      invariant @is_rounded_up_to(column, old entries, entries)
+      invariant is_finite == every k in 0..column { entries[k].is_finite() }
+
+      entries[column] = @round_one(column, entries[column])
+      is_finite = is_finite and entries[column].is_finite()
+    }
+
+    at = end
+  }
+
+  is_finite
+}
+
+// Rounds the entries from column `at` on, unless one of them is hard or too large.
+inline fn Line.round_lanes(self, at: Size, edit entries: [F64]) -> Bool {
+  require entries.size == lanes
+  proved require every column in at..at + lanes { @has_places(column) }
+
+  claim if not result { identical(entries, old entries) }
+  claim if result {
+    every column in at..at + lanes {
+      entries[column - at].is_finite()
+        and @is_rounded(column, (old entries)[column - at], entries[column - at])
+    }
+  }
+
+  wholes = with_pairs(entries, @low[at..][..lanes], @high[at..][..lanes])
+  var places = [0; lanes], exponents = [Exponent(0); lanes], rounded = [0.0; lanes], doubts = 0
+  for k in 0..lanes { places[k] = @places(at + k) }
+  for k in 0..lanes { exponents[k] = @exponent(at + k) }
+  prove every k in 0..lanes {
+    are_top_places(places[k], @finished, @start + at + k) and 0 <= places[k] < 1 << quick_places
+  }
+
+  for k in 0..lanes {
+    invariant every j in 0..k {
+      identical(rounded[j], round_quickly(wholes[j], places[j], exponents[j]))
+    }
+
+    rounded[k] = round_quickly(wholes[k], places[k], exponents[k])
+  }
+
+  for k in 0..lanes {
+    invariant if doubts == 0 {
+      every j in 0..k {
+        can_round_quickly(wholes[j], places[j]) and rounded[j].is_finite()
+      }
+    }
+
+    doubts |= if can_round_quickly(wholes[k], places[k]) and rounded[k].is_finite() {
+      0
+    } else {
+      1 << k
+    }
+  }
+
+  if doubts != 0 { return false }
+  prove every k in 0..lanes {
+    is_total(rounded[k], wholes[k], @finished, @start + at + k, exponents[k])
+  } by {
+    rounds_quickly(wholes[k], places[k], exponents[k], @finished, @start + at + k)
+  }
+
+  for k in 0..lanes { entries[k] = rounded[k] }
+  true
+}
+
+inline fn Line.round_one(self, column: Size, entry: F64) -> F64 {
+  proved require @has_places(column)
+
+  claim @is_rounded(column, entry, result)
+
+  whole = with_pair(entry, @low[column], @high[column])
+  (places, exponent) = (@places(column), @exponent(column))
+  if not can_round_quickly(whole, places) {
+    return nearest(whole, @finished, @start + column, exponent)
+  }
+
+  proof rounds_quickly(whole, places, exponent, @finished, @start + column)
+  round_quickly(whole, places, exponent)
+}
+
+inline fn Line.places(self, column: Size) -> Int {
+  top_places(@first[column], @second[column], @third[column], @rest[column])
+}
+
+inline fn Line.exponent(self, column: Size) -> Exponent {
+  Int(@row_exponent) + @column_exponents[column]
+}
+
 // Returns the places after the point in units of 2^-49, with the last set if any of `rest` are.
 inline fn top_places(first: u16, second: u16, third: u16, rest: u16) -> Int {
+  claim result == Int(first) * (1 << 33) + Int(second) * (1 << 17) + Int(third) * 2 + min(rest, 1)
+
   (Int(first) << 33) | (Int(second) << 17) | (Int(third) << 1) | Int(min(rest, 1))
 }
 
-// `whole` has to be exact as a double, the answer can't be subnormal or too large, and a last place
-// that stands for others has to be well below the bit that's rounded by.
-inline fn can_round_quickly(whole: Int, places: Int, exponent: Int) -> Bool {
-  whole.abs() < 1 << 53
-    and quick_places - 1022 <= exponent <= 1023 - 54
-    and whole.abs() >= (places & 1) << 8
+// A last place that stands for others has to be well below the bit that's rounded by.
+inline fn can_round_quickly(whole: Whole, places: Int) -> Bool { whole.abs() >= (places & 1) << 8 }
+
+// Returns the double that's nearest to (whole + places / 2^49) * 2^exponent.
+inline fn round_quickly(whole: Whole, places: Int, exponent: Exponent) -> F64 {
+  proved require 0 <= places < 1 << quick_places
+
+  proof appends_places(whole, places)
+  shift = room_for_places(whole)
+  to_double(with_places(whole, places, shift), exponent - shift)
 }
 
-// Returns the double that's nearest to (whole + places / 2^49) * 2^exponent. Only the sum rounds.
-inline fn round_quickly(whole: Int, places: Int, exponent: Int) -> F64 {
-  scale = F64.from_bits(u64.wrap(exponent + 1023) <<% 52)
-  (F64(whole) + F64(places) / F64(1 << quick_places)) * scale
+inline fn room_for_places(whole: Whole) -> Int {
+  min(quick_places, 62 - u64(whole.abs()).bit_width())
+}
+
+// Appends the first `count` places. Those that are left can only break a tie, and an odd last bit
+// does the same.
+inline fn with_places(whole: Int, places: Int, count: Int) -> Int {
+  require 0 <= count <= quick_places
+
+  kept = places >> (quick_places - count)
+  (whole <<% count) | kept | Int(kept <<% (quick_places - count) != places)
 }
 
 // Returns the double that's nearest to any total, if the current weight is 2^exponent. That's an
 // infinity if the total is too large.
-fn nearest(whole: Int, finished: [List<u16>], at: Size, exponent: Int) -> F64 {
-  var top = whole, unread = 2 * finished.size
+fn nearest(whole: Whole, finished: [List<u16>], at: Size, exponent: Exponent) -> F64 {
+  claim is_total(result, whole, finished, at, exponent)
+
+  spec total = total_of(whole, finished, at)
+  var top: Int = whole, unread = 2 * finished.size
+  proof bytes_are_places(finished, at, finished.size)
   while unread > 0 and -enough_bits < top < enough_bits {
+    invariant 0 <= unread <= 2 * finished.size and top > Int.min_value()
+    invariant total == top * pow2(8 * unread) + low_bytes(finished, at, unread)
+
     unread -= 1
+    proof pow2_step(8 * unread, 8)
     top = top * 256 + byte(finished, unread, at)
   }
 
   // The bytes that are left can only break a tie, and an odd last bit does the same.
-  for index in 0..unread { top |= Int(byte(finished, index, at) != 0) }
-  to_double(top, exponent - 8 * (2 * finished.size - unread))
+  var has_more = false
+  for index in 0..unread {
+    invariant has_more == (low_bytes(finished, at, index) != 0)
+
+    has_more = has_more or byte(finished, index, at) != 0
+  }
+
+  shift = 8 * (2 * finished.size - unread)
+  proof rounds_by_bytes(
+    top,
+    has_more,
+    total,
+    low_bytes(finished, at, unread),
+    8 * unread,
+    shift,
+    exponent,
+  )
+  to_double(top | Int(has_more), exponent - shift)
 }
 
 inline fn byte(finished: [List<u16>], index: Size, at: Size) -> u8 {
+  claim result == byte_at(finished, at, index)
+
   u8.wrap(finished[index / 2][at] >> (8 * (index % 2)))
-}
-
-// Returns the double that's nearest to n * 2^exponent.
-inline fn to_double(n: Int, exponent: Int) -> F64 {
-  // A subnormal has fewer than 53 bits, so going by way of F64(n) could round twice.
-  lost_bits = least_exponent - exponent
-  if lost_bits > 0 and lost_bits > u64(n.abs()).bit_width() - 53 {
-    // Losing 64 bits leaves 0, as does losing any more.
-    units = i128(n).div_round(i128(1) << min(lost_bits, 64), :half_even) else panic("divided by 0")
-    return F64(Int(units)).ldexp(least_exponent)
-  }
-
-  F64(n).ldexp(exponent)
 }
