@@ -97,7 +97,7 @@ pub fn multiply(left: Matrix, right: Matrix, slices: SliceCount = 8) -> Product 
     result.matrix.rows == left.rows and result.matrix.columns == right.columns
   }
 
-  tested claim if succeeds { result.matrix.is_finite() }
+  claim if succeeds { result.matrix.is_finite() }
 
   // No sum is long enough to overflow, whatever its bytes are.
   claim before Accelerator.multiply(shape, _, _, _) { shape.depth * 128 * 128 < 1 << 31 }
@@ -115,7 +115,7 @@ pub fn multiply(left: Matrix, right: Matrix, slices: SliceCount = 8) -> Product 
   columns = scales.of_columns(right) else fail not_finite(right, :right)
 
   var lists = Setup.new(left, rows, right, columns, slices)
-  var pair = take lists.pair, totals = Totals.new(take lists.entries, right.columns)
+  var pair = take lists.pair, totals = Totals.new(take lists.entries, left.rows, right.columns)
   multiply_slices(
     lists.left,
     lists.right,

@@ -22,6 +22,8 @@ pub fn Setup.new(
   columns: Scales,
   slices: SliceCount,
 ) -> Setup {
+  claim every entry in result.entries { identical(entry, 0.0) }
+
   size = left.rows * right.columns
 
   // The entries go to the caller, so they come first, to be made on the caller's own core.

@@ -17,6 +17,9 @@ pub data Pair { low: List<i32> = [], high: List<i32> = [] }
 // Total i is the carry that's kept in entries[i], with its finished bits as the places after the
 // point. Rounding turns the entries into the product's, so the carries take no memory of their own.
 pub type Totals { entries: List<F64>, columns: Size, height: Size, finished: List<Places> }
+  claim @entries.size <= @finished.size * (@height * @columns)
+  claim @finished.is_empty() or @height * @columns > 0
+  claim every places in @finished { places.size == @finished[0].size }
 
 // A band's 16 bits of each total, for each pair that has been passed, the smallest first. These are
 // made and freed by the core that works on the band, which is much faster.
@@ -37,34 +40,112 @@ const lanes = 8
 const quick_places = 49
 
 pub fn Pair.zeros(size: Size) -> Pair {
+  claim result.low.size == size and result.high.size == size
+  claim every at in 0..size { result.low[at] == 0 and result.high[at] == 0 }
+
   Pair { low: List.filled(size, 0), high: List.filled(size, 0) }
 }
 
-pub fn Totals.new(take zeros: List<F64>, columns: Size) -> Totals {
-  rows = if zeros.is_empty() { 0 } else { zeros.size / columns }
+// What a pair adds to a total, at the current weight.
+pub spec fn Pair.worth(self, at: Int) -> Int {
+  Int(@low.get(at) else 0) + 256 * Int(@high.get(at) else 0)
+}
+
+pub spec fn Totals.size(self) -> Int { @entries.size }
+
+// The number of pairs that have been carried.
+pub spec fn Totals.pairs(self) -> Int {
+  if @finished.first() is some(places) { places.size } else { 0 }
+}
+
+// A total, in units of the first weight.
+pub spec fn Totals.total(self, at: Int) -> Int {
+  total_at(@entries, @finished, @height * @columns, at)
+}
+
+pub fn Totals.new(take zeros: List<F64>, rows: Size, columns: Size) -> Totals {
+  require zeros.size == rows * columns
+  proved require every zero in zeros { identical(zero, 0.0) }
+
+  claim result.size() == rows * columns and result.pairs() == 0
+  claim every at in 0..result.size() { result.total(at) == 0 }
+
   height = bands.height(rows)
-  Totals { entries: zeros, columns, height, finished: List.filled(rows.ceil_div(height), []) }
+  count = if zeros.is_empty() { 0 } else { rows.ceil_div(height) }
+  Totals { entries: zeros, columns, height, finished: List.filled(count, []) }
 }
 
 // Adds sums to the totals right away, at `weight` times the current weight.
 pub fn Totals.add(edit self, sums: [i32], weight: Int) {
-  @entries.parallel_chunks(@height * @columns, (start, edit band) => {
-    for at, edit entry in band { entry = holding(held_in(entry) + weight * sums[start + at]) }
+  require sums.size == @entries.size
+
+  spec pairs = (old self).pairs()
+  claim @size() == (old self).size() and @pairs() == pairs
+  claim every at, sum in sums {
+    @total(at) == (old self).total(at) + weight * sum * pow2(16 * pairs)
+  }
+
+  spec before = self
+  edit entries = @entries[..]
+  entries.parallel_chunks(@height * @columns, (start, edit band) => {
+    invariant every at, entry in entries {
+      held_in(entry) == held_in(before.entries[at]) + if at < start { weight * sums[at] } else { 0 }
+    }
+
+    add_band(sums[start..][..band.size], weight, edit band)
   })
+
+  prove every at, sum in sums {
+    @total(at) == before.total(at) + weight * sum * pow2(16 * pairs)
+  } by {
+    is_in_band(at, @height * @columns, @finished.size)
+  }
+}
+
+fn add_band(sums: [i32], weight: Int, edit entries: [F64]) {
+  require sums.size == entries.size
+
+  claim every at, entry in entries {
+    held_in(entry) == held_in((old entries)[at]) + weight * sums[at]
+  }
+
+  for at, edit entry in entries { entry = holding(held_in(entry) + weight * sums[at]) }
 }
 
 // Adds a pair, whose low sums have the current weight, and makes that weight 2^16 times as large.
 pub fn Totals.carry(edit self, pair: Pair) {
+  require pair.low.size == @entries.size, pair.high.size == @entries.size
+
+  spec pairs = (old self).pairs()
+  claim @size() == (old self).size() and (@size() == 0 or @pairs() == pairs + 1)
+  claim every at in 0..@size() {
+    @total(at) == (old self).total(at) + pair.worth(at) * pow2(16 * pairs)
+  }
+
+  spec before = self
   size = @height * @columns
   edit entries = @entries[..]
   edit finished = @finished[..]
   parallel.each_index(finished.size, band => {
-    finished[band].push(
-      carry_band(
-        pair.low.chunk_up_to(band, size),
-        pair.high.chunk_up_to(band, size),
-        edit entries.chunk_up_to(band, size),
-      )
+    invariant every index, places in finished {
+      if index < band {
+        places.size == pairs + 1
+      } else {
+        identical(places, before.finished[index])
+      }
+    }
+
+    invariant every at in band * size..entries.size { identical(entries[at], before.entries[at]) }
+    invariant every at in 0..min(band * size, entries.size) {
+      total_at(entries, finished, size, at) == before.total(at) + pair.worth(at) * pow2(16 * pairs)
+    }
+
+    proof is_band(band, size)
+    carry_band(
+      pair.low.chunk_up_to(band, size),
+      pair.high.chunk_up_to(band, size),
+      edit entries.chunk_up_to(band, size),
+      edit finished[band],
     )
   })
 }
@@ -77,10 +158,50 @@ pub fn Totals.round(
   row_exponents: [i32],
   column_exponents: [i32],
 ) -> (List<F64>, Bool) {
+  require pair.low.size == @entries.size, pair.high.size == @entries.size
+  require column_exponents.size == @columns, @entries.size == row_exponents.size * @columns
+
+  spec pairs = (old self).pairs()
+  claim result.0.size == @size()
+  claim result.1 == every entry in result.0 { entry.is_finite() }
+  claim every at, entry in result.0 {
+    is_nearest(
+      entry,
+      @total(at) + pair.worth(at) * pow2(16 * pairs),
+      pow2(16 * pairs),
+      exponent_at(row_exponents, column_exponents, at),
+    )
+  }
+
+  spec before = self
   (height, size) = (@height, @height * @columns)
   var entries = take @entries, finished = take @finished
   var finite = List.filled(finished.size, true)
   parallel.each_index(finished.size, band => {
+    invariant every index in band..finished.size {
+      identical(finished[index], before.finished[index])
+    }
+
+    invariant every at in band * size..entries.size { identical(entries[at], before.entries[at]) }
+    invariant every at in 0..min(band * size, entries.size) {
+      entries[at].is_finite() or not finite[at / size]
+    }
+
+    invariant every index in 0..band {
+      finite[index] or any at in 0..min(band * size, entries.size) { not entries[at].is_finite() }
+    }
+
+    invariant every at in 0..min(band * size, entries.size) {
+      is_nearest(
+        entries[at],
+        before.total(at) + pair.worth(at) * pow2(16 * pairs),
+        pow2(16 * pairs),
+        exponent_at(row_exponents, column_exponents, at),
+      )
+    }
+
+    proof is_band(band, size)
+    proof band_exponents(row_exponents, column_exponents, band * height, height)
     finite[band] = round_band(
       finished[band].take(),
       pair.low.chunk_up_to(band, size),
@@ -92,6 +213,14 @@ pub fn Totals.round(
   })
 
   (entries, not finite.has(false))
+}
+
+spec fn total_at(entries: [F64], finished: [Places], size: Int, at: Int) -> Int {
+  total_of(
+    held_in(entries.get(at) else 0.0),
+    finished.get(at / max(size, 1)) else [],
+    at % max(size, 1),
+  )
 }
 
 // A total, in units of its smallest place.
@@ -123,25 +252,53 @@ inline fn with_pair(entry: F64, low: i32, high: i32) -> Whole {
   held_in(entry) + (Int(low) + (Int(high) << 8))
 }
 
-// Returns the places that are finished.
-simd fn carry_band(low: [i32], high: [i32], edit entries: [F64]) -> List<u16> {
+// Adds a pair to a band's totals, and finishes their next places.
+simd fn carry_band(low: [i32], high: [i32], edit entries: [F64], edit finished: Places) {
   require low.size == entries.size, high.size == entries.size
+
+  claim finished.size == old finished.size + 1
+  claim every at, entry in entries {
+    total_of(held_in(entry), finished, at)
+      == total_of(with_pair((old entries)[at], low[at], high[at]), old finished, at)
+  }
 
   var places = List.filled(entries.size, u16(0))
   for at in 0..entries.size / lanes {
-    edit part = entries.chunk(at, lanes)
-    totals = with_pairs(part, low.chunk(at, lanes), high.chunk(at, lanes))
-    edit finished = places.chunk(at, lanes)
-    for k in 0..lanes { finished[k] = u16(totals[k] & 0xffff) }
-    for k in 0..lanes { part[k] = holding(totals[k] >> 16) }
+    invariant is_carried_up_to(lanes * at, low, high, old entries, entries, places)
+
+    carry_lanes(
+      low.chunk(at, lanes),
+      high.chunk(at, lanes),
+      edit entries.chunk(at, lanes),
+      edit places.chunk(at, lanes),
+    )
   }
 
   for at in entries.size / lanes * lanes..entries.size {
+    invariant is_carried_up_to(at, low, high, old entries, entries, places)
+
     total = with_pair(entries[at], low[at], high[at])
     (places[at], entries[at]) = (u16(total & 0xffff), holding(total >> 16))
   }
 
-  places
+  prove every at, entry in entries {
+    total_of(held_in(entry), finished + [places], at)
+      == total_of(with_pair((old entries)[at], low[at], high[at]), finished, at)
+  } by {
+    finishes_place(held_in(entry), finished, places, at)
+  }
+
+  finished.push(places)
+}
+
+inline fn carry_lanes(low: [i32], high: [i32], edit entries: [F64], edit places: [u16]) {
+  require low.size == lanes, high.size == lanes, entries.size == lanes, places.size == lanes
+
+  claim is_carried_up_to(lanes, low, high, old entries, entries, places)
+
+  totals = with_pairs(entries, low, high)
+  for k in 0..lanes { places[k] = u16(totals[k] & 0xffff) }
+  for k in 0..lanes { entries[k] = holding(totals[k] >> 16) }
 }
 
 inline fn with_pairs(entries: [F64], low: [i32], high: [i32]) -> [Whole; lanes] {

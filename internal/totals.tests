@@ -2,7 +2,7 @@ import big { Integer }
 
 // Rounds one total of the sums, which are given from the largest weight, 2^exponent, down.
 fn rounded(sums: [i32], exponent: Int) -> F64 {
-  var totals = Totals.new([0.0], 1), pair = Pair.zeros(1)
+  var totals = Totals.new([0.0], 1, 1), pair = Pair.zeros(1)
   for at, sum in reverse sums {
     if at % 2 == 1 { pair.low[0] = sum } else { pair.high[0] = sum }
     if at % 2 == 0 and at > 0 { totals.carry(pair) }
@@ -34,7 +34,7 @@ test "a tie is broken the same way however small the total is" {
 }
 
 test "a total of more than 53 bits is rounded only once" {
-  var totals = Totals.new([0.0], 1)
+  var totals = Totals.new([0.0], 1, 1)
   totals.carry(Pair { low: [1], high: [0] })
   totals.add([1 << 30], 1 << 23)
   (entries, _) = totals.round(Pair { low: [1], high: [0] }, [0], [0])

@@ -16,6 +16,76 @@ spec fn fraction(finished: [List<u16>], at: Int, count: Int) -> Int {
   fraction(finished, at, count - 1) + place_at(finished, at, count - 1) * pow2(16 * (count - 1))
 }
 
+proof fn same_fraction(finished: [List<u16>], places: List<u16>, at: Int, count: Int) {
+  require count <= finished.size
+  decreases max(count, 0)
+  claim fraction(finished + [places], at, count) == fraction(finished, at, count)
+
+  if count > 0 { same_fraction(finished, places, at, count - 1) }
+}
+
+proof fn finishes_place(carry: Int, finished: [List<u16>], places: List<u16>, at: Int) {
+  require 0 <= at < places.size
+  claim total_of(carry, finished + [places], at)
+    == total_of(carry * 65_536 + places[at], finished, at)
+
+  same_fraction(finished, places, at, finished.size)
+  pow2_step(16 * finished.size, 16)
+}
+
+spec fn is_carried_up_to(
+  end: Int,
+  low: [i32],
+  high: [i32],
+  carries: [F64],
+  entries: [F64],
+  places: [u16],
+) -> Bool {
+  low.size == entries.size
+    and high.size == entries.size
+    and carries.size == entries.size
+    and places.size == entries.size
+    and every at, entry in entries {
+      if at < end {
+        held_in(entry) * 65_536 + places[at] == with_pair(carries[at], low[at], high[at])
+      } else {
+        identical(entry, carries[at])
+      }
+    }
+}
+
+proof fn is_in_band(at: Int, size: Int, count: Int) {
+  require 0 <= at < count * size, count >= 0, size >= 0
+  claim size > 0 and 0 <= at / size < count
+}
+
+proof fn is_band(band: Int, size: Int) {
+  require band >= 0, size > 0
+  claim every at in 0..band * size { at / size < band }
+  claim every at in band * size..band * size + size {
+    at / size == band and at % size == at - band * size
+  }
+}
+
+proof fn band_exponents(rows: [i32], columns: [i32], first: Int, height: Int) {
+  require first >= 0, height >= 0
+
+  spec start = first * columns.size
+  claim if first <= rows.size {
+    every at in start..min(start + height * columns.size, rows.size * columns.size) {
+      exponent_at(rows, columns, at)
+        == exponent_at(rows[first..min(first + height, rows.size)], columns, at - start)
+    }
+  }
+
+  if first > rows.size or columns.size == 0 { return }
+  prove every at in start..min(start + height * columns.size, rows.size * columns.size) {
+    first <= at / columns.size < min(first + height, rows.size)
+      and (at - start) / columns.size == at / columns.size - first
+      and (at - start) % columns.size == at % columns.size
+  }
+}
+
 spec fn byte_at(finished: [List<u16>], at: Int, index: Int) -> Int {
   claim 0 <= result < 256
 
