@@ -8,6 +8,9 @@ pub const infinity_bits = 0x7ff << 52
 // The smallest double above 0 is 2^this.
 pub const least_exponent = -1074
 
+// This is above the exponent of any bit of a double.
+pub const no_bit = 1024
+
 // Returns the bits of a double's size.
 pub inline fn size_bits(x: F64) -> Int {
   claim x.is_finite() == (result < infinity_bits)
@@ -20,6 +23,15 @@ pub inline fn exponent_above(bits: Int) -> Int {
   require bits >= 0
 
   if bits < 1 << 52 { u64(bits).bit_width() + least_exponent } else { (bits >> 52) - 1022 }
+}
+
+// Returns the exponent of the lowest bit that's set in the double with these bits.
+pub inline fn lowest_bit(bits: Int) -> Int {
+  if bits == 0 {
+    no_bit
+  } else {
+    max(bits >> 52, 1) - 1075 + u64.wrap(bits | (1 << 52)).trailing_zeros()
+  }
 }
 
 // A finite double's exact value, times 2^1074. That's always a whole number.

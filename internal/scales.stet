@@ -6,14 +6,11 @@ import parallel
 import cpu/simd512
 import ../ozaki { Matrix, Side }
 import ./bands
-import ./doubles { exactly, exponent_above, infinity_bits, size_bits }
+import ./doubles { exactly, exponent_above, infinity_bits, lowest_bit, no_bit, size_bits }
 
 // A scale is 2^exponent, and a line of zeros has none. `span` is the most bits from a line's scale
 // down to the lowest bit of any of its entries, or none if the matrix is all zeros.
-pub data Scales { exponents: List<Int?>, span: Int? }
-
-// This is above the exponent of any bit of a double.
-const no_bit = 1024
+pub data Scales { exponents: List<Int?>, span: Size? }
 
 // Says that these are the scales of a left matrix's rows, or of a right matrix's columns.
 pub spec fn Scales.describe(self, matrix: Matrix, side: Side) -> Bool {
@@ -119,7 +116,7 @@ fn summarize(largest: [Int], lowest: [Int]) -> Scales? {
 
   exponents: List<Int?> =
     largest.map(bits => if bits == 0 { none } else { some(exponent_above(bits)) })
-  var span: Int? = none
+  var span: Size? = none
   for line, exponent in exponents {
     if exponent is some(top) { span = max(span else 0, top - lowest[line]) }
   }
@@ -193,14 +190,5 @@ simd fn measure_columns(
       largest[column] = max(largest[column], size_bits(entry))
       lowest[column] = min(lowest[column], lowest_bit(size_bits(entry)))
     }
-  }
-}
-
-// Returns the exponent of the lowest bit that's set in the double with these bits.
-pub inline fn lowest_bit(bits: Int) -> Int {
-  if bits == 0 {
-    no_bit
-  } else {
-    max(bits >> 52, 1) - 1075 + u64.wrap(bits | (1 << 52)).trailing_zeros()
   }
 }

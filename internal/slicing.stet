@@ -13,21 +13,11 @@
 import parallel
 import ../ozaki { Matrix, Side, SliceCount }
 import ./bands
+import ./digits { Rounding, half, half_and_offsets, has_digits, in_units, word_of }
 import ./scales { Scales }
 
 // The first digit is at most 64 in size. One more bit could make it 128, which isn't a signed byte.
 pub const first_slice_bits = 6
-
-const digit_offsets: u64 = 0x8080_8080_8080_8080
-
-// What's added to a number before its fraction is dropped, in units of 2^-63.
-type Rounding = Int where half <= it <= half_and_offsets
-
-const half = 1 << 62
-
-// Above the last eight digits, the fraction is more digits. Each has an offset of 128, or half of
-// the place above it. This stands for all of those, since it's longer than a double's bits.
-const half_and_offsets = Int(digit_offsets >> 1)
 
 // About this many entries go through every stage together, while they're in the nearest cache.
 const entries_at_once = 1024
@@ -37,16 +27,8 @@ const entries_at_once = 1024
 pub data Slices { count: Size = 0, bytes: List<i8> = [] }
 
 // Up to eight slices in a row, whose digits are worked out together as the bytes of a word.
-// `units` has the exponent of the lowest one's unit for each line. If one multiplication can put an
-// entry in halves of that unit, `factors` has what to multiply by, and otherwise it's empty.
-data Group {
-  matrix: read Matrix,
-  side: Side,
-  units: [i32],
-  factors: [F64],
-  rounding: Rounding,
-  size: Size,
-}
+// `units` has the exponent of the lowest one's unit for each line.
+data Group { matrix: read Matrix, side: Side, units: [i32], rounding: Rounding, size: Size }
 
 // Cuts a matrix into `wanted` slices, or fewer if that many hold it exactly.
 pub fn split(matrix: Matrix, side: Side, scales: Scales, wanted: SliceCount) -> Slices {
@@ -59,9 +41,7 @@ pub fn split(matrix: Matrix, side: Side, scales: Scales, wanted: SliceCount) -> 
     units = scales.lowered_by(first_slice_bits + 8 * (count - 1 - below))
     first = if side is :left { count - below - group_size } else { below }
     rounding = if below == 0 { half } else { half_and_offsets }
-    has_factors = count <= 8 and units.all(unit => -1022 <= 1 - unit <= 1023)
-    factors: List<F64> = if has_factors { units.map(unit => 1.0.ldexp(1 - unit)) } else { [] }
-    group = Group { matrix, side, units, factors, rounding, size: group_size }
+    group = Group { matrix, side, units, rounding, size: group_size }
     edit part = bytes[first * size..][..group_size * size]
     ends = List.filled_by(7, k => min(k + 1, group_size) * size)
     (a, b, c, d, e, f, g) = (ends[0], ends[1], ends[2], ends[3], ends[4], ends[5], ends[6])
@@ -155,12 +135,7 @@ fn Scratch.cut(edit self, group: Group, first: Size, steps: Size) {
   @used = steps * width
   if group.side is :left { copy_columns(group.matrix, first, edit @entries[..@used]) }
   entries = if group.side is :left { @entries[..] } else { group.matrix.entries[first * width..] }
-  if group.factors.is_empty() {
-    cut_by_shifting(entries[..@used], group.units, group.rounding, edit @words[..@used])
-  } else {
-    cut_by_multiplying(entries[..@used], group.factors, edit @words[..@used])
-  }
-
+  fill_words(entries[..@used], group.units, group.rounding, edit @words[..@used])
   deal_bytes(@words, edit @digits)
 }
 
@@ -198,93 +173,54 @@ simd fn copy_columns(matrix: Matrix, first: Size, edit out: [F64]) {
   }
 }
 
-// The usual case, where all of an entry's digits fit in one word.
-simd fn cut_by_multiplying(entries: [F64], factors: [F64], edit words: [u64]) {
-  fill_words(entries, factors, edit words, (entry, factor) => {
-    // An entry is under its scale, which is at most 2^63 halves, so nothing is ever clamped.
-    halves = (entry * factor).floor().to_int_clamped(-Int.max_value(), Int.max_value() - 1023)
-    signed_digits((halves + 1) >> 1)
-  })
-}
+// Makes a word of each entry's eight digits from its line's unit up.
+simd fn fill_words(entries: [F64], units: [i32], rounding: Rounding, edit words: [u64]) {
+  require words.size == entries.size, units.size > 0, entries.size % units.size == 0
 
-// Finds each entry's eight digits from its line's unit up. The bits that are shifted out at the top
-// belong to higher digits.
-simd fn cut_by_shifting(entries: [F64], units: [i32], rounding: Rounding, edit words: [u64]) {
-  fill_words(entries, units, edit words, (entry, unit) => {
-    (significand, exponent) = take_apart(entry)
-    shift = exponent - unit
-    n = shift_rounded(significand, max(-shift, 0), rounding)
-    signed_digits(if shift < 64 { n <<% max(shift, 0) } else { 0 })
-  })
-}
+  claim every at, word in words {
+    has_digits(word, in_units(entries[at], units[at % units.size], rounding))
+  }
 
-// Makes a word of each entry and its line's item, eight at a time.
-inline fn fill_words<T: Plain>(
-  entries: [F64],
-  lines: [T],
-  edit words: [u64],
-  word: fn(F64, T) -> u64,
-) {
-  width = lines.size
+  width = units.size
   for step in 0..entries.size / width {
-    source = entries.chunk(step, width)
-    edit target = words.chunk(step, width)
-    for at in 0..width / 8 {
-      var row = [u64(0); 8]
-      for k in 0..8 { row[k] = word(source[8 * at + k], lines[8 * at + k]) }
-      for k in 0..8 { target[8 * at + k] = row[k] }
+    invariant every at in 0..step * width {
+      has_digits(words[at], in_units(entries[at], units[at % width], rounding))
     }
 
-    for at in width / 8 * 8..width { target[at] = word(source[at], lines[at]) }
+    prove every at in step * width..(step + 1) * width { at % width == at - step * width }
+    fill_step(entries.chunk(step, width), units, rounding, edit words.chunk(step, width))
   }
 }
 
-// Returns the whole number and the power of two whose product is a finite double.
-inline fn take_apart(x: F64) -> (Int, Int) {
-  bits = x.bits()
-  field = Int((bits >> 52) & 0x7ff)
-  size = Int(bits & ((1 << 52) - 1)) | if field == 0 { 0 } else { 1 << 52 }
-  (if Int.wrap(bits) < 0 { -size } else { size }, max(field, 1) - 1075)
-}
+inline fn fill_step(entries: [F64], units: [i32], rounding: Rounding, edit words: [u64]) {
+  require entries.size == units.size, words.size == units.size
 
-// Returns significand / 2^shift, plus `rounding`, without its fraction.
-inline fn shift_rounded(significand: Int, shift: Int, rounding: Rounding) -> Int {
-  require -(1 << 53) < significand < 1 << 53, shift >= 0
+  claim every at, word in words { has_digits(word, in_units(entries[at], units[at], rounding)) }
 
-  claim if rounding == half {
-    2 * (result * (1 << shift) - significand).abs() <= 1 << shift
+  for eight in 0..units.size / 8 {
+    invariant every at in 0..8 * eight {
+      has_digits(words[at], in_units(entries[at], units[at], rounding))
+    }
+
+    var row = [u64(0); 8]
+    for k in 0..8 {
+      invariant every at in 8 * eight..8 * eight + k {
+        has_digits(row[at - 8 * eight], in_units(entries[at], units[at], rounding))
+      }
+
+      row[k] = word_of(entries[8 * eight + k], units[8 * eight + k], rounding)
+    }
+
+    for k in 0..8 { words[8 * eight + k] = row[k] }
   }
 
-  // By 62 places the answer is 0, as it is for any more.
-  places = min(shift, 62)
-  (significand + (rounding >> (63 - places))) >> places
-}
+  for line in units.size / 8 * 8..units.size {
+    invariant every at in 0..line {
+      has_digits(words[at], in_units(entries[at], units[at], rounding))
+    }
 
-// Returns the lowest eight digits of `n` as the bytes of a word. Adding 128 to each digit makes it
-// an ordinary unsigned one, so one addition does all of the carrying.
-inline fn signed_digits(n: Int) -> u64 {
-  claim (n - worth(result)) % (1 << 64) == 0
-  claim if -(1 << 62) <= n <= 1 << 62 { n == worth(result) }
-
-  (u64.wrap(n) +% digit_offsets) ^ digit_offsets
-}
-
-spec fn worth(word: u64) -> Int {
-  digit(word, 0)
-    + digit(word, 1)
-    + digit(word, 2)
-    + digit(word, 3)
-    + digit(word, 4)
-    + digit(word, 5)
-    + digit(word, 6)
-    + digit(word, 7)
-}
-
-// What one of a word's bytes is worth, as a signed digit.
-spec fn digit(word: u64, place: Int) -> Int {
-  require 0 <= place < 8
-
-  Int(i8.wrap(word >> (8 * place))) * (1 << (8 * place))
+    words[line] = word_of(entries[line], units[line], rounding)
+  }
 }
 
 // Copies byte k of every word to part k of `digits`.
