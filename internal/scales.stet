@@ -29,6 +29,9 @@ pub spec fn is_spanned(matrix: Matrix, side: Side, line: Int, exponent: Int?, sp
 
 // Returns each line's exponent less `bits`. Any exponent will do for a line of zeros.
 pub fn Scales.lowered_by(self, bits: Int) -> List<i32> {
+  claim result.size == @exponents.size
+  claim every line, exponent in @exponents { result[line] == (exponent else 0) - bits }
+
   @exponents.map(exponent => i32((exponent else 0) - bits))
 }
 

@@ -22,6 +22,11 @@ pub fn Setup.new(
   columns: Scales,
   slices: SliceCount,
 ) -> Setup {
+  proved require rows.exponents.size == left.rows, columns.exponents.size == right.columns
+
+  claim result.left.are_of(left, :left, rows, slices)
+  claim result.right.are_of(right, :right, columns, slices)
+  claim result.pair.is_zeros(left.rows * right.columns)
   claim every entry in result.entries { identical(entry, 0.0) }
 
   size = left.rows * right.columns

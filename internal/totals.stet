@@ -40,10 +40,15 @@ const lanes = 8
 const quick_places = 49
 
 pub fn Pair.zeros(size: Size) -> Pair {
-  claim result.low.size == size and result.high.size == size
-  claim every at in 0..size { result.low[at] == 0 and result.high[at] == 0 }
+  claim result.is_zeros(size)
 
   Pair { low: List.filled(size, 0), high: List.filled(size, 0) }
+}
+
+pub spec fn Pair.is_zeros(self, size: Int) -> Bool {
+  @low.size == size
+    and @high.size == size
+    and every at in 0..size { @low[at] == 0 and @high[at] == 0 }
 }
 
 // What a pair adds to a total, at the current weight.
