@@ -11,6 +11,23 @@ pub const max_depth = 65_536
 // The sizes in one call: there are `rows` by `columns` sums, each of `depth` products.
 pub data Shape { rows: Size, columns: Size, depth: Size }
 
+// The first `count` terms of one of a call's sums, with no limit on its size.
+pub spec fn Shape.sum(self, left: [i8], right: [i8], i: Int, j: Int, count: Int) -> Int {
+  decreases max(count, 0)
+  claim result.abs() <= max(count, 0) * 128 * 128
+
+  if count <= 0 { return 0 }
+  t = count - 1
+  @sum(left, right, i, j, t)
+    + Int(left.get(t * @rows + i) else 0) * Int(right.get(t * @columns + j) else 0)
+}
+
+// Says that a call's sums are what the port asks for.
+pub spec fn Shape.are_exact(self, left: [i8], right: [i8], sums: [i32]) -> Bool {
+  width = max(@columns, 1)
+  every at, sum in sums { sum == @sum(left, right, at / width, at % width, @depth) }
+}
+
 pub port Accelerator {
   // Multiplies the transpose of `left` by `right`, and overwrites `sums` with the answer:
   //
@@ -30,6 +47,8 @@ pub fn Simulator.new() -> Simulator { Simulator { calls: 0, byte_products: 0 } }
 
 pub Simulator is Accelerator {
   fn multiply(edit self, shape: Shape, left: [i8], right: [i8], edit sums: [i32]) {
+    claim shape.are_exact(left, right, sums)
+
     @calls += 1
     @byte_products += sums.size * shape.depth
     kernel.multiply(shape, left, right, edit sums)

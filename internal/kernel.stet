@@ -8,8 +8,12 @@
 // time. That repeats a little work, but it all stays in the core's own cache, and the cores meet
 // only once in a call. A band is divided into strips of columns, and a strip into tiles.
 
+part proofs/kernel
+
+import parallel
 import ../ozaki { Shape, max_depth }
 import ./bands
+import ./grid
 
 const lanes = 16
 
@@ -38,17 +42,35 @@ pub fn multiply(shape: Shape, left: [i8], right: [i8], edit sums: [i32]) {
   require shape.depth <= max_depth, sums.size == shape.rows * shape.columns
   require left.size == shape.depth * shape.rows, right.size == shape.depth * shape.columns
 
+  claim shape.are_exact(left, right, sums)
+
   if sums.is_empty() or shape.depth == 0 { return sums.fill(0) }
-  sums.parallel_chunks(bands.height(shape.rows) * shape.columns, (start, edit band) => {
-    multiply_band(shape, left[start / shape.columns..], right, edit band)
+  height = bands.height(shape.rows)
+  size = height * shape.columns
+  prove sums.size <= shape.rows.ceil_div(height) * size
+  parallel.each_index(shape.rows.ceil_div(height), band => {
+    invariant every at in 0..min(band * size, sums.size) {
+      sums[at] == shape.sum(left, right, at / shape.columns, at % shape.columns, shape.depth)
+    }
+
+    proof band_rows(shape.rows, shape.columns, band, height)
+    multiply_band(shape, left, right, band * height, edit sums.chunk_up_to(band, size))
   })
 }
 
-fn multiply_band(shape: Shape, left: [i8], right: [i8], edit band: [i32]) {
+// Works out the sums of a band, which begins at row `top`.
+fn multiply_band(shape: Shape, left: [i8], right: [i8], top: Size, edit band: [i32]) {
+  require 0 < shape.depth <= max_depth, shape.columns > 0, band.size % shape.columns == 0
+
+  claim every at, sum in band {
+    sum == shape.sum(left, right, top + at / shape.columns, at % shape.columns, shape.depth)
+  }
+
   Shape { rows, columns, depth } = shape
 
   // The blocks are about equally deep, since a shallow one would cost more for each step.
   most_quads = depth.ceil_div(4 * depth.ceil_div(block_depth))
+  prove 0 < most_quads <= block_depth / 4
   panel_count = (band.size / columns).ceil_div(lanes)
   var packed = List.filled(3 * most_quads, [u8(0); 4 * lanes])
   var panels = Panels {
@@ -56,59 +78,113 @@ fn multiply_band(shape: Shape, left: [i8], right: [i8], edit band: [i32]) {
     excess: List.filled(panel_count, [0; lanes]),
   }
 
-  for step in 0..depth by 4 * most_quads {
+  var step = 0
+  while step < depth {
+    invariant 0 <= step <= depth and has_sums(shape, left, right, top, band, 0, step, step)
+
     steps = min(4 * most_quads, depth - step)
-    panels.pack(Block { bytes: left[step * rows..], depth: steps, stride: rows })
+    block = Block { bytes: left[step * rows + top..], depth: steps, stride: rows }
+    panels.pack(block)
     var first = 0
     while first < columns {
-      strip = Block { bytes: right[step * columns + first..], depth: steps, stride: columns }
+      invariant first >= 0 and has_sums(shape, left, right, top, band, first, step + steps, step)
+
+      strip = Strip {
+        left: block,
+        right: Block { bytes: right[step * columns + first..], depth: steps, stride: columns },
+        first,
+        is_first_block: step == 0,
+      }
 
       // Two strips of two vectors are faster than one of three and one of one.
-      first += match (columns - first).ceil_div(lanes) {
-        1 => multiply_strip<1>(panels, strip, edit packed, edit band, first, step == 0)
-        2 | 4 => multiply_strip<2>(panels, strip, edit packed, edit band, first, step == 0)
-        else => multiply_strip<3>(panels, strip, edit packed, edit band, first, step == 0)
+      spec before = band
+      width = match (columns - first).ceil_div(lanes) {
+        1 => multiply_strip<1>(strip, panels, edit packed, edit band)
+        2 | 4 => multiply_strip<2>(strip, panels, edit packed, edit band)
+        else => multiply_strip<3>(strip, panels, edit packed, edit band)
       }
+
+      proof strip_adds_block(shape, left, right, top, step, strip, width, before, band)
+      first += width
     }
+
+    step += steps
   }
 }
 
 simd fn Panels.pack(edit self, block: Block) {
+  proved require block.depth <= block_depth
+
+  claim @are_of(block)
+
   span = @excess.size * lanes
   (count, whole) = (block.depth.ceil_div(4), block.whole_quads(span))
   @excess.fill([0; lanes])
   for index in 0..whole {
+    invariant @are_packed(block, index, 0)
+
     source = block.steps(index, 0, span)
     ahead = block.bytes[min(4 * (index + prefetch_quads) * block.stride, block.bytes.size)..]
     for t in 0..4 {
       for offset in [0, span / 2, span - 1] { ahead.prefetch(t * block.stride + offset) }
     }
 
-    for panel, edit excess in @excess {
+    for panel in 0..@excess.size {
+      invariant @are_packed(block, index, panel)
+
       quad = gather(source[panel * lanes..][..3 * block.stride + lanes], block.stride, 0)
-      @quads[panel * count + index] = quad
-      add_products(edit excess, [128; 4 * lanes], quad)
+      proof gathers_quad(
+        block,
+        index,
+        panel * lanes,
+        source[panel * lanes..][..3 * block.stride + lanes],
+        0,
+        quad,
+      )
+      @put(block, count, index, panel, quad)
     }
   }
 
   for index in whole..count {
-    for panel, edit excess in @excess {
-      quad = block.gather_at_edge(index, panel * lanes)
-      @quads[panel * count + index] = quad
-      add_products(edit excess, [128; 4 * lanes], quad)
+    invariant @are_packed(block, index, 0)
+
+    for panel in 0..@excess.size {
+      invariant @are_packed(block, index, panel)
+
+      @put(block, count, index, panel, block.gather_at_edge(index, panel * lanes))
     }
   }
 }
 
-// Adds a block's products to a strip that's n vectors wide, from column `first`. Returns its width.
+inline fn Panels.put(edit self, block: Block, count: Size, index: Size, panel: Size, quad: Quad) {
+  proved require count == block.quads(), index < count <= block_depth / 4
+  proved require @are_packed(block, index, panel), block.has_quad(index, panel * lanes, quad)
+
+  claim @excess.size == old @excess.size and @are_packed(block, index, panel + 1)
+
+  spec before = self
+  @quads[panel * count + index] = quad
+  add_products(edit @excess[panel], [128; 4 * lanes], quad)
+  proof packs_quad(block, index, panel, quad, before, self)
+}
+
+// A block of both operands, from column `first` of the right one.
+data Strip { left: Block, right: Block, first: Size, is_first_block: Bool }
+
+// Adds a block's products to a strip that's n vectors wide. Returns its width.
 fn multiply_strip<n>(
-  left: Panels,
-  right: Block,
+  strip: Strip,
+  panels: Panels,
   edit scratch: [RaisedQuad],
   edit band: [i32],
-  first: Size,
-  is_first_block: Bool,
 ) -> Size {
+  proved require panels.are_of(strip.left), strip.left.depth == strip.right.depth <= block_depth
+  proved require strip.first < strip.right.stride, band.size % strip.right.stride == 0
+
+  claim strip.first + result <= strip.right.stride
+  claim strip.is_added(result, band.size / strip.right.stride, old band, band)
+
+  Strip { left, right, first, is_first_block } = strip
   count = right.depth.ceil_div(4)
   columns = right.stride
   (height, width) = (band.size / columns, min(n * lanes, columns - first))
@@ -117,24 +193,41 @@ fn multiply_strip<n>(
   edit packed = scratch[..n * count]
   whole = right.whole_quads(n * lanes)
   for index in whole..count {
+    invariant right.is_packed(packed, n, whole, index)
+
+    var quads = [[u8(0); 4 * lanes]; n]
     for v in 0..n {
-      packed[n * index + v] = raised(right.gather_at_edge(index, v * lanes))
+      invariant every u in 0..v { right.has_raised(index, u * lanes, quads[u]) }
+
+      quads[v] = raised(right.gather_at_edge(index, v * lanes))
     }
+
+    for v in 0..n { packed[n * index + v] = quads[v] }
   }
 
-  for row in 0..height by tile_rows {
+  for down in 0..height.ceil_div(tile_rows) {
+    invariant right.is_packed(packed, n, if down == 0 { whole } else { 0 }, count)
+    invariant strip.is_added(width, down * tile_rows, old band, band)
+
     // In the first block, a tile with no overhang stores its sums, and any other adds to zeros.
+    row = down * tile_rows
+    spec before = band
     edit out = band[row * columns + first..]
     overwrites = is_first_block
       and width == n * lanes
       and (height - row >= tile_rows or height - row == tile_rows / 2)
+    spec uncleared = out
     if is_first_block and not overwrites {
-      for line in 0..min(tile_rows, height - row) { out[line * columns..][..width].fill(0) }
+      clear_tile(edit out, min(tile_rows, height - row), width, columns)
     }
 
+    spec cleared = out
+
     tile = Tile {
-      left: left.quads.chunk(row / lanes, count),
-      excess: left.excess[row / lanes],
+      left,
+      row,
+      quads: panels.quads.chunk(row / lanes, count),
+      excess: panels.excess[row / lanes],
       lane: row % lanes,
       right,
       to_pack: if row == 0 { whole } else { 0 },
@@ -142,19 +235,25 @@ fn multiply_strip<n>(
       overwrites,
     }
 
+    proof tile_has_panel(panels, tile)
     if height - row > tile_rows / 2 {
       multiply_tile<tile_rows, n>(tile, edit packed, edit out)
     } else {
       multiply_tile<tile_rows / 2, n>(tile, edit packed, edit out)
     }
+
+    proof tile_adds_rows(strip, tile, height, old band, before, cleared, band)
   }
 
   width
 }
 
-// A tile's rows begin at `lane` of a left panel. It packs the first `to_pack` quads of `right`.
+// A tile's rows begin at `row` of the left block, which is `lane` of the panel that has these
+// `quads`. It packs the first `to_pack` quads of `right`.
 data Tile {
-  left: [Quad],
+  left: Block,
+  row: Size,
+  quads: [Quad],
   excess: read Sums,
   lane: Size,
   right: Block,
@@ -165,39 +264,70 @@ data Tile {
 
 // Adds m rows of n vectors to `out`, which goes from the tile's corner to the end of the band.
 simd fn multiply_tile<m, n>(tile: Tile, edit packed: [RaisedQuad], edit out: [i32]) {
-  require packed.size == n * tile.left.size, tile.to_pack <= tile.left.size
+  require packed.size == n * tile.quads.size, tile.to_pack <= tile.quads.size
   require tile.lane <= lanes - m, (n - 1) * lanes < tile.width <= n * lanes
+  proved require tile.has_panel(), 4 * tile.to_pack <= tile.right.depth
+  proved require tile.width <= tile.right.stride, not tile.overwrites or tile.width == n * lanes
+  proved require tile.right.is_packed(packed, n, tile.to_pack, tile.quads.size)
 
-  Tile { left, excess, lane, right, to_pack, width, overwrites } = tile
+  claim tile.right.is_packed(packed, n, 0, tile.quads.size)
+  claim tile.is_added(m, old out, out)
+
+  Tile { excess, lane, right, to_pack, width, overwrites, .. } = tile
   var sums = [[[i32(0); lanes]; n]; m]
   for row in 0..m {
+    invariant every r in 0..row {
+      every v in 0..n { tile.has_sums(0, r, v, sums[r][v]) }
+    }
+
     for v in 0..n {
+      invariant every r in 0..row {
+        every u in 0..n { tile.has_sums(0, r, u, sums[r][u]) }
+      }
+
+      invariant every u in 0..v { tile.has_sums(0, row, u, sums[row][u]) }
+
       for k in 0..lanes { sums[row][v][k] = 0 -% excess[lane + row] }
+      proof starts_sums(tile, row, v, sums[row][v])
     }
   }
 
   // Packing mostly waits for memory, so it costs much less among the products than by itself.
   for index in 0..to_pack {
+    invariant right.is_packed(packed, n, 0, index)
+    invariant right.is_packed(packed, n, to_pack, tile.quads.size)
+    invariant every r in 0..m {
+      every v in 0..n { tile.has_sums(index, r, v, sums[r][v]) }
+    }
+
     source = right.steps(index, 0, n * lanes)
     var quads = [[u8(0); 4 * lanes]; n]
     for v in 0..n {
-      quads[v] = raised(gather(source, right.stride, v * lanes))
-      packed[n * index + v] = quads[v]
+      invariant every u in 0..v { right.has_raised(index, u * lanes, quads[u]) }
+
+      quad = gather(source, right.stride, v * lanes)
+      proof gathers_quad(right, index, v * lanes, source, v * lanes, quad)
+      quads[v] = raised(quad)
     }
 
-    for row in 0..m {
-      for v in 0..n {
-        add_products(edit sums[row][v], quads[v], spread(left[index], lane + row))
-      }
-    }
+    for v in 0..n { packed[n * index + v] = quads[v] }
+    add_step(tile, index, quads, edit sums)
   }
 
-  for index in to_pack..left.size {
-    for row in 0..m {
-      for v in 0..n {
-        add_products(edit sums[row][v], packed[n * index + v], spread(left[index], lane + row))
-      }
+  for index in to_pack..tile.quads.size {
+    invariant every r in 0..m {
+      every v in 0..n { tile.has_sums(index, r, v, sums[r][v]) }
     }
+
+    var quads = [[u8(0); 4 * lanes]; n]
+    for v in 0..n { quads[v] = packed[n * index + v] }
+    add_step(tile, index, quads, edit sums)
+  }
+
+  prove every r in 0..m {
+    every c in 0..n * lanes { sums[r][c / lanes][c % lanes] == tile.sum(r, c) }
+  } by {
+    ends_sums(tile, r, c, sums[r][c / lanes])
   }
 
   if overwrites {
@@ -207,48 +337,156 @@ simd fn multiply_tile<m, n>(tile: Tile, edit packed: [RaisedQuad], edit out: [i3
   }
 }
 
-inline fn store_tile<m, n>(sums: [[Sums; n]; m], edit out: [i32], columns: Size) {
+// Adds four steps of depth to every sum of a tile.
+inline fn add_step<m, n>(
+  tile: Tile,
+  index: Size,
+  quads: [RaisedQuad; n],
+  edit sums: [[Sums; n]; m],
+) {
+  proved require tile.has_panel(), index < tile.quads.size, tile.lane <= lanes - m
+  proved require every v in 0..n { tile.right.has_raised(index, v * lanes, quads[v]) }
+  proved require every r in 0..m {
+    every v in 0..n { tile.has_sums(index, r, v, sums[r][v]) }
+  }
+
+  claim every r in 0..m {
+    every v in 0..n { tile.has_sums(index + 1, r, v, sums[r][v]) }
+  }
+
   for row in 0..m {
-    edit line = out[row * columns..][..n * lanes]
+    invariant every r in 0..m {
+      every u in 0..n {
+        tile.has_sums(if r < row { index + 1 } else { index }, r, u, sums[r][u])
+      }
+    }
+
     for v in 0..n {
-      for k in 0..lanes { line[lanes * v + k] = sums[row][v][k] }
+      invariant every r in 0..m {
+        every u in 0..n {
+          tile.has_sums(
+            if r < row or (r == row and u < v) { index + 1 } else { index },
+            r,
+            u,
+            sums[r][u],
+          )
+        }
+      }
+
+      spec before = sums[row][v]
+      left = spread(tile.quads[index], tile.lane + row)
+      add_products(edit sums[row][v], quads[v], left)
+      proof steps_sums(tile, index, row, v, quads[v], left, before, sums[row][v])
     }
   }
 }
 
-inline fn add_tile<m, n>(take sums: [[Sums; n]; m], width: Size, edit out: [i32], columns: Size) {
-  // Lanes that hang over the last column add 0 to the start of the next row.
-  last_width = i32(width - (n - 1) * lanes)
-  for row in 0..m {
-    for k in 0..lanes {
-      sums[row][n - 1][k] = if i32(k) < last_width { sums[row][n - 1][k] } else { 0 }
-    }
+inline fn clear_tile(edit out: [i32], rows: Size, width: Size, columns: Size) {
+  proved require 0 < width <= columns
+
+  claim is_cleared(rows, width, columns, old out, out)
+
+  for row in 0..rows {
+    invariant is_cleared(row, width, columns, old out, out)
+
+    proof grid.is_row(row, columns)
+    out[row * columns..][..width].fill(0)
   }
+}
+
+inline fn store_tile<m, n>(sums: [[Sums; n]; m], edit out: [i32], columns: Size) {
+  proved require n * lanes <= columns
+
+  claim is_written(sums, m, n * lanes, columns, true, old out, out)
+
+  for row in 0..m {
+    invariant is_written(sums, row, n * lanes, columns, true, old out, out)
+
+    proof grid.is_row(row, columns)
+    store_line(sums[row], edit out[row * columns..][..n * lanes])
+  }
+}
+
+inline fn store_line<n>(sums: [Sums; n], edit line: [i32]) {
+  require line.size == n * lanes
+
+  claim every at, sum in line { sum == sums[at / lanes][at % lanes] }
+
+  for v in 0..n {
+    for k in 0..lanes { line[lanes * v + k] = sums[v][k] }
+  }
+}
+
+inline fn add_tile<m, n>(sums: [[Sums; n]; m], width: Size, edit out: [i32], columns: Size) {
+  require (n - 1) * lanes < width <= n * lanes
+  proved require width <= columns
+
+  claim is_written(sums, m, width, columns, false, old out, out)
 
   if (m - 1) * columns + n * lanes <= out.size {
     for row in 0..m {
-      edit line = out[row * columns..][..n * lanes]
-      for v in 0..n {
-        for k in 0..lanes { line[lanes * v + k] = line[lanes * v + k] +% sums[row][v][k] }
-      }
+      invariant is_written(sums, row, width, columns, false, old out, out)
+
+      proof grid.is_row(row, columns)
+      add_line(sums[row], width, edit out[row * columns..][..n * lanes])
     }
   } else {
     // This copy is indexed by variables, which would keep `sums` out of the registers.
     var lines = [[i32(0); n * lanes]; m]
     for row in 0..m {
-      for v in 0..n {
-        for k in 0..lanes { lines[row][lanes * v + k] = sums[row][v][k] }
+      invariant every r in 0..row {
+        every c in 0..n * lanes { lines[r][c] == sums[r][c / lanes][c % lanes] }
       }
+
+      store_line(sums[row], edit lines[row])
     }
 
-    for row in 0..min(m, out.size.ceil_div(columns)) {
-      for k, edit sum in out[row * columns..][..width] { sum = sum +% lines[row][k] }
+    rows = min(m, out.size.ceil_div(columns))
+    for row in 0..rows {
+      invariant is_written(sums, row, width, columns, false, old out, out)
+
+      proof grid.is_row(row, columns)
+      add_short_line(lines[row][..width], edit out[row * columns..][..width])
+    }
+
+    proof grid.is_row(rows, columns)
+  }
+}
+
+// Lanes that hang over the last column add 0 to the start of the next row.
+inline fn add_line<n>(sums: [Sums; n], width: Size, edit line: [i32]) {
+  require line.size == n * lanes, (n - 1) * lanes < width <= n * lanes
+
+  claim every at, sum in line {
+    sum
+      == if at < width {
+        wrapped(Int((old line)[at]) + sums[at / lanes][at % lanes])
+      } else {
+        Int((old line)[at])
+      }
+  }
+
+  last_width = i32(width - (n - 1) * lanes)
+  for v in 0..n {
+    for k in 0..lanes {
+      sum = if v < n - 1 or i32(k) < last_width { sums[v][k] } else { 0 }
+      line[lanes * v + k] = line[lanes * v + k] +% sum
     }
   }
 }
 
+inline fn add_short_line(sums: [i32], edit line: [i32]) {
+  require line.size == sums.size
+
+  claim every at, sum in line { sum == wrapped(Int((old line)[at]) + sums[at]) }
+
+  for k, edit sum in line { sum = sum +% sums[k] }
+}
+
 // Returns how many quads have all four steps, and `span` bytes to read in each.
 fn Block.whole_quads(self, span: Size) -> Size {
+  claim 4 * result <= @depth
+
   if @bytes.size < span { 0 } else { min(@depth, (@bytes.size - span) / @stride + 1) / 4 }
 }
 
@@ -259,6 +497,8 @@ inline fn Block.steps(self, index: Size, first: Size, span: Size) -> [i8] {
 
 // Past the last row or column this reads on into the next step. Those lanes' sums aren't kept.
 inline fn gather(steps: [i8], stride: Size, first: Size) -> Quad {
+  claim is_gathered(steps, stride, first, result)
+
   var lines = [i8(0); 4 * lanes], quad = [i8(0); 4 * lanes]
   for t in 0..4 {
     for k in 0..lanes { lines[lanes * t + k] = steps[first + t * stride + k] }
@@ -270,9 +510,24 @@ inline fn gather(steps: [i8], stride: Size, first: Size) -> Quad {
 
 // The same, with zeros past the block's depth and the operand's end.
 fn Block.gather_at_edge(self, index: Size, first: Size) -> Quad {
+  claim @has_quad(index, first, result)
+
   var quad = [i8(0); 4 * lanes]
   for t in 0..min(4, @depth - 4 * index) {
+    invariant every at in 0..4 * lanes {
+      quad[at] == if at % 4 < t { @byte(4 * index + at % 4, first + at / 4) } else { 0 }
+    }
+
     for k, byte in @bytes[(4 * index + t) * @stride + first..].first_items(lanes) {
+      invariant every at in 0..4 * lanes {
+        quad[at]
+          == if at % 4 < t or (at % 4 == t and at / 4 < k) {
+            @byte(4 * index + at % 4, first + at / 4)
+          } else {
+            0
+          }
+      }
+
       quad[4 * k + t] = byte
     }
   }
@@ -282,6 +537,8 @@ fn Block.gather_at_edge(self, index: Size, first: Size) -> Quad {
 
 // Adds 128 to each byte.
 inline fn raised(quad: Quad) -> RaisedQuad {
+  claim every at in 0..4 * lanes { result[at] == Int(quad[at]) + 128 }
+
   var out = [u8(0); 4 * lanes]
   for k in 0..4 * lanes { out[k] = u8.wrap(quad[k]) ^ 128 }
   out
@@ -289,14 +546,19 @@ inline fn raised(quad: Quad) -> RaisedQuad {
 
 // Copies one lane's four bytes to every lane.
 inline fn spread(quad: Quad, lane: Size) -> Quad {
+  claim every at in 0..4 * lanes { quad.get(4 * lane + at % 4) == result[at] }
+
   var out = [i8(0); 4 * lanes]
   for k in 0..4 * lanes { out[k] = quad[4 * lane + k % 4] }
   out
 }
 
-// This is one instruction, which a guard would break up. No sum in this file really wraps: one
-// block's are under 2^25 even with the excess, and the port's limit keeps their total within 2^30.
+// This is one instruction, which a guard would break up. No sum in this file really wraps, as
+// `multiply` claims. One block's are under 2^25 even with the excess, and the port's limit keeps
+// their total within 2^30.
 inline fn add_products(edit sums: Sums, a: RaisedQuad, b: Quad) {
+  claim are_products_added(a, b, old sums, sums)
+
   for k in 0..lanes {
     sums[k] = sums[k] +% (
       i32(a[4 * k]) * i32(b[4 * k]) + i32(a[4 * k + 1]) * i32(b[4 * k + 1])

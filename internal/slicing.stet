@@ -16,6 +16,7 @@ import parallel
 import ../ozaki { Matrix, Side, SliceCount }
 import ./bands
 import ./digits { Rounding, byte_of, digit, half, half_and_offsets, has_digits, in_units, word_of }
+import ./grid
 import ./scales { Scales }
 
 // The first digit is at most 64 in size. One more bit could make it 128, which isn't a signed byte.
@@ -366,7 +367,7 @@ simd fn copy_columns(matrix: Matrix, first: Size, edit out: [F64]) {
           if is_copied(matrix, first, before, i, j) { is_copied(matrix, first, out, i, j) }
         }
       } by {
-        differ(rows, j, i, column, row)
+        grid.differ(rows, j, i, column, row)
       }
     }
   }

@@ -9,6 +9,7 @@ part proofs/totals
 import parallel
 import ./bands
 import ./doubles { pow2_step }
+import ./grid
 import ./rounding { enough_bits, is_nearest, stands_for, to_double }
 
 // The device's latest sums for two levels. Those in `high` weigh 256 times as much.
@@ -145,7 +146,7 @@ pub fn Totals.carry(edit self, pair: Pair) {
       total_at(entries, finished, size, at) == before.total(at) + pair.worth(at) * pow2(16 * pairs)
     }
 
-    proof is_band(band, size)
+    proof grid.is_row(band, size)
     carry_band(
       pair.low.chunk_up_to(band, size),
       pair.high.chunk_up_to(band, size),
@@ -205,7 +206,7 @@ pub fn Totals.round(
       )
     }
 
-    proof is_band(band, size)
+    proof grid.is_row(band, size)
     proof band_exponents(row_exponents, column_exponents, band * height, height)
     finite[band] = round_band(
       finished[band].take(),

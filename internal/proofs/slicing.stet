@@ -100,14 +100,6 @@ spec fn is_stored(
     }
 }
 
-proof fn differ(width: Int, step: Int, line: Int, other_step: Int, other_line: Int) {
-  require 0 <= line < width, 0 <= other_line < width
-  claim (step * width + line == other_step * width + other_line)
-    == (step == other_step and line == other_line)
-
-  cases step < other_step, step > other_step
-}
-
 proof fn copies_square(
   matrix: Matrix,
   first: Int,

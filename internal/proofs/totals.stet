@@ -59,14 +59,6 @@ proof fn is_in_band(at: Int, size: Int, count: Int) {
   claim size > 0 and 0 <= at / size < count
 }
 
-proof fn is_band(band: Int, size: Int) {
-  require band >= 0, size > 0
-  claim every at in 0..band * size { at / size < band }
-  claim every at in band * size..band * size + size {
-    at / size == band and at % size == at - band * size
-  }
-}
-
 proof fn band_exponents(rows: [i32], columns: [i32], first: Int, height: Int) {
   require first >= 0, height >= 0
 
