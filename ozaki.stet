@@ -7,13 +7,15 @@
 
 pub module
 
-part matrix, accelerator
+part matrix, accelerator, bound, proofs/product
 
-import ./internal/doubles { exactly }
+import ./internal/doubles { exactly, pow2_step }
+import ./internal/levels { Factor, kept, level_sum, pair_sum }
+import ./internal/rounding { is_nearest }
 import ./internal/scales
 import ./internal/setup { Setup }
-import ./internal/slicing { first_slice_bits }
-import ./internal/totals { Pair, Totals }
+import ./internal/slicing { Slices, first_slice_bits }
+import ./internal/totals { Pair, Totals, exponent_at }
 
 // Each slice adds eight bits of accuracy.
 pub type SliceCount = Int where it >= 1
@@ -87,7 +89,8 @@ pub fn multiply(left: Matrix, right: Matrix, slices: SliceCount = 8) -> Product 
     left.is_finite() and right.is_first_not_finite(row, column)
   }
 
-  // The scales that an answer reports are the input's.
+  // `error_bound` is given the input's own scales, depth and slice count.
+  claim if succeeds { result.depth == left.columns and result.slices == slices }
   claim if succeeds {
     left.has_scales(:left, result.row_exponents)
       and right.has_scales(:right, result.column_exponents)
@@ -98,6 +101,20 @@ pub fn multiply(left: Matrix, right: Matrix, slices: SliceCount = 8) -> Product 
   }
 
   claim if succeeds { result.matrix.is_finite() }
+
+  // If the device's sums are right, each entry is within the bound that's stated above
+  // `error_bound`, and a product is only refused as too large for an entry that may be.
+  claim if succeeds and is_device_exact() {
+    every row in 0..left.rows {
+      every column in 0..right.columns {
+        is_within_bound(result.matrix.at(row, column), left, right, slices, row, column)
+      }
+    }
+  }
+
+  claim if fails :too_large(row, column) and is_device_exact() {
+    is_first_too_large(left, right, slices, row, column)
+  }
 
   // No sum is long enough to overflow, whatever its bytes are.
   claim before Accelerator.multiply(shape, _, _, _) { shape.depth * 128 * 128 < 1 << 31 }
@@ -115,21 +132,26 @@ pub fn multiply(left: Matrix, right: Matrix, slices: SliceCount = 8) -> Product 
   columns = scales.of_columns(right) else fail not_finite(right, :right)
 
   var lists = Setup.new(left, rows, right, columns, slices)
+  spec left_side = Sliced { matrix: left, scales: rows, slices: lists.left }
+  spec right_side = Sliced { matrix: right, scales: columns, slices: lists.right }
   var pair = take lists.pair, totals = Totals.new(take lists.entries, left.rows, right.columns)
-  multiply_slices(
-    lists.left,
-    lists.right,
-    Shape { rows: left.rows, columns: right.columns, depth: left.columns },
-    slices,
-    edit pair,
-    edit totals,
-  )
+  shape = Shape { rows: left.rows, columns: right.columns, depth: left.columns }
+  multiply_slices(lists.left, lists.right, shape, slices, edit pair, edit totals)
 
   // The last pair's low sums are those of level 1, whose weight is 2^-8.
-  (entries, are_finite) =
-    totals.round(pair, rows.lowered_by(first_slice_bits + 8), columns.lowered_by(first_slice_bits))
+  spec sums = totals
+  row_exponents = rows.lowered_by(first_slice_bits + 8)
+  column_exponents = columns.lowered_by(first_slice_bits)
+  (entries, are_finite) = totals.round(pair, row_exponents, column_exponents)
   matrix = Matrix { rows: left.rows, columns: right.columns, entries }
+  proof if is_device_exact() {
+    entries_are_within_bound(
+      matrix, left_side, right_side, shape, slices, sums, pair, row_exponents, column_exponents,
+    )
+  }
+
   if not are_finite and matrix.find_not_finite() is some((row, column)) {
+    proof if is_device_exact() { finds_too_large(matrix, left, right, slices, row, column) }
     fail :too_large(row, column)
   }
 
@@ -163,56 +185,129 @@ spec fn depth_so_far() -> Int {
 // which is one call unless it's longer than the device allows. The last two levels' sums are left
 // in `pair`, and the rest are added to `totals`.
 fn multiply_slices(
-  left: slicing.Slices,
-  right: slicing.Slices,
+  left: Slices,
+  right: Slices,
   shape: Shape,
   slices: SliceCount,
   edit pair: Pair,
   edit totals: Totals,
 ) {
+  spec size = shape.rows * shape.columns
+  proved require pair.is_zeros(size), totals.size() == size, totals.pairs() == 0
+  proved require every at in 0..size { totals.total(at) == 0 }
+  proved require left.count == 0 or shape.depth > 0
+
   claim 2 * depth_so_far() <= slices * (slices + 1) * shape.depth
   claim if slices * shape.depth <= max_depth { Accelerator.multiply.calls.size <= slices }
+  claim if is_device_exact() { are_totaled(left, right, shape, slices, totals, pair) }
 
   Shape { rows, columns, depth } = shape
-  if left.count == 0 or right.count == 0 { return }
+  if left.count == 0 or right.count == 0 {
+    proof levels_are_all(left, right, shape, slices, 0, 0)
+    return
+  }
 
-  levels = min(slices, left.count + right.count - 1)
-  for level in reverse 0..levels {
-    invariant 2 * depth_so_far() <= (levels * (levels + 1) - level * (level + 1)) * depth
-    invariant if slices * depth <= max_depth { Accelerator.multiply.calls.size <= levels - level }
+  count = min(slices, left.count + right.count - 1)
+  spec pairs = (count - 1) / 2
+  spec lowest = 2 * pairs + 1
+  for level in reverse 0..count {
+    invariant 2 * depth_so_far() <= (count * (count + 1) - level * (level + 1)) * depth
+    invariant if slices * depth <= max_depth { Accelerator.multiply.calls.size <= count - level }
+    invariant totals.size() == size and pair.low.size == size and pair.high.size == size
+    invariant size == 0 or totals.pairs() == pairs - (max(level, 1) - 1) / 2
+    invariant if is_device_exact() {
+      every at in 0..size {
+        totals.total(at) + pending(pair, level, at) * pow2(16 * totals.pairs())
+          == weighed(left, right, shape, at, count, lowest)
+            - weighed(left, right, shape, at, level, lowest)
+      }
+    }
 
     first = max(0, level - (right.count - 1))
     last = min(level, left.count - 1)
     left_bytes = left.bytes[first * depth * rows..]
     right_bytes = right.bytes[(right.count - 1 - (level - first)) * depth * columns..]
     length = (last - first + 1) * depth
-    spec depth_before = depth_so_far()
-    spec calls_before = Accelerator.multiply.calls.size
     is_high = level % 2 == 0
-    edit sums = if is_high { pair.high } else { pair.low }
-    var start = 0
-    while start < length {
-      invariant 0 <= start <= length and depth_so_far() == depth_before + start
-      invariant if length <= max_depth {
-        (start == 0 or start == length)
-          and Accelerator.multiply.calls.size == calls_before + min(start, 1)
-      }
-
-      end = min(start + max_depth, length)
-      Accelerator.multiply(
-        Shape { rows, columns, depth: end - start },
-        left_bytes[start * rows..end * rows],
-        right_bytes[start * columns..end * columns],
-        edit sums,
-      )
-
-      if end < length {
-        totals.add(sums, if is_high { 256 } else { 1 })
-      }
-
-      start = end
+    spec weight = if is_high { 256 } else { 1 }
+    proof pow2_step(16 * (pairs - level / 2), 8)
+    prove every at in 0..size {
+      weighed(left, right, shape, at, level + 1, lowest)
+        == weighed(left, right, shape, at, level, lowest)
+          + weight * shape.sum_at(left_bytes, right_bytes, at, length) * pow2(16 * totals.pairs())
+    } by {
+      level_is_summed(left, right, shape, at, level, lowest)
     }
 
-    if is_high and level > 0 { totals.carry(pair) }
+    if is_high {
+      sum_level(shape, left_bytes, right_bytes, length, 256, edit pair.high, edit totals)
+      if level > 0 { totals.carry(pair) }
+    } else {
+      sum_level(shape, left_bytes, right_bytes, length, 1, edit pair.low, edit totals)
+    }
+  }
+
+  proof levels_are_all(left, right, shape, slices, count, pairs)
+}
+
+// Has the device work out sums of `length` terms. If they're broken up, the last stretch is left in
+// `sums`, and the others are added to the totals at `weight` times their current weight.
+fn sum_level(
+  shape: Shape,
+  left: [i8],
+  right: [i8],
+  length: Size,
+  weight: Int,
+  edit sums: [i32],
+  edit totals: Totals,
+) {
+  spec before = old totals
+  spec unit = pow2(16 * before.pairs())
+  proved require length > 0, sums.size == shape.rows * shape.columns
+
+  claim depth_so_far() == length
+  claim if length <= max_depth { Accelerator.multiply.calls.size <= 1 }
+  claim totals.size() == before.size() and totals.pairs() == before.pairs()
+  claim if is_device_exact() {
+    every at, sum in sums {
+      totals.total(at) + weight * sum * unit
+        == before.total(at) + weight * shape.sum_at(left, right, at, length) * unit
+    }
+  }
+
+  Shape { rows, columns, .. } = shape
+  var start = 0
+  while start < length {
+    invariant 0 <= start <= length and depth_so_far() == start
+    invariant if length <= max_depth {
+      (start == 0 or start == length) and Accelerator.multiply.calls.size == min(start, 1)
+    }
+
+    invariant totals.size() == before.size() and totals.pairs() == before.pairs()
+    invariant if is_device_exact() {
+      every at, sum in sums {
+        totals.total(at) + (if start < length { 0 } else { weight * sum * unit })
+          == before.total(at) + weight * shape.sum_at(left, right, at, start) * unit
+      }
+    }
+
+    end = min(start + max_depth, length)
+    stretch = Shape { rows, columns, depth: end - start }
+    Accelerator.multiply(
+      stretch,
+      left[start * rows..end * rows],
+      right[start * columns..end * columns],
+      edit sums,
+    )
+    prove if is_device_exact() {
+      every at, sum in sums {
+        shape.sum_at(left, right, at, end) == shape.sum_at(left, right, at, start) + sum
+      }
+    } by {
+      stretch_is_summed(shape, stretch, left, right, sums, start)
+    }
+
+    if end < length { totals.add(sums, weight) }
+    start = end
   }
 }

@@ -13,6 +13,7 @@ pub const no_bit = 1024
 
 // Returns the bits of a double's size.
 pub inline fn size_bits(x: F64) -> Int {
+  claim result == x.bits() % (1 << 63)
   claim x.is_finite() == (result < infinity_bits)
 
   Int(x.bits() & ~(u64(1) << 63))
@@ -43,6 +44,17 @@ pub spec fn exactly(x: F64) -> Int {
 pub spec fn worth(bits: Int) -> Int {
   doublings = max(bits / (1 << 52) - 1, 0)
   (bits - doublings * (1 << 52)) * pow2(doublings)
+}
+
+// A few values that show that `exactly` reads the bits as IEEE 754 does.
+pub proof fn reads_bits() {
+  claim exactly(0.0) == 0 and exactly(-0.0) == 0 and exactly(5e-324) == 1
+  claim exactly(F64.smallest_normal()) == 1 << 52
+  claim exactly(1.0) == pow2(1074) and exactly(-0.75) == -3 * pow2(1072)
+  claim exactly(F64.max_value()) == ((1 << 53) - 1) * pow2(971 + 1074)
+
+  pow2_step(1022, 52)
+  pow2_step(1021, 51)
 }
 
 // `exponent_above` is what it says.

@@ -2,7 +2,7 @@
 
 part proofs/rounding
 
-import ./doubles { infinity_bits, least_exponent, size_bits, worth }
+import ./doubles { exactly, infinity_bits, least_exponent, size_bits, worth }
 
 // A number this large has a double's 53 bits, one more to round by, and one to spare.
 pub const enough_bits = 1 << 55

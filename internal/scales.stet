@@ -15,6 +15,7 @@ pub data Scales { exponents: List<Int?>, span: Size? }
 // Says that these are the scales of a left matrix's rows, or of a right matrix's columns.
 pub spec fn Scales.describe(self, matrix: Matrix, side: Side) -> Bool {
   matrix.has_scales(side, @exponents)
+    and (@span is none or any exponent in @exponents { exponent is not none })
     and every line, exponent in @exponents { is_spanned(matrix, side, line, exponent, @span) }
 }
 

@@ -205,3 +205,67 @@ proof fn stays_over(size: Int, unit: Int, low: Int, high: Int) {
   doubles.worth_grows(low + 1, high + 1)
   prove (worth(low) + worth(low + 1)) * unit <= (worth(high) + worth(high + 1)) * unit
 }
+
+pub proof fn zero_stays(x: F64, d: Int, exponent: Int) {
+  require d > 0, is_nearest(x, 0, d, exponent)
+  claim x.is_finite() and exactly(x) == 0
+
+  unfold is_nearest(x, 0, d, exponent)
+  bits = size_bits(x)
+  if bits > 0 {
+    doubles.worth_grows(0, bits - 1)
+    doubles.worth_grows(1, bits)
+    prove (worth(bits - 1) + worth(bits)) * (d * pow2(-exponent - 1074)) > 0
+  }
+}
+
+// Neighboring doubles differ by at most a 2^52th, or by the smallest double.
+proof fn are_close(bits: Int) {
+  require bits >= 0
+  claim 0 < worth(bits + 1) - worth(bits)
+  claim (worth(bits + 1) - worth(bits)) * (1 << 52) <= max(worth(bits), 1 << 52)
+
+  doublings = max(bits / (1 << 52) - 1, 0)
+  kept = bits - doublings * (1 << 52)
+  neighbors(doublings, kept)
+  neighbors(doublings, kept + 1)
+}
+
+// The nearest double is off by at most a 2^53th of itself, or by the smallest double. Here
+// size / unit is the same number as n / d * 2^exponent, in units of that smallest one.
+pub proof fn is_close(x: F64, n: Int, d: Int, exponent: Int, size: Int, unit: Int) {
+  require d > 0, unit > 0, is_nearest(x, n, d, exponent)
+  require n * pow2(exponent + 1074) * unit == size * (d * pow2(-exponent - 1074))
+  claim if x.is_finite() {
+    (exactly(x) * unit - size).abs() * (1 << 53) <= (exactly(x).abs() + (1 << 53)) * unit
+  } else {
+    size.abs() > exactly(F64.max_value()) * unit
+  }
+
+  unfold is_nearest(x, n, d, exponent)
+  bits = size_bits(x)
+  (top, bottom) = (n.abs() * pow2(exponent + 1074), d * pow2(-exponent - 1074))
+  prove bottom > 0 and pow2(exponent + 1074) * unit > 0
+  prove (n < 0) == (size < 0) and 2 * top * unit == 2 * size.abs() * bottom
+  compares_by_ratio(worth(bits - 1) + worth(bits), 2 * top, bottom, 2 * size.abs(), unit)
+  compares_by_ratio(worth(bits) + worth(bits + 1), 2 * top, bottom, 2 * size.abs(), unit)
+  doubles.worth_grows(0, bits)
+  are_close(bits)
+  if bits > 0 {
+    are_close(bits - 1)
+    prove 2 * size.abs() >= (worth(bits - 1) + worth(bits)) * unit
+  }
+
+  if bits == infinity_bits {
+    prove size_bits(F64.max_value()) == bits - 1 and exactly(F64.max_value()) == worth(bits - 1)
+    prove worth(bits) * unit > worth(bits - 1) * unit
+    return
+  }
+
+  limit = worth(bits) + (1 << 53)
+  prove 2 * size.abs() <= (worth(bits) + worth(bits + 1)) * unit
+  prove (worth(bits + 1) - worth(bits)) * (1 << 52) * unit <= limit * unit
+  prove bits == 0 or (worth(bits) - worth(bits - 1)) * (1 << 52) * unit <= limit * unit
+  prove (worth(bits) * unit - size.abs()).abs() * (1 << 53) <= limit * unit
+  prove (exactly(x) * unit - size).abs() == (worth(bits) * unit - size.abs()).abs()
+}

@@ -44,17 +44,19 @@ spec fn are_bands_measured(
 }
 
 spec fn summarizes(scales: Scales, largest: [Int], lowest: [Int]) -> Bool {
-  scales.exponents.size == largest.size and every line, bits in largest {
-    if scales.exponents[line] is some(top) {
-      bits > 0
-        and bits < infinity_bits
-        and top == exponent_above(bits)
-        and scales.span is some(span)
-        and span >= top - (lowest.get(line) else 0)
-    } else {
-      bits == 0
+  scales.exponents.size == largest.size
+    and (scales.span is none or any exponent in scales.exponents { exponent is not none })
+    and every line, bits in largest {
+      if scales.exponents[line] is some(top) {
+        bits > 0
+          and bits < infinity_bits
+          and top == exponent_above(bits)
+          and scales.span is some(span)
+          and span >= top - (lowest.get(line) else 0)
+      } else {
+        bits == 0
+      }
     }
-  }
 }
 
 proof fn summary_describes(matrix: Matrix, side: Side, largest: [Int], lowest: [Int]) {

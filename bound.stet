@@ -1,0 +1,106 @@
+// What `multiply` claims of an answer's entries. This is all for proofs, and its arithmetic is
+// exact. A double is a whole number of units of 2^-1074, so a product of two is one of 2^-2148.
+
+part of ozaki
+
+// Says that every call of the device so far gave the right sums. The simulator's always do.
+spec fn is_device_exact() -> Bool {
+  every Accelerator.multiply(shape, left, right, sums) returned _ {
+    shape.are_exact(left, right, sums)
+  }
+}
+
+// An entry of the exact product, from its first `terms` terms.
+spec fn exact_entry(left: Matrix, right: Matrix, row: Int, column: Int, terms: Int) -> Int {
+  decreases max(terms, 0)
+
+  if terms <= 0 { return 0 }
+  exact_entry(left, right, row, column, terms - 1)
+    + exactly(left.term(:left, row, terms - 1)) * exactly(right.term(:right, column, terms - 1))
+}
+
+// The largest size among a line's first entries.
+spec fn Matrix.largest(self, side: Side, line: Int, count: Int) -> Int {
+  decreases max(count, 0)
+  claim result >= 0 and every step in 0..count { exactly(@term(side, line, step)).abs() <= result }
+  claim result == 0 or any step in 0..count { exactly(@term(side, line, step)).abs() == result }
+
+  if count <= 0 { return 0 }
+  max(@largest(side, line, count - 1), exactly(@term(side, line, count - 1)).abs())
+}
+
+// The least power of two that's above n.
+spec fn power_above(n: Int) -> Int {
+  decreases max(n, 0)
+
+  if n <= 0 { 1 } else { 2 * power_above(n / 2) }
+}
+
+// A line's scale, or 0 for a line of zeros.
+spec fn Matrix.scale(self, side: Side, line: Int) -> Int {
+  largest = @largest(side, line, @depth(side))
+  if largest == 0 { 0 } else { power_above(largest) }
+}
+
+// Says that `entry` is within the stated bound of the exact product's. If it's infinite, that says
+// instead that the exact one is too large for a double, or is within the bound's first part of
+// that.
+spec fn is_within_bound(
+  entry: F64,
+  left: Matrix,
+  right: Matrix,
+  slices: Int,
+  row: Int,
+  column: Int,
+) -> Bool {
+  opaque
+  exact = exact_entry(left, right, row, column, left.columns)
+  scales = left.scale(:left, row) * right.scale(:right, column)
+  if scales == 0 { return exact == 0 and exactly(entry) == 0 }
+
+  // This is 5 s k R C. It isn't divided by 256^s, so all the rest is multiplied by that.
+  truncation = 5 * slices * left.columns * scales
+  if not entry.is_finite() {
+    return exact.abs() * pow2(8 * slices) + truncation
+      > exactly(F64.max_value()) * pow2(1074) * pow2(8 * slices)
+  }
+
+  error = (exactly(entry) * pow2(1074) - exact).abs()
+  rounding = exactly(entry).abs() * pow2(1074 - 53) + pow2(1074)
+  error * pow2(8 * slices) <= truncation + rounding * pow2(8 * slices)
+}
+
+// Says that the product has an entry here that may be too large, and none before it that must be.
+spec fn is_first_too_large(
+  left: Matrix,
+  right: Matrix,
+  slices: Int,
+  row: Int,
+  column: Int,
+) -> Bool {
+  0 <= row < left.rows
+    and 0 <= column < right.columns
+    and is_within_bound(F64.infinity(), left, right, slices, row, column)
+    and every i in 0..row + 1 {
+      every j in 0..if i < row { right.columns } else { column } {
+        any entry: F64 {
+          entry.is_finite() and is_within_bound(entry, left, right, slices, i, j)
+        }
+      }
+    }
+}
+
+// With the simulator as the device, the claims on an answer's entries have no condition.
+fn multiply_simulated(left: Matrix, right: Matrix, slices: SliceCount) -> Product fails Refusal {
+  claim if succeeds {
+    every row in 0..left.rows {
+      every column in 0..right.columns {
+        is_within_bound(result.matrix.at(row, column), left, right, slices, row, column)
+      }
+    }
+  }
+
+  claim if fails :too_large(row, column) { is_first_too_large(left, right, slices, row, column) }
+
+  with Accelerator = Simulator.new() { multiply(left, right, slices) }
+}
