@@ -39,7 +39,7 @@ pub inline fn word_of(x: F64, unit: i32, rounding: Rounding) -> u64 {
 
   (significand, exponent) = take_apart(x)
   shift = exponent - unit
-  n = shift_rounded(significand, max(-shift, 0), rounding)
+  n = shift_rounded(significand, max(min(unit - exponent, 62), 0), rounding)
   low_bits = if shift < 64 { n <<% max(shift, 0) } else { 0 }
   word = signed_digits(low_bits)
   proof {
@@ -69,9 +69,10 @@ inline fn take_apart(x: F64) -> (Int, Int) {
   claim if x.bits() >= 1 << 63 { result.0 <= 0 } else { result.0 >= 0 }
 
   bits = x.bits()
-  field = Int((bits >> 52) & 0x7ff)
-  size = Int(bits & ((1 << 52) - 1)) | if field == 0 { 0 } else { 1 << 52 }
-  (if Int.wrap(bits) < 0 { -size } else { size }, max(field, 1) - 1075)
+  size = Int(bits & ~(u64(1) << 63))
+  doublings = max(size - (1 << 52), 0) & (0x7ff << 52)
+  significand = size - doublings
+  (if Int.wrap(bits) < 0 { -significand } else { significand }, (doublings >> 52) - 1074)
 }
 
 // Returns significand / 2^shift, plus `rounding`, without its fraction.

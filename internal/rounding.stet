@@ -34,7 +34,7 @@ pub spec fn stands_for(top: Int, n: Int, d: Int) -> Bool {
   n == top * d or (top % 2 != 0 and top.abs() >= 1 << 54 and (top - 1) * d < n < (top + 1) * d)
 }
 
-// Returns the double that's nearest to n * 2^exponent. It has no branches, so it suits vectors.
+// Returns the double that's nearest to n * 2^exponent.
 pub inline fn to_double(n: Int, exponent: Int) -> F64 {
   require -(1 << 62) <= exponent <= 1 << 62
   proved require n > Int.min_value()
@@ -47,6 +47,27 @@ pub inline fn to_double(n: Int, exponent: Int) -> F64 {
   kept = round_off(size <<% (63 - width), (10 - doublings).clamp(10, 64))
   assemble(n < 0, if n == 0 { 0 } else { doublings.clamp(0, 2046) }, kept)
 }
+
+// The same in fewer steps, for an answer that can't be subnormal or too large. This suits vectors.
+pub inline fn to_normal_double(n: Int, exponent: Int) -> F64 {
+  proved require n > Int.min_value(), is_normal(exponent)
+
+  claim identical(result, to_double(n, exponent)) and result.is_finite()
+
+  size = u64.wrap(max(n, 0 -% n))
+  width = size.bit_width()
+  doublings = exponent + width - 53 - least_exponent
+  raised = size <<% ((63 - width) & 63)
+  kept = (raised +% 511 +% ((raised >> 10) & 1)) >> 10
+  bits = if n == 0 { 0 } else { (u64.wrap(doublings) <<% 52) +% kept }
+  prove width <= 63 and raised < 1 << 63 and raised == size <<% (63 - width)
+  prove kept == round_off(raised, 10) by bits
+  proof if n != 0 { assembles_normal(n, doublings, kept) }
+  F64.from_bits(bits | (u64.wrap(n) & (1 << 63)))
+}
+
+// Says that 2^exponent times any Int but 0 is a normal double's size.
+pub inline fn is_normal(exponent: Int) -> Bool { -1022 <= exponent <= 1023 - 63 }
 
 // Returns n / 2^places to the nearest whole number. A tie goes to the even one.
 inline fn round_off(n: u64, places: Int) -> u64 {

@@ -10,7 +10,7 @@ import parallel
 import ./bands
 import ./doubles { pow2_step }
 import ./grid
-import ./rounding { enough_bits, is_nearest, stands_for, to_double }
+import ./rounding { enough_bits, is_nearest, is_normal, stands_for, to_double, to_normal_double }
 
 // The device's latest sums for two levels. Those in `high` weigh 256 times as much.
 pub data Pair { low: List<i32> = [], high: List<i32> = [] }
@@ -470,7 +470,7 @@ inline fn Line.round(self, edit entries: [F64]) -> Bool {
   is_finite
 }
 
-// Rounds the entries from column `at` on, unless one of them is hard or too large.
+// Rounds the entries from column `at` on, unless one of them is hard.
 inline fn Line.round_lanes(self, at: Size, edit entries: [F64]) -> Bool {
   require entries.size == lanes
   proved require every column in at..at + lanes { @has_places(column) }
@@ -492,32 +492,22 @@ inline fn Line.round_lanes(self, at: Size, edit entries: [F64]) -> Bool {
   }
 
   for k in 0..lanes {
-    invariant every j in 0..k {
-      identical(rounded[j], round_quickly(wholes[j], places[j], exponents[j]))
-    }
-
-    rounded[k] = round_quickly(wholes[k], places[k], exponents[k])
-  }
-
-  for k in 0..lanes {
     invariant if doubts == 0 {
-      every j in 0..k {
-        can_round_quickly(wholes[j], places[j]) and rounded[j].is_finite()
-      }
+      every j in 0..k { can_round_quickly(wholes[j], places[j], exponents[j]) }
     }
 
-    doubts |= if can_round_quickly(wholes[k], places[k]) and rounded[k].is_finite() {
-      0
-    } else {
-      1 << k
-    }
+    doubts |= if can_round_quickly(wholes[k], places[k], exponents[k]) { 0 } else { 1 << k }
   }
 
   if doubts != 0 { return false }
-  prove every k in 0..lanes {
-    is_total(rounded[k], wholes[k], @finished, @start + at + k, exponents[k])
-  } by {
-    rounds_quickly(wholes[k], places[k], exponents[k], @finished, @start + at + k)
+  for k in 0..lanes {
+    invariant every j in 0..k {
+      rounded[j].is_finite()
+        and is_total(rounded[j], wholes[j], @finished, @start + at + j, exponents[j])
+    }
+
+    rounded[k] = round_quickly(wholes[k], places[k], exponents[k])
+    proof rounds_quickly(wholes[k], places[k], exponents[k], @finished, @start + at + k)
   }
 
   for k in 0..lanes { entries[k] = rounded[k] }
@@ -531,7 +521,7 @@ inline fn Line.round_one(self, column: Size, entry: F64) -> F64 {
 
   whole = with_pair(entry, @low[column], @high[column])
   (places, exponent) = (@places(column), @exponent(column))
-  if not can_round_quickly(whole, places) {
+  if not can_round_quickly(whole, places, exponent) {
     return nearest(whole, @finished, @start + column, exponent)
   }
 
@@ -554,16 +544,23 @@ inline fn top_places(first: u16, second: u16, third: u16, rest: u16) -> Int {
   (Int(first) << 33) | (Int(second) << 17) | (Int(third) << 1) | Int(min(rest, 1))
 }
 
-// A last place that stands for others has to be well below the bit that's rounded by.
-inline fn can_round_quickly(whole: Whole, places: Int) -> Bool { whole.abs() >= (places & 1) << 8 }
+// The answer can't be subnormal or too large, and a last place that stands for others has to be
+// well below the bit that's rounded by.
+inline fn can_round_quickly(whole: Whole, places: Int, exponent: Exponent) -> Bool {
+  is_normal(exponent) and is_normal(exponent - quick_places) and whole.abs() >= (places & 1) << 8
+}
 
 // Returns the double that's nearest to (whole + places / 2^49) * 2^exponent.
 inline fn round_quickly(whole: Whole, places: Int, exponent: Exponent) -> F64 {
-  proved require 0 <= places < 1 << quick_places
+  proved require 0 <= places < 1 << quick_places, can_round_quickly(whole, places, exponent)
+
+  spec room = room_for_places(whole)
+  claim result.is_finite()
+  claim identical(result, to_double(with_places(whole, places, room), exponent - room))
 
   proof appends_places(whole, places)
   shift = room_for_places(whole)
-  to_double(with_places(whole, places, shift), exponent - shift)
+  to_normal_double(with_places(whole, places, shift), exponent - shift)
 }
 
 inline fn room_for_places(whole: Whole) -> Int {

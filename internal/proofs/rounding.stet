@@ -43,6 +43,14 @@ spec fn is_between(bits: Int, size: Int, unit: Int) -> Bool {
   (bits == 0 or rounds_over(size, unit, bits - 1)) and not rounds_over(size, unit, bits)
 }
 
+proof fn assembles_normal(n: Int, doublings: Int, kept: u64) {
+  require Int.min_value() < n <= Int.max_value(), 0 <= doublings <= 2044, 0 < kept <= 1 << 53
+
+  spec bits = (u64.wrap(doublings) <<% 52) +% kept
+  claim identical(assemble(n < 0, doublings, kept), F64.from_bits(bits | (u64.wrap(n) & (1 << 63))))
+  claim assemble(n < 0, doublings, kept).is_finite()
+}
+
 proof fn keeps_sign(top: Int, n: Int, scale: Int, d: Int) {
   require scale > 0, d > 0, stands_for(top, n * scale, d)
   claim (top < 0) == (n < 0) and (top == 0) == (n == 0)

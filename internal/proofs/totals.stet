@@ -215,7 +215,7 @@ proof fn rounds_quickly(
   at: Int,
 ) {
   require are_top_places(places, finished, at)
-  require 0 <= places < 1 << quick_places, can_round_quickly(whole, places)
+  require 0 <= places < 1 << quick_places, can_round_quickly(whole, places, exponent)
   claim is_total(round_quickly(whole, places, exponent), whole, finished, at, exponent)
 
   unfold are_top_places(places, finished, at)
