@@ -42,6 +42,28 @@ test "small products are the plain version's" (
   expect_same(left, right, slices)
 }
 
+type Few = Int where 0 <= it <= 3
+
+// The claims say nothing of a call that panics, so this looks for one among any doubles at all.
+test "so are those of any doubles, unless they're refused" (
+  rows: Few,
+  depth: Few,
+  columns: Few,
+  entries: [F64; 18],
+  slices: Count,
+) {
+  set_time_limit(120s)
+  left = Matrix { rows, columns: depth, entries: entries[..rows * depth] }
+  right = Matrix { rows: depth, columns, entries: entries[9..][..depth * columns] }
+  if (left.entries + right.entries).all(entry => entry.is_finite()) {
+    expect_same(left, right, slices)
+  } else {
+    with Accelerator = Simulator.new() {
+      expect multiply(left, right, slices) fails :not_finite(_, _, _)
+    }
+  }
+}
+
 test "so are ones that are long in any direction" {
   set_time_limit(120s)
   (rows, depth, columns) = each((70, 37, 75), (531, 9, 5), (3, 1100, 9), (2, 10, 1100))
