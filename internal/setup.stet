@@ -22,7 +22,7 @@ pub fn Setup.new(
   columns: Scales,
   slices: SliceCount,
 ) -> Setup {
-  proved require rows.exponents.size == left.rows, columns.exponents.size == right.columns
+  proved require rows.describe(left, :left), columns.describe(right, :right)
 
   claim result.left.are_of(left, :left, rows, slices)
   claim result.right.are_of(right, :right, columns, slices)

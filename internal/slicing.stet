@@ -67,7 +67,7 @@ data Group { matrix: read Matrix, side: Side, units: [i32], rounding: Rounding, 
 
 // Cuts a matrix into `wanted` slices, or fewer if that many hold it exactly.
 pub fn split(matrix: Matrix, side: Side, scales: Scales, wanted: SliceCount) -> Slices {
-  proved require scales.exponents.size == matrix.lines(side)
+  proved require scales.describe(matrix, side)
 
   claim result.are_of(matrix, side, scales, wanted)
 
