@@ -43,7 +43,6 @@ pub inline fn word_of(x: F64, unit: i32, rounding: Rounding) -> u64 {
   low_bits = if shift < 64 { n <<% max(shift, 0) } else { 0 }
   word = signed_digits(low_bits)
   proof {
-    unfold in_units(x, unit, rounding)
     keeps_low_bits(n, max(shift, 0))
     prove in_units(x, unit, rounding) == n * pow2(max(shift, 0))
     reads_digits(word, in_units(x, unit, rounding))

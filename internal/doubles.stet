@@ -52,9 +52,6 @@ pub proof fn reads_bits() {
   claim exactly(F64.smallest_normal()) == 1 << 52
   claim exactly(1.0) == pow2(1074) and exactly(-0.75) == -3 * pow2(1072)
   claim exactly(F64.max_value()) == ((1 << 53) - 1) * pow2(971 + 1074)
-
-  pow2_step(1022, 52)
-  pow2_step(1021, 51)
 }
 
 // `exponent_above` is what it says.
@@ -78,17 +75,11 @@ pub proof fn worth_grows(low: Int, high: Int) {
 
   (lower, higher) = (max(low / (1 << 52) - 1, 0), max(high / (1 << 52) - 1, 0))
   pow2_grows(lower, higher)
-  if lower < higher {
-    prove worth(low) <= (1 << 53) * pow2(lower)
-    prove worth(high) >= (1 << 52) * pow2(higher)
-  }
+  if lower < higher { prove worth(low) <= (1 << 53) * pow2(lower) }
 }
 
 // Gives the prover a power of two as a number, so that it can multiply by it.
 pub proof fn pow2_step(n: Int, step: Int) {
   require n >= 0, 0 <= step <= 64
   claim pow2(n + step) == pow2(n) * (1 << step)
-
-  pow2_of_sum(n, step)
-  pow2_is_shift(step)
 }

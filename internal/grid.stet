@@ -4,8 +4,6 @@ pub proof fn differ(width: Int, row: Int, column: Int, other_row: Int, other_col
   require 0 <= column < width, 0 <= other_column < width
   claim (row * width + column == other_row * width + other_column)
     == (row == other_row and column == other_column)
-
-  cases row < other_row, row > other_row
 }
 
 // Says which indexes are before a row, in it and after it.

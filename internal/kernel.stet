@@ -70,7 +70,6 @@ fn multiply_band(shape: Shape, left: [i8], right: [i8], top: Size, edit band: [i
 
   // The blocks are about equally deep, since a shallow one would cost more for each step.
   most_quads = depth.ceil_div(4 * depth.ceil_div(block_depth))
-  prove 0 < most_quads <= block_depth / 4
   panel_count = (band.size / columns).ceil_div(lanes)
   var packed = List.filled(3 * most_quads, [u8(0); 4 * lanes])
   var panels = Panels {
@@ -80,6 +79,7 @@ fn multiply_band(shape: Shape, left: [i8], right: [i8], top: Size, edit band: [i
 
   var step = 0
   while step < depth {
+    // Every sum has its first `step` terms.
     invariant 0 <= step <= depth and has_sums(shape, left, right, top, band, 0, step, step)
 
     steps = min(4 * most_quads, depth - step)
@@ -87,6 +87,7 @@ fn multiply_band(shape: Shape, left: [i8], right: [i8], top: Size, edit band: [i
     panels.pack(block)
     var first = 0
     while first < columns {
+      // The sums before column `first` have this block's terms too.
       invariant first >= 0 and has_sums(shape, left, right, top, band, first, step + steps, step)
 
       strip = Strip {
@@ -121,8 +122,6 @@ simd fn Panels.pack(edit self, block: Block) {
   (count, whole) = (block.depth.ceil_div(4), block.whole_quads(span))
   @excess.fill([0; lanes])
   for index in 0..whole {
-    invariant @are_packed(block, index, 0)
-
     source = block.steps(index, 0, span)
     ahead = block.bytes[min(4 * (index + prefetch_quads) * block.stride, block.bytes.size)..]
     for t in 0..4 {
@@ -130,8 +129,6 @@ simd fn Panels.pack(edit self, block: Block) {
     }
 
     for panel in 0..@excess.size {
-      invariant @are_packed(block, index, panel)
-
       quad = gather(source[panel * lanes..][..3 * block.stride + lanes], block.stride, 0)
       proof gathers_quad(
         block,
@@ -146,11 +143,7 @@ simd fn Panels.pack(edit self, block: Block) {
   }
 
   for index in whole..count {
-    invariant @are_packed(block, index, 0)
-
     for panel in 0..@excess.size {
-      invariant @are_packed(block, index, panel)
-
       @put(block, count, index, panel, block.gather_at_edge(index, panel * lanes))
     }
   }
@@ -193,8 +186,6 @@ fn multiply_strip<n>(
   edit packed = scratch[..n * count]
   whole = right.whole_quads(n * lanes)
   for index in whole..count {
-    invariant right.is_packed(packed, n, whole, index)
-
     var quads = [[u8(0); 4 * lanes]; n]
     for v in 0..n {
       invariant every u in 0..v { right.has_raised(index, u * lanes, quads[u]) }
@@ -235,7 +226,6 @@ fn multiply_strip<n>(
       overwrites,
     }
 
-    proof tile_has_panel(panels, tile)
     if height - row > tile_rows / 2 {
       multiply_tile<tile_rows, n>(tile, edit packed, edit out)
     } else {
@@ -355,12 +345,6 @@ inline fn add_step<m, n>(
   }
 
   for row in 0..m {
-    invariant every r in 0..m {
-      every u in 0..n {
-        tile.has_sums(if r < row { index + 1 } else { index }, r, u, sums[r][u])
-      }
-    }
-
     for v in 0..n {
       invariant every r in 0..m {
         every u in 0..n {
@@ -386,12 +370,7 @@ inline fn clear_tile(edit out: [i32], rows: Size, width: Size, columns: Size) {
 
   claim is_cleared(rows, width, columns, old out, out)
 
-  for row in 0..rows {
-    invariant is_cleared(row, width, columns, old out, out)
-
-    proof grid.is_row(row, columns)
-    out[row * columns..][..width].fill(0)
-  }
+  for row in 0..rows { out[row * columns..][..width].fill(0) }
 }
 
 inline fn store_tile<m, n>(sums: [[Sums; n]; m], edit out: [i32], columns: Size) {
@@ -400,9 +379,6 @@ inline fn store_tile<m, n>(sums: [[Sums; n]; m], edit out: [i32], columns: Size)
   claim is_written(sums, m, n * lanes, columns, true, old out, out)
 
   for row in 0..m {
-    invariant is_written(sums, row, n * lanes, columns, true, old out, out)
-
-    proof grid.is_row(row, columns)
     store_line(sums[row], edit out[row * columns..][..n * lanes])
   }
 }
@@ -425,9 +401,6 @@ inline fn add_tile<m, n>(sums: [[Sums; n]; m], width: Size, edit out: [i32], col
 
   if (m - 1) * columns + n * lanes <= out.size {
     for row in 0..m {
-      invariant is_written(sums, row, width, columns, false, old out, out)
-
-      proof grid.is_row(row, columns)
       add_line(sums[row], width, edit out[row * columns..][..n * lanes])
     }
   } else {
@@ -445,11 +418,8 @@ inline fn add_tile<m, n>(sums: [[Sums; n]; m], width: Size, edit out: [i32], col
     for row in 0..rows {
       invariant is_written(sums, row, width, columns, false, old out, out)
 
-      proof grid.is_row(row, columns)
       add_short_line(lines[row][..width], edit out[row * columns..][..width])
     }
-
-    proof grid.is_row(rows, columns)
   }
 }
 
@@ -514,20 +484,7 @@ fn Block.gather_at_edge(self, index: Size, first: Size) -> Quad {
 
   var quad = [i8(0); 4 * lanes]
   for t in 0..min(4, @depth - 4 * index) {
-    invariant every at in 0..4 * lanes {
-      quad[at] == if at % 4 < t { @byte(4 * index + at % 4, first + at / 4) } else { 0 }
-    }
-
     for k, byte in @bytes[(4 * index + t) * @stride + first..].first_items(lanes) {
-      invariant every at in 0..4 * lanes {
-        quad[at]
-          == if at % 4 < t or (at % 4 == t and at / 4 < k) {
-            @byte(4 * index + at % 4, first + at / 4)
-          } else {
-            0
-          }
-      }
-
       quad[4 * k + t] = byte
     }
   }

@@ -112,9 +112,6 @@ proof fn level_adds_term(a: Factor, b: Factor, step: Int, level: Int, pairs: Int
 
   if pairs == 0 { return }
   level_adds_term(a, b, step, level, pairs - 1)
-  j = level - (pairs - 1)
-  prove b.head(step, j + 1) == 256 * b.head(step, j) + b.digit(j, step)
-  unfold pair_sum(a, b, pairs - 1, j, step + 1)
 }
 
 proof fn kept_adds_term(a: Factor, b: Factor, step: Int, levels: Int) {
@@ -125,7 +122,6 @@ proof fn kept_adds_term(a: Factor, b: Factor, step: Int, levels: Int) {
   if levels == 0 { return }
   kept_adds_term(a, b, step, levels - 1)
   level_adds_term(a, b, step, levels - 1, levels)
-  prove cross(a, b, step, levels - 1, levels) == cross(a, b, step, levels - 1, levels - 1)
 }
 
 // An entry's last digits are worth little more than half of the place above them.
@@ -138,7 +134,6 @@ proof fn tail_is_small(a: Factor, step: Int, count: Int, dropped: Int) {
 
   if dropped == 0 { return }
   tail_is_small(a, step, count - 1, dropped - 1)
-  pow2_step(8 * (dropped - 1), 8)
 }
 
 // Each of a's digits but the first misses a tail of b's. That costs at most 65 of the last level's
@@ -159,14 +154,10 @@ proof fn leaves_out(a: Factor, b: Factor, step: Int, slices: Int, count: Int) {
   pow2_of_sum(8 * (slices - count), 8 * index)
   (weight, next) = (pow2(8 * (slices - count)), a.digit(index, step))
   tail = b.head(step, slices) - b.head(step, slices - index) * pow2(8 * index)
-  prove a.head(step, count) == 256 * a.head(step, index) + next
-  prove cross(a, b, step, slices, count)
-    == cross(a, b, step, slices, index) + next * b.head(step, slices - index)
   prove whole - unit * cross(a, b, step, slices, count)
     == a.head(step, index) * pow2(8 * (slices - index)) * b.head(step, slices)
       - unit * cross(a, b, step, slices, index)
       + weight * (next * tail)
-  product_is_small(next, tail, 128, tail.abs())
   product_is_small(weight, next * tail, weight, if index == 0 { 0 } else { 65 * pow2(8 * index) })
 }
 
@@ -196,25 +187,17 @@ proof fn errors_add_up(
   claim (r * c * term - 16 * w * (x * y)).abs() <= 80 * slices * (r * c)
 
   (dx, dy, left_out) = (4 * a * r - x * w, 4 * b * c - y * w, a * b - unit * term)
-  error = r * c * term - 16 * w * (x * y)
-  prove w * error == 16 * (w * (dx * y) + w * (x * dy) + dx * dy) - 256 * (r * c * left_out)
+
+  // The error has a part for each factor's slicing, one for both, and one for what's left out.
+  prove w * (r * c * term - 16 * w * (x * y))
+    == 16 * (w * (dx * y) + w * (x * dy) + dx * dy) - 256 * (r * c * left_out)
   product_is_small(dx, y, 2 * r, c)
   product_is_small(x, dy, r, 2 * c)
   product_is_small(dx, dy, 2 * r, 2 * c)
   product_is_small(w, dx * y, w, 2 * r * c)
   product_is_small(w, x * dy, w, 2 * r * c)
-  prove r * c > 0
   product_is_small(r * c, left_out, r * c, 65 * (slices - 1) * unit)
   prove 4 * (r * c) <= w * (r * c) and w * (r * c) <= slices * (w * (r * c))
-  prove (w * error).abs() <= w * (80 * slices * (r * c))
-}
-
-pub proof fn pair_is_zero(a: Factor, b: Factor, i: Int, j: Int, depth: Int) {
-  require every step in 0..depth { a.digit(i, step) == 0 or b.digit(j, step) == 0 }
-  decreases max(depth, 0)
-  claim pair_sum(a, b, i, j, depth) == 0
-
-  if depth > 0 { pair_is_zero(a, b, i, j, depth - 1) }
 }
 
 // A level's pairs from `from` to `to` add nothing if each has a blank slice.
@@ -235,7 +218,6 @@ pub proof fn pairs_are_zero(
 
   if to == from { return }
   pairs_are_zero(a, b, m, n, level, from, to - 1, depth)
-  pair_is_zero(a, b, to - 1, level - (to - 1), depth)
 }
 
 pub proof fn levels_are_zero(a: Factor, b: Factor, m: Int, n: Int, from: Int, to: Int, depth: Int) {
@@ -275,7 +257,6 @@ pub proof fn slices_are_near(
   }
 
   (exponent, count) = (scales.exponents[line], slices.count)
-  prove matrix.has_scale(side, line, exponent)
   prove every step in 0..a.depth {
     spells(a, step, rounded(matrix.term(side, line, step), exponent, count))
   } by {
@@ -285,7 +266,6 @@ pub proof fn slices_are_near(
   }
 
   if exponent is some(top) {
-    prove is_spanned(matrix, side, line, exponent, scales.span)
     prove every step in 0..a.depth {
       a.is_near(step, exactly(matrix.term(side, line, step)), pow2(top + 1074), wanted)
     } by {
@@ -296,11 +276,8 @@ pub proof fn slices_are_near(
       every step in 0..a.depth { a.digit(index, step) == 0 }
     } by {
       entry = matrix.term(side, line, step)
-      prove spells(a, step, rounded(entry, exponent, count))
-      doubles.worth_grows(min(size_bits(entry), 1), size_bits(entry))
       digits.is_within_half(entry, 2 - 8 * count)
       shrinks(0, count - 1 - index, 0)
-      shrinks(0, count - index, 0)
     }
   }
 }
@@ -315,7 +292,6 @@ proof fn shrinks(n: Int, places: Int, limit: Int) {
   claim above(n, places).abs() <= limit
 
   if places == 0 { return }
-  pow2_step(8 * (places - 1), 8)
   shrinks(n, places - 1, 256 * limit)
 }
 

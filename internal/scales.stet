@@ -89,19 +89,6 @@ pub fn of_columns(matrix: Matrix) -> Scales? {
     }
 
     for column in 0..columns {
-      invariant are_bands_measured(matrix, height, band, count, largest, lowest)
-      invariant every j in 0..columns {
-        is_measured(
-          matrix,
-          :right,
-          j,
-          0,
-          min(band * height + if j < column { height } else { 0 }, rows),
-          largest[j],
-          lowest[j],
-        )
-      }
-
       largest[column] = max(largest[column], largest[band * columns + column])
       lowest[column] = min(lowest[column], lowest[band * columns + column])
     }
@@ -138,15 +125,10 @@ simd fn measure_rows(matrix: Matrix, first: Size, edit largest: [Int], edit lowe
 
   simd512.enable()
   for at in 0..largest.size {
-    invariant every row in first..first + at {
-      is_measured(matrix, :left, row, 0, matrix.columns, largest[row - first], lowest[row - first])
-    }
-
     var large = 0, low = no_bit
     for column, entry in matrix.entries.chunk(first + at, matrix.columns) {
       invariant is_measured(matrix, :left, first + at, 0, column, large, low)
 
-      prove identical(entry, matrix.term(:left, first + at, column))
       large = max(large, size_bits(entry))
       low = min(low, lowest_bit(size_bits(entry)))
     }
@@ -173,10 +155,6 @@ simd fn measure_columns(
   largest.fill(0)
   lowest.fill(no_bit)
   for row in first..end {
-    invariant every j in 0..matrix.columns {
-      is_measured(matrix, :right, j, first, row, largest[j], lowest[j])
-    }
-
     for column, entry in matrix.entries.chunk(row, largest.size) {
       invariant every j in 0..matrix.columns {
         is_measured(

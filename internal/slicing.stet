@@ -16,7 +16,6 @@ import parallel
 import ../ozaki { Matrix, Side, SliceCount }
 import ./bands
 import ./digits { Rounding, byte_of, digit, half, half_and_offsets, has_digits, in_units, word_of }
-import ./grid
 import ./scales { Scales }
 
 // The first digit is at most 64 in size. One more bit could make it 128, which isn't a signed byte.
@@ -76,7 +75,6 @@ pub fn split(matrix: Matrix, side: Side, scales: Scales, wanted: SliceCount) -> 
   size = matrix.entries.size
   var bytes = List.filled(count * size, i8(0))
   for words in 0..count.ceil_div(8) {
-    invariant bytes.size == count * size
     invariant every place in 0..min(8 * words, count) {
       has_place(
         bytes,
@@ -162,8 +160,6 @@ fn Group.cut_into(self, edit part: [i8]) {
     edit part[f..g],
     edit part[g..],
   )
-
-  prove every index in 0..@size { @has_slice(index, part, index * size, size) } by { cases index }
 }
 
 // A parallel loop can edit only one stretch of each list, so it's given the slices one by one.
@@ -304,9 +300,7 @@ fn Scratch.cut(edit self, group: Group, first: Size, steps: Size) {
   entries = if group.side is :left { @entries[..] } else { group.matrix.entries[@start..] }
   fill_words(entries[..@used], group.units, group.rounding, edit @words[..@used])
   deal_bytes(@words, edit @digits)
-  prove every at in 0..@used { has_digits(@words[at], group.number(first * width + at)) } by {
-    finds_entry(group.matrix, group.side, first, steps, at)
-  }
+  prove every at in 0..@used { has_digits(@words[at], group.number(first * width + at)) }
 
   proof digits_are_held(self, group)
 }
@@ -356,19 +350,9 @@ simd fn copy_columns(matrix: Matrix, first: Size, edit out: [F64]) {
     invariant are_copied(matrix, first, out, 0, column, rows)
 
     for row in (if column < whole_columns { whole_rows } else { 0 })..rows {
-      invariant are_copied(matrix, first, out, 0, whole_columns, whole_rows)
-      invariant are_copied(matrix, first, out, 0, column, rows)
       invariant are_copied(matrix, first, out, column, column + 1, row)
 
-      spec before = out
       out[column * rows + row] = entries[row * columns + first + column]
-      prove every j in 0..count {
-        every i in 0..rows {
-          if is_copied(matrix, first, before, i, j) { is_copied(matrix, first, out, i, j) }
-        }
-      } by {
-        grid.differ(rows, j, i, column, row)
-      }
     }
   }
 }
@@ -396,8 +380,6 @@ inline fn store_square(square: [[F64; 8]; 8], edit out: [F64], corner: Size, str
 
   edit target = out[corner..][..7 * stride + 8]
   for i in 0..8 {
-    invariant is_stored(square, i, old out, out, corner, stride)
-
     for k in 0..8 { target[i * stride + k] = square[i][k] }
   }
 }
@@ -412,11 +394,6 @@ simd fn fill_words(entries: [F64], units: [i32], rounding: Rounding, edit words:
 
   width = units.size
   for step in 0..entries.size / width {
-    invariant every at in 0..step * width {
-      has_digits(words[at], in_units(entries[at], units[at % width], rounding))
-    }
-
-    prove every at in step * width..(step + 1) * width { at % width == at - step * width }
     fill_step(entries.chunk(step, width), units, rounding, edit words.chunk(step, width))
   }
 }
@@ -444,10 +421,6 @@ inline fn fill_step(entries: [F64], units: [i32], rounding: Rounding, edit words
   }
 
   for line in units.size / 8 * 8..units.size {
-    invariant every at in 0..line {
-      has_digits(words[at], in_units(entries[at], units[at], rounding))
-    }
-
     words[line] = word_of(entries[line], units[line], rounding)
   }
 }
@@ -460,8 +433,6 @@ simd fn deal_bytes(words: [u64], edit digits: [i8]) {
 
   stride = words.size
   for at in 0..words.size / 64 {
-    invariant are_dealt(words, digits, 64 * at)
-
     source = words[64 * at..][..64]
     var square = [[u64(0); 8]; 8]
     for i in 0..8 {
@@ -488,10 +459,6 @@ simd fn deal_bytes(words: [u64], edit digits: [i8]) {
 
       spec before = digits
       store_bytes(parts[i], edit target[i * stride..][..64])
-      prove every k in 64 * at..64 * at + 64 { digits[i * stride + k] == byte_of(words[k], i) } by {
-        prove byte_of(parts[i][(k - 64 * at) / 8], k % 8)
-          == byte_of(source[8 * ((k - 64 * at) / 8) + k % 8], i)
-      }
     }
   }
 }

@@ -270,8 +270,6 @@ simd fn carry_band(low: [i32], high: [i32], edit entries: [F64], edit finished: 
 
   var places = List.filled(entries.size, u16(0))
   for at in 0..entries.size / lanes {
-    invariant is_carried_up_to(lanes * at, low, high, old entries, entries, places)
-
     carry_lanes(
       low.chunk(at, lanes),
       high.chunk(at, lanes),
@@ -349,15 +347,6 @@ simd fn round_band(
     invariant rest.size == columns and (count > 3 or every place in rest { place == 0 })
     invariant is_finite == every at in 0..row * columns { entries[at].is_finite() }
     invariant every at in row * columns..entries.size { identical(entries[at], (old entries)[at]) }
-    invariant every at in 0..row * columns {
-      is_total(
-        entries[at],
-        with_pair((old entries)[at], low[at], high[at]),
-        finished,
-        at,
-        exponent_at(row_exponents, column_exponents, at),
-      )
-    }
 
     if count > 3 { merge_places(finished, count - 3, row * columns, edit rest) }
     line = Line {
@@ -384,13 +373,6 @@ simd fn round_band(
       )
     }
 
-    prove every at in row * columns..(row + 1) * columns {
-      exponent_at(row_exponents, column_exponents, at)
-        == Int(row_exponent) + column_exponents[at - row * columns]
-    } by {
-      prove at / columns == row and at % columns == at - row * columns
-    }
-
     is_finite = line.round(edit entries.chunk(row, columns)) and is_finite
   }
 
@@ -405,18 +387,7 @@ inline fn merge_places(finished: [List<u16>], count: Size, start: Size, edit res
 
   rest.fill(0)
   for index in 0..count {
-    invariant every k, merged in rest {
-      (merged == 0) == (fraction(finished, start + k, index) == 0)
-    }
-
-    for at, place in finished[index][start..][..rest.size] {
-      invariant every k, merged in rest {
-        (merged == 0)
-          == (fraction(finished, start + k, if k < at { index + 1 } else { index }) == 0)
-      }
-
-      rest[at] |= place
-    }
+    for at, place in finished[index][start..][..rest.size] { rest[at] |= place }
   }
 }
 
@@ -443,13 +414,11 @@ inline fn Line.round(self, edit entries: [F64]) -> Bool {
 
   var at: Size = 0, is_finite = true
   while at < entries.size {
-    invariant at <= entries.size and @is_rounded_up_to(at, old entries, entries)
     invariant is_finite == every k in 0..at { entries[k].is_finite() }
 
     // This stops at the row's last few entries, or at a vector that has a hard one.
     while at + lanes <= entries.size {
       invariant at <= entries.size and @is_rounded_up_to(at, old entries, entries)
-      invariant is_finite == every k in 0..at { entries[k].is_finite() }
 
       if not @round_lanes(at, edit entries[at..][..lanes]) { break }
       at += lanes
@@ -487,9 +456,6 @@ inline fn Line.round_lanes(self, at: Size, edit entries: [F64]) -> Bool {
   var places = [0; lanes], exponents = [Exponent(0); lanes], rounded = [0.0; lanes], doubts = 0
   for k in 0..lanes { places[k] = @places(at + k) }
   for k in 0..lanes { exponents[k] = @exponent(at + k) }
-  prove every k in 0..lanes {
-    are_top_places(places[k], @finished, @start + at + k) and 0 <= places[k] < 1 << quick_places
-  }
 
   for k in 0..lanes {
     invariant if doubts == 0 {
@@ -501,11 +467,6 @@ inline fn Line.round_lanes(self, at: Size, edit entries: [F64]) -> Bool {
 
   if doubts != 0 { return false }
   for k in 0..lanes {
-    invariant every j in 0..k {
-      rounded[j].is_finite()
-        and is_total(rounded[j], wholes[j], @finished, @start + at + j, exponents[j])
-    }
-
     rounded[k] = round_quickly(wholes[k], places[k], exponents[k])
     proof rounds_quickly(wholes[k], places[k], exponents[k], @finished, @start + at + k)
   }
@@ -558,7 +519,6 @@ inline fn round_quickly(whole: Whole, places: Int, exponent: Exponent) -> F64 {
   claim result.is_finite()
   claim identical(result, to_double(with_places(whole, places, room), exponent - room))
 
-  proof appends_places(whole, places)
   shift = room_for_places(whole)
   to_normal_double(with_places(whole, places, shift), exponent - shift)
 }
@@ -585,7 +545,7 @@ fn nearest(whole: Whole, finished: [List<u16>], at: Size, exponent: Exponent) ->
   var top: Int = whole, unread = 2 * finished.size
   proof bytes_are_places(finished, at, finished.size)
   while unread > 0 and -enough_bits < top < enough_bits {
-    invariant 0 <= unread <= 2 * finished.size and top > Int.min_value()
+    // `top` is the total without its unread bytes.
     invariant total == top * pow2(8 * unread) + low_bytes(finished, at, unread)
 
     unread -= 1

@@ -95,12 +95,6 @@ proof fn sums_stretch(
   if count == 0 { return }
   t = count - 1
   sums_stretch(whole, part, left, right, i, j, start, t)
-  prove (start + t) * whole.rows + i < end * whole.rows
-    and (start + t) * whole.columns + j < end * whole.columns
-  prove left[start * whole.rows..end * whole.rows].get(t * whole.rows + i)
-    == left.get((start + t) * whole.rows + i)
-  prove right[start * whole.columns..end * whole.columns].get(t * whole.columns + j)
-    == right.get((start + t) * whole.columns + j)
 }
 
 proof fn stretch_is_summed(
@@ -172,13 +166,6 @@ proof fn pairs_line_up(
 
   if steps > 0 {
     pairs_line_up(left, right, shape, at, level, first, pairs, steps - 1)
-    t = pairs * shape.depth + steps - 1
-    prove t >= 0 and t * shape.rows >= 0 and t * shape.columns >= 0
-    prove (left.bytes[left_start..].get(t * shape.rows + a.line) else 0)
-      == a.digit(first + pairs, steps - 1)
-    prove (right.bytes[right_start..].get(t * shape.columns + b.line) else 0)
-      == b.digit(level - (first + pairs), steps - 1)
-    unfold shape.sum(left.bytes[left_start..], right.bytes[right_start..], a.line, b.line, t + 1)
   } else if pairs > 0 {
     pairs_line_up(left, right, shape, at, level, first, pairs - 1, shape.depth)
   }
@@ -210,8 +197,6 @@ proof fn level_is_summed(
       ) * pow2(8 * (lowest - level))
 
   (a, b) = factors(left, right, shape, at)
-  unfold weighed(left, right, shape, at, level + 1, lowest)
-  unfold weighed(left, right, shape, at, level, lowest)
   pairs_line_up(left, right, shape, at, level, first, last - first + 1, 0)
   levels.pairs_are_zero(a, b, left.count, right.count, level, 0, first, shape.depth)
   levels.pairs_are_zero(a, b, left.count, right.count, level, last + 1, level + 1, shape.depth)
@@ -242,16 +227,10 @@ proof fn levels_are_all(
       )
   } by {
     (a, b) = factors(left, right, shape, at)
-    total = weighed(left, right, shape, at, count, 2 * pairs + 1)
-    unfold weighed(left, right, shape, at, 0, 2 * pairs + 1)
-    unfold weighed(left, right, shape, at, count, 2 * pairs + 1)
-    unfold has_levels(left, right, shape, slices, at, total, pow2(16 * pairs))
     levels.levels_are_zero(a, b, left.count, right.count, count, slices, shape.depth)
     pow2_of_sum(8 * (2 * pairs + 2 - count), 8 * slices)
     pow2_of_sum(8 * (slices - count), 16 * pairs + 16)
     pow2_step(16 * pairs, 16)
-    prove pow2(8 * (2 * pairs + 2 - count)) * pow2(8 * slices)
-      == pow2(8 * (slices - count)) * 65_536 * pow2(16 * pairs)
   }
 }
 
@@ -261,7 +240,6 @@ proof fn finds_power_above(n: Int, exponent: Int) {
   claim power_above(n) == pow2(exponent)
 
   if exponent == 0 { return }
-  prove exponent == 1 or pow2(exponent - 1) == 2 * pow2(exponent - 2)
   finds_power_above(n / 2, exponent - 1)
 }
 
@@ -318,7 +296,6 @@ proof fn terms_are_near(
   (x, y) = (exactly(left.term(:left, a.line, step)), exactly(right.term(:right, b.line, step)))
   terms_are_near(a, b, left, right, slices, r, c, step)
   levels.term_is_near(a, b, step, slices, x, y, r, c)
-  prove exact == exact_entry(left, right, a.line, b.line, step) + x * y
 }
 
 // What `multiply` knows of one of its matrices, once it's sliced.
@@ -355,9 +332,6 @@ proof fn entry_is_within_bound(
     is_within_bound(F64.infinity(), left.matrix, right.matrix, slices, row, column)
   }
 
-  unfold has_levels(left.slices, right.slices, shape, slices, at, total, unit)
-  unfold is_within_bound(entry, left.matrix, right.matrix, slices, row, column)
-  unfold is_within_bound(F64.infinity(), left.matrix, right.matrix, slices, row, column)
   (a, b) = factors(left.slices, right.slices, shape, at)
   prove 0 <= row < shape.rows and 0 <= column < shape.columns
   finds_scale(left.matrix, :left, row, r)
@@ -417,19 +391,12 @@ proof fn rounds_within_bound(
   pow2_of_sum(up, 1074)
   pow2_step(up + 1074, 20)
   pow2_of_sum(scales, down)
-  prove pow2(up) * pow2(1074) * (1 << 20) == pow2(scales) * pow2(down)
   (n, d) = (pow2(scales) * sum, 16 * weight * pow2(1074))
-  prove total * pow2(up) * d == 16 * (total * weight) * (pow2(up) * pow2(1074))
-  prove total * pow2(up) * d == n * (unit * pow2(down))
   rounding.is_close(entry, total, unit, scales - 2168, n, d)
   pow2_step(1074 - 53, 53)
   if entry.is_finite() {
-    prove (exactly(entry) * d - n).abs()
-      <= 16 * (exactly(entry).abs() * pow2(1074 - 53) + pow2(1074)) * weight
     prove (exactly(entry) * pow2(1074) - exact).abs() * weight * 16
       == (exactly(entry) * d - 16 * weight * exact).abs()
-  } else {
-    prove exact.abs() * weight * 16 == (16 * weight * exact).abs()
   }
 }
 
@@ -515,17 +482,11 @@ proof fn finds_too_large(
   require are_within_bound(product, left, right, slices), product.is_first_not_finite(row, column)
   claim is_first_too_large(left, right, slices, row, column)
 
-  prove not product.term(:left, row, column).is_finite()
   prove every i in 0..row + 1 {
     every j in 0..if i < row { right.columns } else { column } {
       any entry: F64 {
         entry.is_finite() and is_within_bound(entry, left, right, slices, i, j)
       }
     }
-  } by {
-    at = i * product.columns + j
-    prove 0 <= at < row * product.columns + column
-    prove product.entries[at].is_finite()
-      and is_within_bound(product.term(:left, i, j), left, right, slices, i, j)
   }
 }

@@ -8,7 +8,6 @@ pub proof fn is_within_half(x: F64, unit: Int) {
   claim if size_bits(x) == 0 { in_units(x, unit, half) == 0 }
   claim if size_bits(x) == 0 or unit <= lowest_bit(size_bits(x)) { error == 0 }
 
-  unfold in_units(x, unit, half)
   (significand, exponent) = take_apart(x)
   n = in_units(x, unit, half)
   (up, down) = (max(unit + 1074, 0), max(-unit - 1074, 0))
@@ -17,16 +16,13 @@ pub proof fn is_within_half(x: F64, unit: Int) {
   if exponent >= unit {
     pow2_of_sum(exponent - unit, up)
     pow2_of_sum(exponent + 1074, down)
-    prove error == 0
   } else {
     shift = unit - exponent
     pow2_is_shift(shift)
     pow2_of_sum(shift, exponent + 1074)
     prove 2 * (n * pow2(shift) - significand).abs() <= pow2(shift)
     prove error == (n * pow2(shift) - significand) * pow2(exponent + 1074)
-    if size_bits(x) == 0 {
-      prove n == 0
-    } else if unit <= lowest_bit(size_bits(x)) {
+    if size_bits(x) != 0 and unit <= lowest_bit(size_bits(x)) {
       drops_zeros(size_bits(x), significand, exponent, shift)
     }
   }
@@ -41,9 +37,7 @@ proof fn drops_zeros(bits: Int, significand: Int, exponent: Int, shift: Int) {
   prove shift <= 52
   prove u64.wrap(bits | (1 << 52)).trailing_zeros() >= shift
   prove bits & ((1 << shift) - 1) == 0 by bits
-  prove significand % (1 << shift) == 0 by { cases shift }
-
-  cases shift
+  prove significand % (1 << shift) == 0
 }
 
 // A higher word can be worked out by itself, with the right rounding.
@@ -59,8 +53,6 @@ pub proof fn skips_words(x: F64, unit: Int, words: Int) {
   (significand, exponent) = take_apart(x)
   rounding = if words == 1 { half } else { half_and_offsets }
   skips_word(significand, exponent - unit - 64 * (words - 1), rounding)
-  unfold in_units(x, unit + 64 * (words - 1), rounding)
-  unfold in_units(x, unit + 64 * words, half_and_offsets)
 }
 
 pub proof fn above_adds(n: Int, first: Int, more: Int) {
@@ -79,14 +71,6 @@ spec fn shifted(significand: Int, shift: Int, rounding: Int) -> Int {
 
 proof fn above_eight(n: Int) {
   claim above(n, 8) == (n + Int(0x4040_4040_4040_4040) * 2).floor_div(1 << 64)
-
-  prove above(n, 1) == (n + 0x80).floor_div(1 << 8)
-  prove above(n, 2) == (n + 0x8080).floor_div(1 << 16)
-  prove above(n, 3) == (n + 0x80_8080).floor_div(1 << 24)
-  prove above(n, 4) == (n + 0x8080_8080).floor_div(1 << 32)
-  prove above(n, 5) == (n + 0x80_8080_8080).floor_div(1 << 40)
-  prove above(n, 6) == (n + 0x8080_8080_8080).floor_div(1 << 48)
-  prove above(n, 7) == (n + 0x80_8080_8080_8080).floor_div(1 << 56)
 }
 
 proof fn skips_word(significand: Int, shift: Int, rounding: Int) {
@@ -100,11 +84,7 @@ proof fn skips_word(significand: Int, shift: Int, rounding: Int) {
   } else if shift >= 0 {
     pow2_is_shift(shift)
     prove (significand * (1 << shift) + 2 * half_and_offsets).floor_div(1 << 64)
-        == shift_rounded(significand, min(64 - shift, 62), half_and_offsets) by {
-      cases shift
-    }
-  } else {
-    prove shifted(significand, shift, rounding).abs() <= 1 << 53
+      == shift_rounded(significand, min(64 - shift, 62), half_and_offsets)
   }
 }
 
@@ -112,35 +92,19 @@ proof fn keeps_low_bits(n: Int, shift: Int) {
   require Int.min_value() <= n <= Int.max_value(), shift >= 0
   claim (n * pow2(shift) - if shift < 64 { n <<% shift } else { 0 }) % (1 << 64) == 0
 
-  if shift >= 64 {
-    pow2_step(shift - 64, 64)
-  } else {
-    pow2_is_shift(shift)
-    cases shift
-  }
+  if shift >= 64 { pow2_step(shift - 64, 64) } else { pow2_is_shift(shift) }
 }
 
 proof fn reads_digits(word: u64, n: Int) {
   require (n - worth(word)) % (1 << 64) == 0
   claim has_digits(word, n)
 
-  unfold has_digits(word, n)
   a8 = (n - worth(word)) / (1 << 64)
   a7 = 256 * a8 + byte_of(word, 7)
   a6 = 256 * a7 + byte_of(word, 6)
   a5 = 256 * a6 + byte_of(word, 5)
   a4 = 256 * a5 + byte_of(word, 4)
-  a3 = 256 * a4 + byte_of(word, 3)
-  a2 = 256 * a3 + byte_of(word, 2)
-  a1 = 256 * a2 + byte_of(word, 1)
-  prove n == 256 * a1 + byte_of(word, 0)
-  prove above(n, 1) == a1
-  prove above(n, 2) == a2
-  prove above(n, 3) == a3
   prove above(n, 4) == a4
-  prove above(n, 5) == a5
   prove above(n, 6) == a6
   prove above(n, 7) == a7
-  prove above(n, 8) == a8
-  prove every place in 0..8 { byte_of(word, place) == digit(n, place) } by { cases place }
 }

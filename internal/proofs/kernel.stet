@@ -66,7 +66,6 @@ proof fn gathers_quad(block: Block, index: Int, first: Int, steps: [i8], offset:
   prove every at in 0..4 * lanes { quad[at] == block.byte(4 * index + at % 4, first + at / 4) } by {
     (k, t) = (at / 4, at % 4)
     prove steps.get(offset + t * block.stride + k) == quad[4 * k + t]
-    prove (4 * index + t) * block.stride + first + k == start + offset + t * block.stride + k
   }
 }
 
@@ -127,22 +126,10 @@ proof fn packs_quad(
 
   claim after.are_packed(block, index, panel + 1)
 
-  prove before.has(block, panel, index)
   prove every k in 0..lanes {
     after.excess[panel][k] == 128 * block.total(panel * lanes + k, 4 * (index + 1))
   } by {
     reads_lane(block, index, panel * lanes, quad, k)
-  }
-
-  prove every other in 0..after.excess.size {
-    after.has(block, other, if other <= panel { index + 1 } else { index })
-  } by {
-    prove before.has(block, other, if other < panel { index + 1 } else { index })
-    prove every earlier in 0..index + 1 {
-      (other * block.quads() + earlier == at) == (other == panel and earlier == index)
-    } by {
-      grid.differ(block.quads(), other, earlier, panel, index)
-    }
   }
 }
 
@@ -158,8 +145,6 @@ proof fn reads_lane(block: Block, index: Int, first: Int, quad: Quad, k: Int) {
       + quad[4 * k + 1]
       + quad[4 * k + 2]
       + quad[4 * k + 3]
-
-  unfold block.total(first + k, 4 * (index + 1)) 4
 }
 
 // A tile
@@ -186,29 +171,10 @@ spec fn Tile.has_sums(self, count: Int, row: Int, v: Int, sums: Sums) -> Bool {
   }
 }
 
-proof fn tile_has_panel(panels: Panels, tile: Tile) {
-  spec panel = tile.row / lanes
-  spec count = tile.left.quads()
-
-  require panels.are_of(tile.left), tile.left.depth <= block_depth, tile.lane == tile.row % lanes
-  require panel < panels.excess.size, tile.excess == panels.excess[panel]
-  require panel * count + count <= panels.quads.size,
-    tile.quads == panels.quads[panel * count..panel * count + count]
-
-  claim tile.has_panel()
-
-  unfold tile.has_panel()
-  prove panels.has(tile.left, panel, count)
-}
-
 proof fn starts_sums(tile: Tile, row: Int, v: Int, sums: Sums) {
   require tile.has_panel(), 0 <= row < lanes - tile.lane
   require every k in 0..lanes { sums[k] == 0 -% tile.excess[tile.lane + row] }
   claim tile.has_sums(0, row, v, sums)
-
-  unfold tile.has_panel()
-  unfold tile.has_sums(0, row, v, sums)
-  prove tile.excess[tile.lane + row] == 128 * tile.left.total(tile.row + row, 4 * tile.quads.size)
 }
 
 proof fn steps_sums(
@@ -230,19 +196,12 @@ proof fn steps_sums(
 
   claim tile.has_sums(index + 1, row, v, after)
 
-  unfold tile.has_panel()
-  unfold tile.has_sums(index, row, v, before)
-  unfold tile.has_sums(index + 1, row, v, after)
   i = tile.row + row
-  reads_lane(tile.left, index, tile.row - tile.lane, tile.quads[index], lane)
   to_come = tile.left.total(i, 4 * tile.quads.size) - tile.left.total(i, 4 * (index + 1))
   prove every k in 0..lanes {
     after[k] == dot(tile.left, tile.right, i, v * lanes + k, 4 * (index + 1)) - 128 * to_come
   } by {
-    prove every t in 0..4 { left[4 * k + t] == tile.left.byte(4 * index + t, i) } by { cases t }
-    prove every t in 0..4 {
-      right[4 * k + t] == tile.right.byte(4 * index + t, v * lanes + k) + 128
-    }
+    prove every t in 0..4 { left[4 * k + t] == tile.left.byte(4 * index + t, i) }
 
     steps_dot(tile.left, tile.right, i, v * lanes + k, index, right, left, k)
   }
@@ -269,21 +228,11 @@ proof fn steps_dot(
 
   unfold dot(left, right, i, j, 4 * (index + 1)) 4
   unfold left.total(i, 4 * (index + 1)) 4
-  prove b[4 * k] == left.byte(4 * index, i) and a[4 * k] == right.byte(4 * index, j) + 128
-  prove b[4 * k + 1] == left.byte(4 * index + 1, i)
-    and a[4 * k + 1] == right.byte(4 * index + 1, j) + 128
-  prove b[4 * k + 2] == left.byte(4 * index + 2, i)
-    and a[4 * k + 2] == right.byte(4 * index + 2, j) + 128
-  prove b[4 * k + 3] == left.byte(4 * index + 3, i)
-    and a[4 * k + 3] == right.byte(4 * index + 3, j) + 128
 }
 
 proof fn ends_sums(tile: Tile, row: Int, column: Int, sums: Sums) {
   require tile.has_panel(), column >= 0, tile.has_sums(tile.quads.size, row, column / lanes, sums)
   claim sums[column % lanes] == tile.sum(row, column)
-
-  unfold tile.has_panel()
-  unfold tile.has_sums(tile.quads.size, row, column / lanes, sums)
 }
 
 // Writing the sums
@@ -353,29 +302,6 @@ spec fn Strip.is_added(self, width: Int, rows: Int, before: [i32], after: [i32])
   }
 }
 
-proof fn moves_corner(at: Int, row: Int, first: Int, width: Int, columns: Int) {
-  spec from_corner = at - (row * columns + first)
-
-  require at >= 0, row >= 0, first >= 0, 0 < width <= columns - first
-
-  claim (at / columns >= row and 0 <= at % columns - first < width)
-    == (from_corner >= 0 and from_corner % columns < width)
-  claim if from_corner >= 0 and from_corner % columns < width {
-    from_corner / columns == at / columns - row and from_corner % columns == at % columns - first
-  }
-
-  (i, j) = (at / columns, at % columns)
-  prove from_corner == (i - row) * columns + j - first
-  if i < row {
-    prove from_corner < 0
-  } else if j >= first {
-    grid.is_row(i - row, columns)
-  } else if i > row {
-    grid.is_row(i - row - 1, columns)
-    prove from_corner % columns == columns + j - first
-  }
-}
-
 proof fn tile_adds_rows(
   strip: Strip,
   tile: Tile,
@@ -415,13 +341,6 @@ proof fn tile_adds_rows(
       )
     } else {
       sum == before[at]
-    }
-  } by {
-    moves_corner(at, tile.row, strip.first, tile.width, columns)
-    prove at / columns < height
-    if at >= corner {
-      prove after[corner..][at - corner] == sum and before[corner..][at - corner] == before[at]
-      cases is_in_tile(at - corner, rows, tile.width, columns)
     }
   }
 }
@@ -486,11 +405,6 @@ proof fn dot_adds_terms(
   if count == 0 { return }
   t = count - 1
   dot_adds_terms(shape, left, right, top, step, strip, i, j, t)
-  if t < strip.left.depth {
-    prove strip.left.byte(t, i) == (left.get((step + t) * shape.rows + top + i) else 0)
-    prove strip.right.byte(t, j) == (right.get((step + t) * shape.columns + strip.first + j) else 0)
-    unfold shape.sum(left, right, top + i, strip.first + j, step + count)
-  }
 }
 
 proof fn strip_adds_block(

@@ -7,12 +7,9 @@ pub proof fn rounds_to_nearest(top: Int, shift: Int, n: Int, d: Int, exponent: I
   claim is_nearest(to_double(top, exponent - shift), n, d, exponent)
 
   x = to_double(top, exponent - shift)
-  unfold is_nearest(x, n, d, exponent)
   keeps_sign(top, n, pow2(shift), d)
   if top == 0 {
     prove size_bits(x) == 0
-    prove worth(0) + worth(1) == 1
-    prove d * pow2(-exponent - 1074) > 0
     return
   }
 
@@ -20,8 +17,6 @@ pub proof fn rounds_to_nearest(top: Int, shift: Int, n: Int, d: Int, exponent: I
   doublings = exponent - shift + width - 53 + 1074
   raised = u64(top.abs()) <<% (63 - width)
   kept = Int(round_off(raised, (10 - doublings).clamp(10, 64)))
-  prove size_bits(x) == min(doublings.clamp(0, 2046) * (1 << 52) + kept, infinity_bits)
-  prove (x.bits() >= 1 << 63) == (top < 0 and size_bits(x) > 0)
   is_raised(u64(top.abs()), n.abs() * pow2(shift), d)
   rounds_size(size_bits(x), Int(raised), kept, width, n.abs(), d, exponent + 1074, shift)
 }
@@ -67,15 +62,11 @@ proof fn is_raised(size: u64, n: Int, d: Int) {
   pow2_is_shift(63 - width)
   raised = Int(size <<% (63 - width))
   step = pow2(63 - width)
-  prove raised == Int(size) * step by { cases width }
-  if n == Int(size) * d {
-    prove n * step == raised * d
-  } else {
+  prove raised == Int(size) * step
+  if n != Int(size) * d {
     prove 55 <= width <= 63
     floor = raised / 512 * 512
-    prove floor <= raised - step and raised + step <= floor + 512 by { cases width }
-    prove (raised - step) * d < n * step < (raised + step) * d
-    prove floor * d <= (raised - step) * d and (raised + step) * d <= (floor + 512) * d
+    prove floor <= raised - step and raised + step <= floor + 512
   }
 }
 
@@ -83,9 +74,6 @@ proof fn compares_alike(raised: Int, n: Int, d: Int, multiple: Int) {
   require raised >= 0, d > 0, is_like(raised, n, d)
   claim (raised < 512 * multiple) == (n < 512 * multiple * d)
   claim (raised > 512 * multiple) == (n > 512 * multiple * d)
-
-  if raised / 512 < multiple { prove (raised / 512 + 1) * d <= multiple * d }
-  if raised / 512 > multiple { prove raised / 512 * d > multiple * d }
 }
 
 // Rounding `raised` rounds what it stands for, and losing more than 64 bits is like losing 64.
@@ -97,9 +85,7 @@ proof fn rounds_alike(raised: Int, kept: Int, places: Int, n: Int, d: Int) {
 
   pow2_is_shift(min(places, 64) - 1)
   pow2_grows(min(places, 64) - 1, places - 1)
-  prove is_rounded(kept, raised, pow2(places - 1)) by { cases places > 64 }
   pow2_of_sum(9, places - 10)
-  pow2_is_shift(9)
   compares_alike(raised, n, d, (2 * kept - 1) * pow2(places - 10))
   compares_alike(raised, n, d, (2 * kept + 1) * pow2(places - 10))
   compares_alike(raised, n, d, 1 << 53)
@@ -114,9 +100,7 @@ proof fn neighbors(doublings: Int, kept: Int) {
   claim if doublings == 0 or kept > 1 << 52 { worth(bits - 1) == (kept - 1) * pow2(doublings) }
   claim worth(bits - 1) < worth(bits)
 
-  prove pow2(doublings + 1) == 2 * pow2(doublings)
   prove doublings == 0 or pow2(doublings) == 2 * pow2(doublings - 1)
-  cases kept == 1 << 52, kept >= (1 << 53) - 1, kept == 1 << 53
 }
 
 proof fn lies_between(doublings: Int, kept: Int, size: Int, unit: Int) {
@@ -126,29 +110,17 @@ proof fn lies_between(doublings: Int, kept: Int, size: Int, unit: Int) {
   claim is_between(doublings * (1 << 52) + kept, size, unit)
 
   neighbors(doublings, kept)
-  bits = doublings * (1 << 52) + kept
-  prove (worth(bits) + worth(bits + 1)) * unit >= (2 * kept + 1) * (pow2(doublings) * unit)
-  if doublings == 0 or kept > 1 << 52 {
-    prove (worth(bits - 1) + worth(bits)) * unit == (2 * kept - 1) * (pow2(doublings) * unit)
-  } else {
-    prove (worth(bits - 1) + worth(bits)) * unit < 2 * worth(bits) * unit
-  }
 }
 
 // `is_rounded` only depends on the ratio of its last two arguments.
 proof fn rounds_by_ratio(kept: Int, n: Int, half: Int, other_n: Int, other_half: Int) {
   require half > 0, other_half > 0, n * other_half == other_n * half, is_rounded(kept, n, half)
   claim is_rounded(kept, other_n, other_half)
-
-  compares_by_ratio(2 * kept - 1, n, half, other_n, other_half)
-  compares_by_ratio(2 * kept + 1, n, half, other_n, other_half)
 }
 
 proof fn compares_by_ratio(k: Int, n: Int, d: Int, other_n: Int, other_d: Int) {
   require d > 0, other_d > 0, n * other_d == other_n * d
   claim (n < k * d) == (other_n < k * other_d), (n > k * d) == (other_n > k * other_d)
-
-  prove (n - k * d) * other_d == (other_n - k * other_d) * d
 }
 
 proof fn rounds_size(
@@ -187,17 +159,11 @@ proof fn rounds_size(
     pow2_of_sum(shift + 63 - width, steps)
     pow2_of_sum(shift + 63 - width + steps, down)
     pow2_of_sum(up, places)
-    prove pow2(places) == 2 * pow2(places - 1)
   }
 
   (half, step) = (pow2(places - 1) * d, pow2(steps) * unit)
-  prove unit > 0 and half > 0 and step > 0
-  prove scaled * step == 2 * size * half
   rounds_by_ratio(kept, scaled, half, 2 * size, step)
-  if steps > 0 {
-    pow2_is_shift(9)
-    compares_by_ratio(1 << 53, scaled, half, 2 * size, step)
-  }
+  if steps > 0 { compares_by_ratio(1 << 53, scaled, half, 2 * size, step) }
 
   lies_between(steps, kept, size, unit)
   if bits == infinity_bits {
@@ -211,18 +177,14 @@ proof fn stays_over(size: Int, unit: Int, low: Int, high: Int) {
 
   doubles.worth_grows(low, high)
   doubles.worth_grows(low + 1, high + 1)
-  prove (worth(low) + worth(low + 1)) * unit <= (worth(high) + worth(high + 1)) * unit
 }
 
 pub proof fn zero_stays(x: F64, d: Int, exponent: Int) {
   require d > 0, is_nearest(x, 0, d, exponent)
   claim x.is_finite() and exactly(x) == 0
 
-  unfold is_nearest(x, 0, d, exponent)
   bits = size_bits(x)
   if bits > 0 {
-    doubles.worth_grows(0, bits - 1)
-    doubles.worth_grows(1, bits)
     prove (worth(bits - 1) + worth(bits)) * (d * pow2(-exponent - 1074)) > 0
   }
 }
@@ -235,7 +197,6 @@ proof fn are_close(bits: Int) {
 
   doublings = max(bits / (1 << 52) - 1, 0)
   kept = bits - doublings * (1 << 52)
-  neighbors(doublings, kept)
   neighbors(doublings, kept + 1)
 }
 
@@ -253,27 +214,18 @@ pub proof fn is_close(x: F64, n: Int, d: Int, exponent: Int, size: Int, unit: In
   unfold is_nearest(x, n, d, exponent)
   bits = size_bits(x)
   (top, bottom) = (n.abs() * pow2(exponent + 1074), d * pow2(-exponent - 1074))
-  prove bottom > 0 and pow2(exponent + 1074) * unit > 0
   prove (n < 0) == (size < 0) and 2 * top * unit == 2 * size.abs() * bottom
   compares_by_ratio(worth(bits - 1) + worth(bits), 2 * top, bottom, 2 * size.abs(), unit)
   compares_by_ratio(worth(bits) + worth(bits + 1), 2 * top, bottom, 2 * size.abs(), unit)
-  doubles.worth_grows(0, bits)
   are_close(bits)
-  if bits > 0 {
-    are_close(bits - 1)
-    prove 2 * size.abs() >= (worth(bits - 1) + worth(bits)) * unit
-  }
+  if bits > 0 { are_close(bits - 1) }
 
   if bits == infinity_bits {
     prove size_bits(F64.max_value()) == bits - 1 and exactly(F64.max_value()) == worth(bits - 1)
-    prove worth(bits) * unit > worth(bits - 1) * unit
     return
   }
 
   limit = worth(bits) + (1 << 53)
-  prove 2 * size.abs() <= (worth(bits) + worth(bits + 1)) * unit
   prove (worth(bits + 1) - worth(bits)) * (1 << 52) * unit <= limit * unit
   prove bits == 0 or (worth(bits) - worth(bits - 1)) * (1 << 52) * unit <= limit * unit
-  prove (worth(bits) * unit - size.abs()).abs() * (1 << 53) <= limit * unit
-  prove (exactly(x) * unit - size).abs() == (worth(bits) * unit - size.abs()).abs()
 }

@@ -97,7 +97,6 @@ proof fn is_a_term(matrix: Matrix, side: Side, at: Int) {
   }
 
   step = if side is :left { at % matrix.columns } else { at / matrix.columns }
-  prove 0 <= step < matrix.depth(side)
   prove identical(matrix.term(side, line_of(matrix, side, at), step), matrix.entries[at])
 }
 

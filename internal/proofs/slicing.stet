@@ -122,39 +122,6 @@ proof fn copies_square(
   require are_copied(matrix, first, before, column, column + 8, row)
   claim are_copied(matrix, first, after, 0, column, rows)
   claim are_copied(matrix, first, after, column, column + 8, row + 8)
-
-  prove every j in 0..column + 8 {
-    every i in 0..if j < column { rows } else { row + 8 } { is_copied(matrix, first, after, i, j) }
-  } by {
-    if j >= column and i >= row {
-      prove identical(
-        after.get(column * matrix.rows + row + (j - column) * matrix.rows + (i - row)),
-        some(turned[j - column][i - row]),
-      )
-    } else {
-      prove is_copied(matrix, first, before, i, j)
-      prove every k in 0..8 {
-        not (0 <= j * matrix.rows + i - (column + k) * matrix.rows - row < 8)
-      } by {
-        cases j < column + k, j > column + k
-      }
-    }
-  }
-}
-
-proof fn finds_entry(matrix: Matrix, side: Side, first: Int, steps: Int, at: Int) {
-  spec width = matrix.lines(side)
-
-  require width > 0, first >= 0, 0 <= at < steps * width
-
-  claim 0 <= at / width < steps and at / width * width + at % width == at
-  claim (first * width + at) % width == at % width
-  claim identical(
-    by_depth(matrix, side, first * width + at),
-    matrix.term(side, at % width, first + at / width),
-  )
-
-  prove (first * width + at) / width == first + at / width
 }
 
 proof fn digits_are_held(scratch: Scratch, group: Group) {
@@ -172,14 +139,6 @@ proof fn digits_are_held(scratch: Scratch, group: Group) {
     }
   } by {
     prove has_digits(scratch.words[at - start], group.number(at))
-    prove is_dealt(
-      scratch.words,
-      scratch.digits,
-      position_of(group.side, group.size, index),
-      scratch.words.size,
-    )
-    unfold has_digits(scratch.words[at - start], group.number(at))
-    unfold group.byte(index, at)
   }
 }
 
@@ -205,10 +164,6 @@ proof fn keeps_place(
   require has_place(before, position, matrix, side, exponents, count, place)
 
   claim has_place(after, position, matrix, side, exponents, count, place)
-
-  prove (position + 1) * size <= first * size or position * size >= (first + slices) * size
-  unfold has_place(before, position, matrix, side, exponents, count, place)
-  unfold has_place(after, position, matrix, side, exponents, count, place)
 }
 
 proof fn group_has_place(
@@ -241,10 +196,7 @@ proof fn group_has_place(
 
   claim has_place(bytes, first + index, group.matrix, group.side, exponents, count, place)
 
-  unfold has_place(bytes, first + index, group.matrix, group.side, exponents, count, place)
   if size == 0 { return }
-  prove group.units.size > 0
-  prove 0 <= index * size and (index + 1) * size <= group.size * size
   prove every at in 0..size {
     bytes[(first + index) * size + at] == digit(
       rounded(by_depth(group.matrix, group.side, at), exponents[at % exponents.size], count),
@@ -254,10 +206,8 @@ proof fn group_has_place(
     entry = by_depth(group.matrix, group.side, at)
     unit = (exponents[at % exponents.size] else 0) + 2 - 8 * count
     prove bytes[(first + index) * size + at] == group.byte(index, at)
-    unfold group.byte(index, at)
     digits.skips_words(entry, unit, words)
     digits.above_adds(in_units(entry, unit, half), 8 * words, place - 8 * words)
-    digits.above_adds(in_units(entry, unit, half), 8 * words, place - 8 * words + 1)
   }
 }
 
@@ -287,7 +237,6 @@ proof fn places_are_slices(slices: Slices, matrix: Matrix, side: Side, scales: S
   } by {
     (width, place) = (matrix.lines(side), count - 1 - index)
     at = step * width + line
-    prove matrix.entries.size == matrix.depth(side) * width
     prove 0 <= at < matrix.entries.size and at / width == step and at % width == line
     prove has_place(
       slices.bytes,
@@ -298,16 +247,5 @@ proof fn places_are_slices(slices: Slices, matrix: Matrix, side: Side, scales: S
       count,
       place,
     )
-    unfold has_place(
-      slices.bytes,
-      position_of(side, count, place),
-      matrix,
-      side,
-      scales.exponents,
-      count,
-      place,
-    )
-    prove (slices.bytes.get(position_of(side, count, place) * matrix.entries.size + at) else 0)
-      == digit(rounded(by_depth(matrix, side, at), exponent, count), place)
   }
 }

@@ -16,20 +16,11 @@ spec fn fraction(finished: [List<u16>], at: Int, count: Int) -> Int {
   fraction(finished, at, count - 1) + place_at(finished, at, count - 1) * pow2(16 * (count - 1))
 }
 
-proof fn same_fraction(finished: [List<u16>], places: List<u16>, at: Int, count: Int) {
-  require count <= finished.size
-  decreases max(count, 0)
-  claim fraction(finished + [places], at, count) == fraction(finished, at, count)
-
-  if count > 0 { same_fraction(finished, places, at, count - 1) }
-}
-
 proof fn finishes_place(carry: Int, finished: [List<u16>], places: List<u16>, at: Int) {
   require 0 <= at < places.size
   claim total_of(carry, finished + [places], at)
     == total_of(carry * 65_536 + places[at], finished, at)
 
-  same_fraction(finished, places, at, finished.size)
   pow2_step(16 * finished.size, 16)
 }
 
@@ -71,11 +62,6 @@ proof fn band_exponents(rows: [i32], columns: [i32], first: Int, height: Int) {
   }
 
   if first > rows.size or columns.size == 0 { return }
-  prove every at in start..min(start + height * columns.size, rows.size * columns.size) {
-    first <= at / columns.size < min(first + height, rows.size)
-      and (at - start) / columns.size == at / columns.size - first
-      and (at - start) % columns.size == at % columns.size
-  }
 }
 
 spec fn byte_at(finished: [List<u16>], at: Int, index: Int) -> Int {
@@ -103,7 +89,6 @@ proof fn bytes_are_places(finished: [List<u16>], at: Int, count: Int) {
   if count == 0 { return }
   bytes_are_places(finished, at, count - 1)
   pow2_step(16 * (count - 1), 8)
-  unfold low_bytes(finished, at, 2 * count) 2
 }
 
 // Says that `top` is n / d, or is the odd one of the whole numbers on each side of it.
@@ -163,21 +148,11 @@ proof fn reads_places(
 
   unfold are_top_places(top_places(first, second, third, rest), finished, at)
   unfold fraction(finished, at, count) 4
-  if count < 3 {
-    pow2_is_shift(16)
-    pow2_is_shift(32)
-    cases count == 0, count == 1
-    return
-  }
+  if count < 3 { return }
 
-  unit = pow2(16 * (count - 3))
   pow2_step(16 * (count - 3), 16)
   pow2_step(16 * (count - 3), 32)
   pow2_step(16 * (count - 3), 48)
-  leading = Int(first) * (1 << 32) + Int(second) * (1 << 16) + third
-  prove fraction(finished, at, count) == leading * unit + fraction(finished, at, count - 3)
-  prove top_places(first, second, third, rest) == 2 * leading + min(rest, 1)
-  cases rest == 0
 }
 
 // Rounding to odd twice is like doing it once.
@@ -187,11 +162,6 @@ proof fn odd_rounds_again(top: Int, middle: Int, step: Int, n: Int, d: Int) {
   claim is_odd_rounded(top, n, step * d)
 
   if step == 1 { return }
-  if middle == top * step {
-    prove middle == 2 * (top * (step / 2))
-  } else {
-    prove (top - 1) * step * d <= (middle - 1) * d and (middle + 1) * d <= (top + 1) * step * d
-  }
 }
 
 proof fn appends_places(whole: Whole, places: Int) {
@@ -200,9 +170,7 @@ proof fn appends_places(whole: Whole, places: Int) {
   spec shift = room_for_places(whole)
   spec top = with_places(whole, places, shift)
   claim 0 <= shift <= quick_places and top > Int.min_value()
-  claim is_odd_rounded(top, whole * (1 << quick_places) + places, 1 << (quick_places - shift)) by {
-    cases shift
-  }
+  claim is_odd_rounded(top, whole * (1 << quick_places) + places, 1 << (quick_places - shift))
 
   claim if shift < quick_places or whole.abs() >= 256 { top.abs() >= 1 << 54 } by bits
 }
@@ -218,7 +186,6 @@ proof fn rounds_quickly(
   require 0 <= places < 1 << quick_places, can_round_quickly(whole, places, exponent)
   claim is_total(round_quickly(whole, places, exponent), whole, finished, at, exponent)
 
-  unfold are_top_places(places, finished, at)
   appends_places(whole, places)
   shift = room_for_places(whole)
   top = with_places(whole, places, shift)
@@ -228,13 +195,10 @@ proof fn rounds_quickly(
   pow2_is_shift(quick_places - shift)
   pow2_is_shift(quick_places)
   pow2_of_sum(shift, quick_places - shift)
-  prove is_odd_rounded(middle, total * (1 << quick_places), d)
   odd_rounds_again(top, middle, step, total * (1 << quick_places), d)
   prove total * (1 << quick_places) == total * pow2(shift) * step
   odd_rounds_by_ratio(top, total * pow2(shift), d, step)
-  prove stands_for(top, total * pow2(shift), d) by {
-    cases shift < quick_places or whole.abs() >= 256
-  }
+  prove stands_for(top, total * pow2(shift), d)
 
   rounding.rounds_to_nearest(top, shift, total, d, exponent)
 }
@@ -243,10 +207,6 @@ proof fn odd_rounds_by_ratio(top: Int, n: Int, d: Int, factor: Int) {
   require factor > 0
   claim is_odd_rounded(top, n, d) == is_odd_rounded(top, n * factor, d * factor)
   claim (n == top * d) == (n * factor == top * (d * factor))
-
-  prove n * factor - top * (d * factor) == (n - top * d) * factor
-  prove n * factor - (top - 1) * (d * factor) == (n - (top - 1) * d) * factor
-  prove n * factor - (top + 1) * (d * factor) == (n - (top + 1) * d) * factor
 }
 
 proof fn rounds_by_bytes(
@@ -270,8 +230,6 @@ proof fn rounds_by_bytes(
 
   odd = top | Int(has_more)
   prove odd == if has_more and top % 2 == 0 { top + 1 } else { top }
-  prove is_odd_rounded(odd, total, pow2(unread))
   pow2_of_sum(unread, shift)
-  odd_rounds_by_ratio(odd, total, pow2(unread), pow2(shift))
   rounding.rounds_to_nearest(odd, shift, total, pow2(unread + shift), exponent)
 }
