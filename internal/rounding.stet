@@ -35,7 +35,7 @@ pub spec fn stands_for(top: Int, n: Int, d: Int) -> Bool {
 }
 
 // Returns the double that's nearest to n * 2^exponent.
-pub inline fn to_double(n: Int, exponent: Int) -> F64 {
+internal inline fn to_double(n: Int, exponent: Int) -> F64 {
   require -(1 << 62) <= exponent <= 1 << 62
   proved require n > Int.min_value()
 
@@ -49,7 +49,7 @@ pub inline fn to_double(n: Int, exponent: Int) -> F64 {
 }
 
 // The same in fewer steps, for an answer that can't be subnormal or too large. This suits vectors.
-pub inline fn to_normal_double(n: Int, exponent: Int) -> F64 {
+internal inline fn to_normal_double(n: Int, exponent: Int) -> F64 {
   proved require n > Int.min_value(), is_normal(exponent)
 
   claim identical(result, to_double(n, exponent)) and result.is_finite()

@@ -22,8 +22,6 @@ pub fn Setup.new(
   columns: Scales,
   slices: SliceCount,
 ) -> Setup {
-  proved require rows.describe(left, :left), columns.describe(right, :right)
-
   claim result.left.are_of(left, :left, rows, slices)
   claim result.right.are_of(right, :right, columns, slices)
   claim result.pair.is_zeros(left.rows * right.columns)

@@ -66,7 +66,7 @@ data Group { matrix: read Matrix, side: Side, units: [i32], rounding: Rounding, 
 
 // Cuts a matrix into `wanted` slices, or fewer if that many hold it exactly.
 pub fn split(matrix: Matrix, side: Side, scales: Scales, wanted: SliceCount) -> Slices {
-  proved require scales.describe(matrix, side)
+  require scales.exponents.size == if side is :left { matrix.rows } else { matrix.columns }
 
   claim result.are_of(matrix, side, scales, wanted)
 

@@ -71,10 +71,11 @@ pub spec fn Totals.total(self, at: Int) -> Int {
 
 pub fn Totals.new(take zeros: List<F64>, rows: Size, columns: Size) -> Totals {
   require zeros.size == rows * columns
-  proved require every zero in zeros { identical(zero, 0.0) }
 
   claim result.size() == rows * columns and result.pairs() == 0
-  claim every at in 0..result.size() { result.total(at) == 0 }
+  claim if every zero in zeros { identical(zero, 0.0) } {
+    every at in 0..result.size() { result.total(at) == 0 }
+  }
 
   height = bands.height(rows)
   count = if zeros.is_empty() { 0 } else { rows.ceil_div(height) }
