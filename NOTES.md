@@ -21,11 +21,12 @@
 
 ## Other rules
 - A refusal names the first bad entry, by rows and counting from 0. Sizes are checked first, then
-  the left matrix, and then the right.
+  the left matrix, and then the right. `too_large` names the first entry that came out too large.
 - A matrix may have no rows or no columns. A sum of no terms is 0.
 - A slice count under 1, or an index outside a matrix, is the caller's bug, and panics.
 - An answer's bits don't depend on the processor or the number of cores, and the product of the
   transposes is exactly the transpose of the product. So a symmetric matrix's square is symmetric.
+- An entry that rounds to zero is 0, and never -0.
 - `error_bound` is infinite if the bound is too large for a double.
 - The demo gives up after 100 squarings, as it has to if the highest occupied level is only partly
   full. With few slices, rounding may split such a level, and it then finds one of the ground states.

@@ -49,7 +49,8 @@ numbers take one call, and a very large count gives the exact product, rounded o
 `Accelerator` is a port with one operation, which multiplies two matrices of signed bytes into 32-bit
 sums of at most 65,536 terms (accelerator.stet). Slice products of the same weight share a call, and
 a longer sum is broken into several. `Simulator` provides the port and counts its work. To use
-another device, provide the port yourself. Its sums are trusted.
+another device, provide the port yourself. Its sums are trusted: nothing checks them as the
+package runs, and the bound only holds if they're right.
 
 ## The demo and the benchmarks
     stet build demo/main.stet -o tmp/demo && tmp/demo
@@ -63,7 +64,8 @@ It draws the molecule, and then repeats the run with each slice count, in under 
 The first benchmark takes rows, depth, columns and slices, and times one product. The second is a
 chemist's run of many, where half of the large products have 8 slices, a quarter 4 and a quarter 12.
 These are its best times on four cores with AVX-512. They were up to twice as long when the machine
-was busy.
+was busy. Slicing and rounding have since moved to whole numbers, so that they could be proved. That
+adds about 3% to this run's time, and more where sums are only a few terms long.
 
 | Work | Each | In all |
 |-|-:|-:|
@@ -76,31 +78,57 @@ The run peaks at about 24 MB. One product of 4,000 on a side takes about 3 s and
 slices. A product uses up to four cores for each 512 rows.
 
 ## What's proved, and what's tested
-Proved, for every call of `multiply`:
-- Sizes are refused exactly when they don't match. A refusal of the sizes, or of an infinite or
-  undefined entry, comes before any device call. Finding such entries is only tested.
-- An answer has the right size.
+### Proved of `multiply`, on any device
+- Input is refused exactly when its sizes don't match or it has an infinite or undefined entry, and
+  then the device is never called. The only other refusal is `too_large`.
+- A refusal of the input gives the sizes that differ, or else names the first bad entry, in the left
+  matrix before the right.
+- An answer has the right size, its entries are all finite, and the scales that it reports are the
+  input's.
 - The device is never given a sum that's long enough to overflow 32 bits, whatever the bytes are.
 - The device does the work of at most `s (s + 1) / 2` slice products. That takes at most `s` calls
   if `s k` is at most 65,536.
 
-Three small steps are proved too. A number of up to 62 bits is exactly the sum of its signed digits,
-and a carry comes back unchanged from the double that holds it. Where low bits are dropped by
-shifting, which is for more than 8 slices or the tiniest scales, the last slice is rounded to the
-nearest. The usual way, by multiplying, is only tested.
+### Proved of `multiply`, on the simulator or any device whose sums are right
+- Every entry of an answer is within the bound above of the exact product's, for any finite entries,
+  any sizes and any slice count. A row or a column of zeros gives zeros.
+- `too_large` names an entry whose exact value is over the largest double, or within the bound's
+  first part of that. Every entry before it has a finite double within its bound.
 
-Only tested:
-- That a matrix is refused as infinite or undefined exactly when it has such an entry, and that every
-  entry of an answer is finite. These are `tested claim`s on `multiply`.
-- That the answer's bits, the scales and the device's work are those of a plain version on big
-  integers (tests/plain.tests).
-- The error bound, the final rounding and when `too_large` happens, against exact arithmetic on big
-  integers. The inputs include subnormals, huge entries, ties, cancellation and the worst digits.
-  The argument for the bound is above `error_bound`, in ozaki.stet.
-- That the simulator's sums are exact, against a plain loop, up to the longest sums of the largest
-  bytes.
-- The demo's density, against Jacobi's method. Each run also checks its electron count and its
-  equations, and gives up if they're off by more than 0.001.
+bound.stet states these in exact arithmetic, and is all that a reader has to check, with the few
+definitions that it uses from matrix.stet, accelerator.stet and internal/doubles.stet.
 
-Indexes and the package's own sums, outside the simulator's kernel, are checked as it runs wherever
-the compiler couldn't prove them safe.
+### Proved of the steps
+- The simulator's sums are exact, for every shape that the port allows and all bytes. Its kernel
+  adds without overflow checks, and this is why it can.
+- Slicing rounds each entry to the nearest unit of its last slice, for any slice count, and stores
+  each digit where the device looks for it. It only makes fewer slices if those lose nothing.
+- The totals are exact, and each is rounded once to the nearest double, with ties to even. That
+  covers subnormals and overflow.
+
+### Where the proofs stop
+- They're about calls that return. That a call ends, and doesn't panic, is only tested. Indexes and
+  the package's own sums are checked as it runs wherever the compiler couldn't prove them safe.
+- They take a parallel loop to give a plain loop's result, and vector instructions to give what the
+  source says.
+
+### Only tested
+- The number that `error_bound` returns, against the formula in big integers. The formula is proved,
+  and so are the scales, depth and slice count that go into it, but it's worked out in doubles.
+- That the answer's bits and the device's work are exactly those of a plain version on big integers
+  (tests/plain.tests). That includes sums of mixed digits that are broken up.
+- That enough slices give the exact product rounded once, and that the product of the transposes is
+  the transpose of the product.
+- That answers and refusals are the same on one core and on several, and with or without AVX-512
+  (test/cores.sh).
+- The simulator's counts of its work, and the methods of `Matrix`.
+- The demo's density, against Jacobi's method.
+
+The bound, the rounding and the simulator's sums are tested too, against exact arithmetic. The
+inputs include subnormals, huge entries, ties, cancellation, the worst digits and long sums.
+
+### Checked as the demo runs
+Each density has its electron count and its equations checked, to 0.001. It's also checked to fill
+the lowest orbitals: no occupied one may be over the Fermi level, or empty one under it, by more
+than a thousandth of the energies' range. That's about 0.02 eV for the flake. The demo gives up if a
+check fails. The checks themselves are only tested.

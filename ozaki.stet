@@ -57,7 +57,7 @@ pub type Product {
 // The last two parts are for rounding the entry to a double. In units of R C / 256^s, slicing moves
 // each of the k terms by at most 2 for each factor. The first level that's left out has s - 1 pairs
 // of at most 4 each, and each level after it is under a 256th of the one before. In all, that's
-// less than 4.02 s.
+// less than 4.02 s. internal/levels.stet proves that it's at most 5 s.
 pub fn Product.error_bound(self, row: Int, column: Int) -> F64 {
   require 0 <= row < @matrix.rows, 0 <= column < @matrix.columns
 
