@@ -120,6 +120,13 @@ test "the bound is infinite if the scales make it too large for a double" {
   expect multiply(left, right, Int.max_value()).error_bound(0, 0) == 1e-323
 }
 
+test "the bound is rounded up even if each of its parts rounds down" {
+  // In units of 2^-1074 the parts are 13.125, 2^53 and 1, and doubles of that size are 2 apart.
+  left = Matrix { rows: 1, columns: 3, entries: [1.0.ldexp(-484), 0.0, 0.0] }
+  bound = multiply(left, left.transposed(), 14).error_bound(0, 0)
+  expect bound >= F64((1 << 53) + 16).ldexp(-1074)
+}
+
 test "transposing a product changes no bit of it" (few: Few, seed: Int) {
   var rng = random.new(seed)
   left = exact.awkward_matrix(edit rng, 2, 3, :mixed)
