@@ -20,7 +20,8 @@ fn stated_bound(
   Integer.from_int(5 * slices * left.columns).shl(r + c + 2148).add(rounding.shl(8 * slices))
 }
 
-// Checks each entry against the stated bound, and that `error_bound` reports that bound.
+// Checks each entry against the stated bound, and that `error_bound` reports that bound, rounded
+// up.
 fn expect_within_bound(left: Matrix, right: Matrix, slices: Int, product: Product) {
   expect product.matrix.rows == left.rows and product.matrix.columns == right.columns
   for row in 0..left.rows {
@@ -33,7 +34,7 @@ fn expect_within_bound(left: Matrix, right: Matrix, slices: Int, product: Produc
       reported = product.error_bound(row, column)
       if stated.divide_to_float(Integer.from_int(1).shl(2148 + 8 * slices)) is some(nearest) {
         expect (reported - nearest).abs() <= nearest * 1e-15 + 1e-323
-        expect error.compare(exact.whole(reported).shl(1074)) <= 0
+        expect stated.compare(exact.whole(reported).shl(1074 + 8 * slices)) <= 0
       } else {
         expect reported == F64.infinity()
       }
@@ -118,6 +119,22 @@ test "the bound is infinite if the scales make it too large for a double" {
   expect_within_bound(left, right, 8, multiply(left, right))
   expect multiply(left, right).error_bound(0, 0) == F64.infinity()
   expect multiply(left, right, Int.max_value()).error_bound(0, 0) == 1e-323
+}
+
+test "the bound is rounded up wherever its parts are near the smallest double" (
+  depth: Side,
+  seed: Int,
+) {
+  set_time_limit(120s)
+
+  // Each row's entries are twice the size of the last's, and the bound's second part goes from
+  // under the smallest double to well over the smallest normal one.
+  var rng = random.new(seed)
+  left = Matrix.filled_by(64, depth, (row, _) => rng.float().ldexp(row - 1024))
+  right = Matrix.filled_by(depth, 2, (_, _) => rng.float())
+  for slices in [6, 7, 8, 13, 14, 15] {
+    expect_within_bound(left, right, slices, multiply(left, right, slices))
+  }
 }
 
 test "the bound is rounded up even if each of its parts rounds down" {
