@@ -16,7 +16,7 @@ fn main() {
   var device = Simulator.new()
   product = with Accelerator = edit device { ozaki.multiply(left, right, slices: 4) }
 
-  // This prints 0.20000000033178367 +/- 2.328306458743157e-9, and then 4 device calls.
+  // This prints 0.20000000033178367 +/- 2.3283064587431575e-9, and then 4 device calls.
   Console.print("{product.matrix.at(1, 2)} +/- {product.error_bound(1, 2)}")
   Console.print("{device.calls} device calls")
 }

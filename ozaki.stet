@@ -67,10 +67,11 @@ pub fn Product.error_bound(self, row: Int, column: Int) -> F64 {
   // By 1,000 slices the first part is far too small for a double, whatever the scales are.
   slices = min(@slices, 1000)
   truncation = (5.0 * F64(slices) * F64(@depth)).ldexp(row_exponent + column_exponent - 8 * slices)
-  rounding = @matrix.at(row, column).abs().ldexp(-53) + 5e-324
+  rounding = @matrix.at(row, column).abs().ldexp(-53)
 
-  // The sum may itself have been rounded down.
-  (truncation + rounding).nextafter(F64.infinity())
+  // One step up covers any rounding down of the sum, and of a part that's subnormal. The second
+  // stands for 2^-1074, which an addition could round away.
+  (truncation + rounding).nextafter(F64.infinity()).nextafter(F64.infinity())
 }
 
 // Multiplies two matrices, using at most slices * (slices + 1) / 2 products of slices.
