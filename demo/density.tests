@@ -60,6 +60,12 @@ test "one slice is too few" {
   ) fails NotFound.inaccurate(_)
 }
 
+test "a density that only meets its equations in one slice's arithmetic is refused" {
+  // The steps settle on one that's off by 0.0016, which a product of one slice puts at 0.0005.
+  hamiltonian = Molecule.drawn(["C BNB"]).hamiltonian()
+  expect ground_state(hamiltonian, 1, 1) fails NotFound.inaccurate(_)
+}
+
 test "noise in the trace doesn't steer the last steps" {
   hamiltonian = Molecule.drawn(["NNNNN", "NBBNC"]).hamiltonian()
   density = ground_state(hamiltonian, 7, 6)
