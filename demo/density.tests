@@ -148,3 +148,33 @@ test "so is the flake's, in few device calls" {
   expect density.energy.is_near(2.0 * occupied.sum(orbital => orbital.energy), 1e-11)
   expect density.products <= 30 and Accelerator.calls <= 8 * density.products
 }
+
+// A product of square matrices in ordinary doubles, which owes nothing to slices.
+fn plain_product(a: Matrix, b: Matrix) -> Matrix {
+  Matrix.filled_by(a.rows, a.rows, (i, j) => {
+    List.filled_by(a.rows, k => a.at(i, k) * b.at(k, j)).sum()
+  })
+}
+
+test "a density's residual and energy are its own, however few slices found it" (
+  elements: [Element; 6],
+) {
+  set_time_limit(120s)
+  atoms = List.filled_by(6, at => molecule.Atom { element: elements[at], x: at % 3, y: at / 3 })
+  hamiltonian = Molecule { atoms }.hamiltonian()
+  (lowest, highest) = energy_range(hamiltonian)
+  for pairs in 0..=6 {
+    for slices in 1..=5 {
+      density = ground_state(hamiltonian, pairs, slices) catch NotFound(_) { continue }
+      x = Matrix { ..density.matrix, entries: density.matrix.entries.map(entry => entry / 2.0) }
+      hx = plain_product(hamiltonian, x)
+      residual = max(
+        distance(hx, plain_product(x, hamiltonian)) / (highest - lowest),
+        max(distance(x, plain_product(x, x)), (trace_of(x) - F64(pairs)).abs()),
+      )
+
+      expect density.residual <= tolerance and density.residual.is_near(residual, 1e-6)
+      expect density.energy.is_near(2.0 * trace_of(hx), 1e-5)
+    }
+  }
+}
