@@ -30,3 +30,5 @@
 - `error_bound` is infinite if the bound is too large for a double.
 - The demo gives up after 100 squarings, as it has to if the highest occupied level is only partly
   full. With few slices, rounding may split such a level, and it then finds one of the ground states.
+- A density's check and its energy use at least four slices, however few it was found with. With
+  fewer, that takes one more product.

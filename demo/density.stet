@@ -15,6 +15,10 @@ const max_steps = 100
 // A density that misses any of its equations by more than this is refused.
 pub const tolerance = 1e-3
 
+// The check's own errors have to be far under the tolerance. With this many slices and a hundred
+// orbitals, a product is within a millionth of its scales.
+const fewest_slices_to_check = 4
+
 // An entry of `matrix` is an atom's electrons on the diagonal, and a bond order elsewhere. `energy`
 // is in electronvolts. `residual` is the most by which the density misses one of its equations.
 pub data Density { matrix: Matrix, energy: F64, residual: F64, products: Int }
@@ -49,10 +53,18 @@ pub fn ground_state(hamiltonian: Matrix, pairs: Size, slices: SliceCount) -> Den
     trace = trace_of(x)
     (impurity, excess) = (trace - trace_of(square), trace - F64(pairs))
     if has_settled(steps, impurity) {
+      fine_slices = max(slices, fewest_slices_to_check)
+      var products = steps.size + 2
+      if slices < fine_slices {
+        square = ozaki.multiply(x, x, fine_slices).matrix
+        products += 1
+      }
+
       fermi_level = highest - watershed(steps) * (highest - lowest)
-      (energy, residual) = check(hamiltonian, pairs, Candidate { x, square, fermi_level }, slices)
+      candidate = Candidate { x, square, fermi_level }
+      (energy, residual) = check(hamiltonian, pairs, candidate, fine_slices)
       matrix = Matrix { ..x, entries: x.entries.map(entry => 2.0 * entry) }
-      return Density { matrix, energy, residual, products: steps.size + 2 }
+      return Density { matrix, energy, residual, products }
     }
 
     lowers = should_lower(steps, impurity, excess)
@@ -67,9 +79,11 @@ pub fn ground_state(hamiltonian: Matrix, pairs: Size, slices: SliceCount) -> Den
 // `x` is meant to be the projection on the orbitals whose energies are under `fermi_level`.
 data Candidate { x: read Matrix, square: read Matrix, fermi_level: F64 }
 
-// Returns a candidate's energy and residual, if it's the ground state. This takes nothing on trust
-// from the steps that found it, and a wrong Fermi level can only get it refused.
+// Returns a candidate's energy and residual, if it's the ground state. This takes only the square
+// on trust, which has to be from as many slices. A wrong Fermi level can only get it refused.
 fn check(hamiltonian: Matrix, pairs: Size, candidate: Candidate, slices: SliceCount) -> (F64, F64) {
+  require slices >= fewest_slices_to_check
+
   Candidate { x, square, fermi_level } = candidate
   (lowest, highest) = energy_range(hamiltonian)
 
