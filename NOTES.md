@@ -3,8 +3,16 @@
 ## Open questions about the spec
 - **What if the product is too large for a double?** The spec only refuses infinite entries that come
   in. No bound can hold for an infinite answer, so the product is refused too, as `too_large`. That
-  goes by the computed answer: with huge scales and few slices, the permitted error alone can
-  overflow where the exact product would cancel. More slices cure that.
+  goes by the computed answer, so it can be wrong either way if the bound reaches that far. The
+  largest double times 1 is refused with six slices. `[1e300, 1e200]` times `[0, 1e200]` is 1e400,
+  but eight slices give 0, with an infinite `error_bound`. More slices cure both. The alternative is
+  to refuse every entry that its bound can't show to fit.
+- **Should an answer be refused if its bound is larger than it is?** It isn't, since the spec leaves
+  accuracy to the caller. So `[1e10, 1e-10]` times `[1e-10, 1e10]`, which plain doubles get right as
+  2, is 0 +/- 1280 with the default eight slices, and only `error_bound` shows that.
+- **Should a device's sums be checked?** They aren't, since the spec's device is simulated, and that
+  one is proved. A device whose sums saturate gives wrong answers with small bounds. A checksum of
+  each call would catch most such faults, for some work on the host.
 - **How few device calls are "sparing"?** Taken as one call for each slice, and not one for each
   pair of slices, unless a sum is too long for one call.
 
@@ -30,5 +38,6 @@
 - `error_bound` is infinite if the bound is too large for a double.
 - The demo gives up after 100 squarings, as it has to if the highest occupied level is only partly
   full. With few slices, rounding may split such a level, and it then finds one of the ground states.
+  One slice may also fail to part two close levels, which is reported as no gap too.
 - A density's check and its energy use at least four slices, however few it was found with. With
   fewer, that takes one more product.

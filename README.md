@@ -42,8 +42,11 @@ to a double. A row or a column of zeros gives exact zeros.
 | 8, the default | 2.2e-18 | 36 | 8 |
 
 The bound goes by the *largest* entries in a row and a column. If far smaller ones matter, add a
-slice for each factor of 256. Slices that would be all zeros at the end aren't made, so small whole
-numbers take one call, and a very large count gives the exact product, rounded once.
+slice for each factor of 256. Otherwise they can be lost altogether, and only `error_bound` shows it:
+`[1e10, 1e-10]` times `[1e-10, 1e10]` is 2, but eight slices give 0 +/- 1280.
+
+Slices that would be all zeros at the end aren't made, so small whole numbers take one call, and a
+very large count gives the exact product, rounded once.
 
 ## The device
 `Accelerator` is a port with one operation, which multiplies two matrices of signed bytes into 32-bit
@@ -93,7 +96,8 @@ slices. A product uses up to four cores for each 512 rows.
 - Every entry of an answer is within the bound above of the exact product's, for any finite entries,
   any sizes and any slice count. A row or a column of zeros gives zeros.
 - `too_large` names an entry whose exact value is over the largest double, or within the bound's
-  first part of that. Every entry before it has a finite double within its bound.
+  first part of that. Every entry before it has a finite double within its bound. An exact value
+  that's too large isn't always refused, since a finite answer may be within its bound.
 
 bound.stet states these in exact arithmetic, and is all that a reader has to check, with the few
 definitions that it uses from matrix.stet, accelerator.stet and internal/doubles.stet.
@@ -113,10 +117,11 @@ definitions that it uses from matrix.stet, accelerator.stet and internal/doubles
   source says.
 
 ### Only tested
-- The number that `error_bound` returns, against the formula in big integers. The formula is proved,
-  and so are the scales, depth and slice count that go into it, but it's worked out in doubles.
+- That `error_bound` is close to the formula and never under it. The formula is proved, and so are
+  the scales, depth and slice count that go into it, but it's worked out in doubles.
 - That the answer's bits and the device's work are exactly those of a plain version on big integers
-  (tests/plain.tests). That includes sums of mixed digits that are broken up.
+  (tests/plain.tests). That includes sums of mixed digits that are broken up, and how few calls they
+  take.
 - That enough slices give the exact product rounded once, and that the product of the transposes is
   the transpose of the product.
 - That answers and refusals are the same on one core and on several, and with or without AVX-512
