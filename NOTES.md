@@ -1,20 +1,7 @@
 # Notes
 
 ## Open questions about the spec
-- **What if the product is too large for a double?** The spec only refuses infinite entries that come
-  in. No bound can hold for an infinite answer, so the product is refused too, as `too_large`. That
-  goes by the computed answer, so it can be wrong either way if the bound reaches that far. The
-  largest double times 1 is refused with six slices. `[1e300, 1e200]` times `[0, 1e200]` is 1e400,
-  but eight slices give 0, with an infinite `error_bound`. More slices cure both. The alternative is
-  to refuse every entry that its bound can't show to fit.
-- **Should an answer be refused if its bound is larger than it is?** It isn't, since the spec leaves
-  accuracy to the caller. So `[1e10, 1e-10]` times `[1e-10, 1e10]`, which plain doubles get right as
-  2, is 0 +/- 1280 with the default eight slices, and only `error_bound` shows that.
-- **Should a device's sums be checked?** They aren't, since the spec's device is simulated, and that
-  one is proved. A device whose sums saturate gives wrong answers with small bounds. A checksum of
-  each call would catch most such faults, for some work on the host.
-- **How few device calls are "sparing"?** Taken as one call for each slice, and not one for each
-  pair of slices, unless a sum is too long for one call.
+None.
 
 ## Rules that must always hold
 1. Every answer is within the stated bound of the exact product, for any finite entries, however
@@ -26,12 +13,29 @@
    products, in at most `s` calls unless the sums have to be broken up.
 5. The demo's density is the molecule's ground state, with all of its electrons, or the demo says
    that it couldn't find it.
+6. If I ask for an accuracy, every entry that I get meets it, however large, small or mixed my
+   entries are. An entry whose terms are all zero is exactly 0.
+7. I never pay for more slices than my limit, my quote, or one over the least count, and a refusal
+   for the limit costs no device work.
 
 ## Other rules
 - A refusal names the first bad entry, by rows and counting from 0. Sizes are checked first, then
-  the left matrix, and then the right. `too_large` names the first entry that came out too large.
+  the left matrix, then the right, and then any limit. `too_large` names the first entry that came
+  out too large.
+- A product is refused as too large by its computed answer, and not by the exact one. So the largest
+  double times 1 is refused with six slices, and `[1e300, 1e200]` times `[0, 1e200]`, which is
+  1e400, is 0 with eight slices and has an infinite `error_bound`.
+- With a given slice count, an answer isn't refused for being smaller than its bound, and there's no
+  limit on the count.
+- A device's sums are trusted, with no checksum.
+- One device call for each slice is sparing. A sum that's too long for one call takes more.
+- The count that's chosen for an accuracy depends only on the matrices and the accuracy, and is the
+  same for the product of the transposes.
+- Choosing a count never works out a product in floating point. On dense matrices of 500 on a side,
+  asking for the default accuracy takes at most twice as long as asking for the chosen count.
 - A matrix may have no rows or no columns. A sum of no terms is 0.
-- A slice count under 1, or an index outside a matrix, is the caller's bug, and panics.
+- A slice count or a limit under 1, or an index outside a matrix, is the caller's bug, and panics. So
+  is an accuracy with a part that's negative, infinite or undefined, or with both parts 0.
 - An answer's bits don't depend on the processor or the number of cores, and the product of the
   transposes is exactly the transpose of the product. So a symmetric matrix's square is symmetric.
 - An entry that rounds to zero is 0, and never -0.

@@ -136,4 +136,5 @@ inputs include subnormals, huge entries, ties, cancellation, the worst digits an
 Each density has its electron count and its equations checked, to 0.001. It's also checked to fill
 the lowest orbitals: no occupied one may be over the Fermi level, or empty one under it, by more
 than a thousandth of the energies' range. That's about 0.02 eV for the flake. The demo gives up if a
-check fails. The checks themselves are only tested.
+check fails. The checks themselves are only tested, and they have a limit: with two slices and a gap
+of about 0.02 eV or less, a density can pass them and be off by 0.09 electrons.
