@@ -46,7 +46,7 @@ pub type Product {
   pub readonly row_exponents: List<Int?>,
   pub readonly column_exponents: List<Int?>,
   depth: Size,
-  slices: SliceCount,
+  pub readonly slices: SliceCount,
 }
 
 // Returns how far an entry can be from the exact product's. With s slices, sums of k terms, and

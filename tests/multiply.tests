@@ -17,6 +17,12 @@ test "small whole numbers are multiplied exactly, in one call" {
   expect Accelerator.calls == 1
 }
 
+test "a product tells its slice count, even if it needed fewer" {
+  slices = each(1, 8, 33, Int.max_value())
+  expect multiply(row([3.0]), column([5.0]), slices).slices == slices
+  expect multiply(row([3.0]), column([5.0])).slices == 8
+}
+
 test "more slices find what cancellation would lose" {
   (left, right) = (row([1e30, 0.1, -1e30]), column([1.0, 1.0, 1.0]))
   expect multiply(left, right).matrix.entries == [0.0]
