@@ -1,0 +1,25 @@
+// Multiplying to an accuracy, and not by a slice count.
+
+part of ozaki
+
+import ./internal/choosing
+import ./internal/outlines
+
+// An entry's *allowance* is `relative` times the exact sum of its terms' sizes, plus `absolute`.
+pub data Accuracy { relative: F64 = 1.0 / F64(1 << 53), absolute: F64 = 0.0 }
+  where relative.is_finite()
+    and absolute.is_finite()
+    and relative >= 0.0
+    and absolute >= 0.0
+    and (relative > 0.0 or absolute > 0.0)
+
+// Returns the slice count that an accuracy takes. The *least count* is the first at which the
+// bound's first part is within the allowance of every entry that has a nonzero term. This is that
+// count, or one more.
+pub fn quote(left: Matrix, right: Matrix, accuracy: Accuracy = Accuracy {}) -> SliceCount
+    fails Refusal uses nothing {
+  if left.columns != right.rows { fail :mismatched(left.columns, right.rows) }
+  rows = outlines.of(left, :left) else fail not_finite(left, :left)
+  columns = outlines.of(right, :right) else fail not_finite(right, :right)
+  choosing.slice_count(rows, columns, left.columns, accuracy)
+}

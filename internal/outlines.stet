@@ -1,0 +1,79 @@
+// Reduces each row or column of a matrix to its entries' exponents, for choosing a slice count.
+
+import parallel
+import cpu/simd512
+import ../ozaki { Matrix, Side }
+import ./doubles { exponent_above, size_bits }
+
+// Terms are weighed this many at a time.
+pub const block_size = 128
+
+// This stands for the exponent of 0. With any other added, it's still under half of this, and the
+// sum of two others never is.
+pub const zero_exponent = -16_000
+
+// This is the exponent of a double that's infinite or undefined.
+const bad_exponent = 1025
+
+pub type Exponent = i16 where zero_exponent <= it <= bad_exponent
+
+// A row of the left matrix, or a column of the right.
+pub data Outline {
+  // One for each entry, padded with zeros' to a whole number of blocks.
+  exponents: List<i16>,
+
+  // The highest exponent, which is that of the line's scale, and the first step that has it.
+  top: Exponent,
+  peak: Size,
+  bulk: Bulk,
+}
+
+// At least `count` of a line's entries have an exponent that's at most `drop` under its top.
+pub data Bulk { count: Size, drop: i16 }
+
+// Returns the least e such that x is under 2^e in size, unless it's 0.
+pub inline fn exponent_of(x: F64) -> Exponent {
+  if size_bits(x) == 0 { zero_exponent } else { i16(exponent_above(size_bits(x))) }
+}
+
+// Returns none if an entry is infinite or undefined.
+pub fn of(matrix: Matrix, side: Side) -> List<Outline>? {
+  Matrix { rows, columns, entries } = matrix
+  lines = if side is :left {
+    parallel.filled_by(rows, row => Outline.of(entries.chunk(row, columns)))
+  } else {
+    parallel.filled_by(
+      columns,
+      column => Outline.of(List.filled_by(rows, row => entries[row * columns + column])),
+    )
+  }
+
+  if lines.any(line => line.top == bad_exponent) { none } else { lines }
+}
+
+simd fn Outline.of(entries: [F64]) -> Outline {
+  simd512.enable()
+  var exponents = List.filled(entries.size.round_up(block_size), i16(zero_exponent))
+  for step, entry in entries { exponents[step] = exponent_of(entry) }
+
+  var top = i16(zero_exponent)
+  for exponent in exponents { top = max(top, exponent) }
+
+  // The bulk goes down to the highest exponent that five eighths of the entries reach. Two such
+  // share a quarter of their steps, and going lower would only count each term as a quarter.
+  var least = i16(zero_exponent)
+  for bit in reverse 0..15 {
+    higher = least + (1 << bit)
+    if higher <= top and 8 * count_reaching(exponents, higher) >= 5 * entries.size {
+      least = higher
+    }
+  }
+
+  bulk = Bulk { count: count_reaching(exponents[..entries.size], least), drop: top - least }
+  peak = exponents.find(top) else 0  // An empty line has none.
+  Outline { exponents, top, peak, bulk }
+}
+
+inline fn count_reaching(exponents: [i16], least: i16) -> Size {
+  exponents.count(exponent => exponent >= least)
+}

@@ -1,0 +1,37 @@
+// The least count for an accuracy, straight from its definition and in big integers. This calls
+// nothing of the package's.
+
+import big { Integer }
+import ozaki { Accuracy, Matrix }
+import ./exact
+
+// Returns an entry's allowance times 2^3222, or none if its terms are all zero.
+pub fn allowance(row: [F64], column: [F64], accuracy: Accuracy) -> Integer? {
+  var sizes = Integer.from_int(0)
+  for at, entry in row {
+    sizes = sizes.add(exact.whole(entry).mul(exact.whole(column[at])).abs())
+  }
+
+  if sizes.is_zero() { return none }
+  exact.whole(accuracy.relative).mul(sizes).add(exact.whole(accuracy.absolute).shl(2148))
+}
+
+pub fn count(left: Matrix, right: Matrix, accuracy: Accuracy) -> Int {
+  var slices = 1
+  for i in 0..left.rows {
+    for j in 0..right.columns {
+      (row, column) = (exact.row_of(left, i), exact.column_of(right, j))
+      allowed = allowance(row, column, accuracy) else continue
+      r = exact.scale_exponent(row) else panic("a row of zeros has no nonzero term")
+      c = exact.scale_exponent(column) else panic("a column of zeros has no nonzero term")
+      while Integer.from_int(5 * slices * row.size)
+            .shl(r + c + 3222)
+            .compare(allowed.shl(8 * slices))
+          > 0 {
+        slices += 1
+      }
+    }
+  }
+
+  slices
+}
