@@ -13,6 +13,19 @@ pub data Accuracy { relative: F64 = 1.0 / F64(1 << 53), absolute: F64 = 0.0 }
     and absolute >= 0.0
     and (relative > 0.0 or absolute > 0.0)
 
+// Multiplies two matrices with the slice count that `quote` gives, unless that's over `limit`. Each
+// entry is within its allowance of the exact product's, apart from its rounding to a double.
+pub fn multiply_within(
+  left: Matrix,
+  right: Matrix,
+  accuracy: Accuracy = Accuracy {},
+  limit: SliceCount = 32,
+) -> Product fails Refusal uses Accelerator {
+  slices = quote(left, right, accuracy)
+  if slices > limit { fail :over_limit(slices, limit) }
+  multiply(left, right, slices)
+}
+
 // Returns the slice count that an accuracy takes. The *least count* is the first at which the
 // bound's first part is within the allowance of every entry that has a nonzero term. This is that
 // count, or one more.

@@ -4,6 +4,8 @@
 //       product = ozaki.multiply(left, right, slices: 8)
 //       Console.print("{product.matrix.at(0, 0)} +/- {product.error_bound(0, 0)}")
 //     }
+//
+// `multiply_within` takes the accuracy that's wanted, and chooses the slice count itself.
 
 pub module
 
@@ -26,6 +28,7 @@ pub type Refusal =
   | mismatched(left_columns: Size, right_rows: Size)
   | not_finite(side: Side, row: Int, column: Int)
   | too_large(row: Int, column: Int)
+  | over_limit(slices: SliceCount, limit: SliceCount)
 
 pub Refusal is Shown {
   fn text(self) -> Text {
@@ -35,6 +38,7 @@ pub Refusal is Shown {
       :not_finite(side, row, column) =>
         "entry ({row}, {column}) of the {side.name} matrix is infinite or undefined"
       :too_large(row, column) => "entry ({row}, {column}) of the product is too large for a double"
+      :over_limit(slices, limit) => "that accuracy takes {slices} slices, but the limit is {limit}"
     }
   }
 }
@@ -82,6 +86,7 @@ pub fn multiply(left: Matrix, right: Matrix, slices: SliceCount = 8) -> Product 
   claim is_valid == (succeeds or fails :too_large(_, _))
   claim if not is_valid { Accelerator.multiply never called }
   claim (left.columns != right.rows) == fails :mismatched(_, _)
+  claim never (fails :over_limit(_, _))
 
   // A refusal names the sizes, or else the first bad entry of the first matrix that has one.
   claim if fails :mismatched(columns, rows) { columns == left.columns and rows == right.rows }

@@ -1,8 +1,9 @@
-// The least count for an accuracy, straight from its definition and in big integers. This calls
-// nothing of the package's.
+// The least count for an accuracy, straight from its definition and in big integers, and accuracies
+// to try. This calls nothing of the package's.
 
 import big { Integer }
 import ozaki { Accuracy, Matrix }
+import random { Rng }
 import ./exact
 
 // Returns an entry's allowance times 2^3222, or none if its terms are all zero.
@@ -34,4 +35,23 @@ pub fn count(left: Matrix, right: Matrix, accuracy: Accuracy) -> Int {
   }
 
   slices
+}
+
+pub fn any_accuracy(edit rng: Rng) -> Accuracy {
+  (relative, absolute) = (any_part(edit rng), any_part(edit rng))
+  match rng.below(4) {
+    0 => Accuracy {}
+    1 => Accuracy { relative }
+    2 => Accuracy { relative: 0.0, absolute }
+    else => Accuracy { relative, absolute }
+  }
+}
+
+fn any_part(edit rng: Rng) -> F64 {
+  match rng.below(6) {
+    0 => 5e-324
+    1 => F64.max_value()
+    2 => (1.0 + rng.float()).ldexp(rng.below(2097) - 1074)
+    else => (1.0 + rng.float()).ldexp(-rng.below(100))
+  }
 }

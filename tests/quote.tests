@@ -1,7 +1,7 @@
 // Compares quotes with the least count. Nothing here has a device.
 
 import ozaki { Accuracy, Matrix, quote }
-import random { Rng }
+import random
 import ./exact { Spread }
 import ./least
 
@@ -21,25 +21,6 @@ fn expect_fair_at_every_bit(left: Matrix, right: Matrix) {
   }
 }
 
-fn any_accuracy(edit rng: Rng) -> Accuracy {
-  (relative, absolute) = (any_part(edit rng), any_part(edit rng))
-  match rng.below(4) {
-    0 => Accuracy {}
-    1 => Accuracy { relative }
-    2 => Accuracy { relative: 0.0, absolute }
-    else => Accuracy { relative, absolute }
-  }
-}
-
-fn any_part(edit rng: Rng) -> F64 {
-  match rng.below(6) {
-    0 => 5e-324
-    1 => F64.max_value()
-    2 => (1.0 + rng.float()).ldexp(rng.below(2097) - 1074)
-    else => (1.0 + rng.float()).ldexp(-rng.below(100))
-  }
-}
-
 type Side = Int where 0 <= it <= 4
 type Depth = Int where 1 <= it <= 700
 
@@ -54,7 +35,7 @@ test "a quote is the least count or one more, and is the same for the transposes
   var rng = random.new(seed)
   left = exact.awkward_matrix(edit rng, rows, depth, spreads.0)
   right = exact.awkward_matrix(edit rng, depth, columns, spreads.1)
-  expect_fair(left, right, any_accuracy(edit rng))
+  expect_fair(left, right, least.any_accuracy(edit rng))
 }
 
 test "so is a quote for long sums, dense or mostly zero" (
@@ -71,7 +52,7 @@ test "so is a quote for long sums, dense or mostly zero" (
     if rng.chance(zeros) { entry = -0.0 }
   }
 
-  expect_fair(left, right, any_accuracy(edit rng))
+  expect_fair(left, right, least.any_accuracy(edit rng))
 }
 
 test "so is a quote for any doubles, unless they're refused" (
