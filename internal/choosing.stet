@@ -74,12 +74,7 @@ inline fn is_enough(slices: Count, row: Outline, column: Outline, goal: Goal) ->
   shift = goal.relative - 3 - unit
   are_bulks_enough(slices, row.bulk, column.bulk, goal)
     or reaches(1, goal.absolute - 1 - unit, needed)
-    or reaches(
-      1,
-      max(row.top + column.exponents[row.peak], column.top + row.exponents[column.peak]) + shift,
-      needed,
-    )
-    or are_terms_enough(row.exponents, column.exponents, shift, needed)
+    or are_terms_enough(row, column, shift, needed)
 }
 
 // Counts only the terms that are in both lines' bulks, however those are placed.
@@ -93,32 +88,49 @@ inline fn reaches(count: Int, place: Int, needed: Int) -> Bool {
   place >= 0 and count > (needed - 1) >> min(place, 63)
 }
 
-inline fn are_terms_enough(row: [i16], column: [i16], shift: Int, needed: Int) -> Bool {
-  blocks = row.size / block_size
-  var found = 0, has_term = false  // `found` is in 256ths of a unit.
+inline fn are_terms_enough(row: Outline, column: Outline, shift: Int, needed: Int) -> Bool {
+  blocks = row.exponents.size / block_size
+  plenty = u64(needed).bit_width() - shift  // A term with this exponent is enough alone.
+  var found = 0, has_term = false           // `found` is in 256ths of a unit.
   for block in 0..blocks {
-    (highest, sum) = weigh(row.chunk(block, block_size), column.chunk(block, block_size))
-    if highest < zero_exponent / 2 { continue }
+    terms = add(row.exponents.chunk(block, block_size), column.exponents.chunk(block, block_size))
+    highest = highest_of(terms)
+    if highest >= plenty { return true }
+    if highest >= zero_exponent / 2 { has_term = true }
+    if highest + shift >= 0 {
+      found += weigh(terms, highest) << (highest + shift)
+      margin = if 4 * block < blocks { 1 } else { late_margin }
+      if found >= 256 * margin * needed { return true }
+    }
 
-    has_term = true
-    place = highest + shift
-    if place < 0 { continue }
-    if reaches(1, place, needed) { return true }
-
-    found += sum << place
-    margin = if 4 * block < blocks { 1 } else { late_margin }
-    if found >= 256 * margin * needed { return true }
+    // Where entries decay, a line's largest one often gives enough, and it may be a long way on.
+    if block == 0
+        and max(row.top + column.exponents[row.peak], column.top + row.exponents[column.peak])
+          >= plenty {
+      return true
+    }
   }
 
   not has_term
 }
 
-// Returns the highest exponent among a block's terms, and their sum in 256ths of that power of two.
-// Terms under a 256th are left out.
-inline fn weigh(row: [i16], column: [i16]) -> (Int, Int) {
-  var terms = [i16(0); block_size], highest = i16.min_value(), sum = u16(0)
+type Block = [i16; block_size]
+
+inline fn add(row: [i16], column: [i16]) -> Block {
+  var terms: Block = [0; block_size]
   for at in 0..block_size { terms[at] = row[at] +% column[at] }
+  terms
+}
+
+inline fn highest_of(terms: Block) -> i16 {
+  var highest = i16.min_value()
   for at in 0..block_size { highest = max(highest, terms[at]) }
+  highest
+}
+
+// Returns the terms' sum, in 256ths of the highest. Terms under a 256th are left out.
+inline fn weigh(terms: Block, highest: i16) -> Int {
+  var sum = u16(0)
   for at in 0..block_size { sum +%= u16(256) >> min(u16.wrap(highest -% terms[at]), 15) }
-  (highest, sum)
+  sum
 }
