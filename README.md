@@ -25,7 +25,62 @@ fn main() {
 `multiply` fails with a `Refusal` if the sizes don't match, if an entry is infinite or undefined, or
 if an entry of the answer is too large for a double.
 
-## Accuracy and cost
+## Asking for an accuracy
+`multiply_within` chooses the slice count for you, and `quote` tells you that count without a device.
+
+```stet
+import lab/ozaki { Accelerator, Accuracy, Matrix, Simulator }
+
+fn main() {
+  decaying = Matrix.filled_by(100, 100, (row, column) => 1.0.ldexp(-(row - column).abs()))
+  Console.print("{ozaki.quote(decaying, decaying)} slices")  // 21 slices
+
+  with Accelerator = Simulator.new() {
+    fine = ozaki.multiply_within(decaying, decaying)
+    Console.print("{fine.matrix.at(0, 99)} with {fine.slices}")  // 1.5777218104420236e-28 with 21
+
+    coarse = ozaki.multiply_within(decaying, decaying, Accuracy { absolute: 1e-10 }, limit: 8)
+    Console.print("{coarse.matrix.at(0, 99)} with {coarse.slices}")  // 0 with 6
+  }
+}
+```
+
+An `Accuracy` has a `relative` part, by default 2^-53, and an `absolute` part, by default 0. They
+have to be finite and not negative, and can't both be 0. An entry's *allowance* is the relative part
+times the exact sum of `|a b|` over its terms, plus the absolute part. Each entry is within
+
+    its allowance  +  |entry| / 2^53  +  2^-1074
+
+of the exact product's, and one whose terms are all zero is exactly 0.
+
+The *least count* is the smallest at which the first part of the bound below is at most the
+allowance, for every entry that has a nonzero term. The package chooses that count or one more, and
+then does just what `multiply` does with it. If it's over `limit`, by default 32, the product is
+refused as `over_limit` before the device does any work. A quote has no limit.
+
+**Give an absolute part** when entries under some size don't matter to you, as the far ones of a
+decaying matrix often don't. Without one, the smallest entry sets the count for all of them, and the
+device's work grows as the count's square. Use the largest error that you'd ignore in any entry.
+
+Choosing works on the entries' exponents, in whole numbers. These are the best times for 500 by 500
+matrices and the default accuracy, on four cores with AVX-512. They vary by 20% or so.
+
+| Entries | Slices | By accuracy | By that count |
+|-|-:|-:|-:|
+| Dense, from -1 to 1 | 8 | 5.6 ms | 5.3 ms |
+| Dense, with sizes that vary by a million | 10 | 8.6 ms | 8.1 ms |
+| Dense whole numbers, from -9 to 9 | 9 | 0.9 ms | 0.7 ms |
+| Dense powers of two, from 1 to 2^13 | 9 | 2.0 ms | 1.1 ms |
+| Decaying, to 2^-100 in the corners | 21 | 32.4 ms | 31.6 ms |
+| Mostly zero: a ring | 9 | 7.6 ms | 6.2 ms |
+| Mostly zero: 2% filled at random | 11 | 8.6 ms | 6.8 ms |
+| Half zeros and half ones | 9 | 1.5 ms | 0.7 ms |
+
+Dense matrices of similar entries are settled a row at a time, without reading any terms. An entry
+with no nonzero term is the dearest, since all of its terms' exponents are read. So choosing can cost
+more than a product that takes one device call, if half of the entries or more are zero.
+
+## The bound, and what slices cost
 A row's or a column's *scale* is the least power of two that's above all of its entries in size.
 With `s` slices and sums of `k` terms, an entry whose row and column have scales `R` and `C` is within
 
@@ -43,7 +98,8 @@ to a double. A row or a column of zeros gives exact zeros.
 
 The bound goes by the *largest* entries in a row and a column. If far smaller ones matter, add a
 slice for each factor of 256. Otherwise they can be lost altogether, and only `error_bound` shows it:
-`[1e10, 1e-10]` times `[1e-10, 1e10]` is 2, but eight slices give 0 +/- 1280.
+`[1e10, 1e-10]` times `[1e-10, 1e10]` is 2, but eight slices give 0 +/- 1280. Asking for an accuracy
+avoids that.
 
 Slices that would be all zeros at the end aren't made, so small whole numbers take one call, and a
 very large count gives the exact product, rounded once.
@@ -59,6 +115,7 @@ package runs, and the bound only holds if they're right.
     stet build demo/main.stet -o tmp/demo && tmp/demo
     stet build bench/main.stet -o tmp/bench && tmp/bench 500 500 500 8
     stet build bench/load.stet -o tmp/load && tmp/load
+    stet build bench/accuracy.stet -o tmp/accuracy && tmp/accuracy 500 60
 
 The demo finds the electron density of a made-up flake of 96 carbon, boron and nitrogen atoms, in
 Hückel's model, by squaring a matrix until it settles. That takes 26 products and 208 device calls.
@@ -78,7 +135,8 @@ adds about 3% to this run's time, and more where sums are only a few terms long.
 | 80 products, 437 by 437 times 437 by 150 | 1.9 ms | 0.15 s |
 
 The run peaks at about 24 MB. One product of 4,000 on a side takes about 3 s and 0.85 GB with 8
-slices. A product uses up to four cores for each 512 rows.
+slices. A product uses up to four cores for each 512 rows. The third benchmark gives the times for
+asking for an accuracy, above.
 
 ## What's proved, and what's tested
 ### Proved of `multiply`, on any device
