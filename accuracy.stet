@@ -21,6 +21,22 @@ pub fn multiply_within(
   accuracy: Accuracy = Accuracy {},
   limit: SliceCount = 32,
 ) -> Product fails Refusal uses Accelerator {
+  // The product is one call of `multiply`, for the quoted count, and that's within the limit.
+  claim multiply.calls.size <= 1
+  claim before multiply(_, _, count) {
+    count <= limit and quote(left, right, accuracy) returned count
+  }
+
+  claim if succeeds { result.slices <= limit }
+  claim if fails :over_limit(count, most) {
+    most == limit and count > limit and quote(left, right, accuracy) returned count
+  }
+
+  // However it ends, the device does no more than the limit pays for, and nothing for most
+  // refusals.
+  claim 2 * depth_so_far() <= limit * (limit + 1) * left.columns
+  claim succeeds or fails :too_large(_, _) or Accelerator.multiply never called
+
   slices = quote(left, right, accuracy)
   if slices > limit { fail :over_limit(slices, limit) }
   multiply(left, right, slices)
