@@ -2,8 +2,8 @@
 
 part of ozaki
 
-import ./internal/choosing
-import ./internal/outlines
+import ./internal/choosing { Goal, has_a_term, is_covered, is_scarce, unit_of }
+import ./internal/outlines { Outline, exponent_of, zero_exponent }
 
 // An entry's *allowance* is `relative` times the exact sum of its terms' sizes, plus `absolute`.
 pub data Accuracy { relative: F64 = 1.0 / F64(1 << 53), absolute: F64 = 0.0 }
@@ -47,8 +47,26 @@ pub fn multiply_within(
 // count, or one more.
 pub fn quote(left: Matrix, right: Matrix, accuracy: Accuracy = Accuracy {}) -> SliceCount
     fails Refusal uses nothing {
+  // It refuses just the matrices that `multiply` does, and in the same words.
+  claim succeeds == (left.columns == right.rows and left.is_finite() and right.is_finite())
+  claim succeeds or fails :mismatched(_, _) or fails :not_finite(_, _, _)
+  claim (left.columns != right.rows) == fails :mismatched(_, _)
+  claim if fails :mismatched(columns, rows) { columns == left.columns and rows == right.rows }
+  claim if fails :not_finite(:left, row, column) { left.is_first_not_finite(row, column) }
+  claim if fails :not_finite(:right, row, column) {
+    left.is_finite() and right.is_first_not_finite(row, column)
+  }
+
+  // The count is enough, and none that's two or more under it is.
+  claim if succeeds { suffices(left, right, accuracy, result) }
+  claim if succeeds {
+    every fewer in 1..result - 1 { not suffices(left, right, accuracy, fewer) }
+  }
+
   if left.columns != right.rows { fail :mismatched(left.columns, right.rows) }
   rows = outlines.of(left, :left) else fail not_finite(left, :left)
   columns = outlines.of(right, :right) else fail not_finite(right, :right)
-  choosing.slice_count(rows, columns, left.columns, accuracy)
+  slices = choosing.slice_count(rows, columns, Goal.new(accuracy, left.columns))
+  proof choice_is_fair(Outlined { left, right, accuracy, rows, columns }, slices)
+  slices
 }

@@ -1,5 +1,5 @@
-// What `multiply` claims of an answer's entries. This is all for proofs, and its arithmetic is
-// exact. A double is a whole number of units of 2^-1074, so a product of two is one of 2^-2148.
+// What's claimed of an answer's entries, and of a quote. This is all for proofs, and its arithmetic
+// is exact. A double is a whole number of units of 2^-1074, so a product of two is one of 2^-2148.
 
 part of ozaki
 
@@ -17,6 +17,17 @@ spec fn exact_entry(left: Matrix, right: Matrix, row: Int, column: Int, terms: I
   if terms <= 0 { return 0 }
   exact_entry(left, right, row, column, terms - 1)
     + exactly(left.term(:left, row, terms - 1)) * exactly(right.term(:right, column, terms - 1))
+}
+
+// The sum of those terms' sizes.
+spec fn exact_size(left: Matrix, right: Matrix, row: Int, column: Int, terms: Int) -> Int {
+  decreases max(terms, 0)
+  claim result >= 0
+
+  if terms <= 0 { return 0 }
+  exact_size(left, right, row, column, terms - 1)
+    + exactly(left.term(:left, row, terms - 1)).abs()
+      * exactly(right.term(:right, column, terms - 1)).abs()
 }
 
 // The largest size among a line's first entries.
@@ -88,6 +99,35 @@ spec fn is_first_too_large(
         }
       }
     }
+}
+
+// An entry's allowance. It has three doubles as factors, so it's in units of 2^-3222.
+spec fn allowance(left: Matrix, right: Matrix, accuracy: Accuracy, row: Int, column: Int) -> Int {
+  exactly(accuracy.relative).abs() * exact_size(left, right, row, column, left.columns)
+    + exactly(accuracy.absolute).abs() * pow2(2148)
+}
+
+// Says that the bound's first part is within an entry's allowance, or it has no nonzero term.
+spec fn suffices_at(
+  left: Matrix,
+  right: Matrix,
+  accuracy: Accuracy,
+  slices: Int,
+  row: Int,
+  column: Int,
+) -> Bool {
+  opaque
+  scales = left.scale(:left, row) * right.scale(:right, column) * pow2(1074)
+  exact_size(left, right, row, column, left.columns) == 0
+    or 5 * slices * left.columns * scales
+      <= allowance(left, right, accuracy, row, column) * pow2(8 * slices)
+}
+
+// The least count is the first one that suffices.
+spec fn suffices(left: Matrix, right: Matrix, accuracy: Accuracy, slices: Int) -> Bool {
+  every row in 0..left.rows {
+    every column in 0..right.columns { suffices_at(left, right, accuracy, slices, row, column) }
+  }
 }
 
 // With the simulator as the device, the claims on an answer's entries have no condition.

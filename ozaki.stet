@@ -9,7 +9,7 @@
 
 pub module
 
-part matrix, accelerator, accuracy, bound, proofs/product
+part matrix, accelerator, accuracy, bound, proofs/accuracy, proofs/product
 
 import ./internal/doubles { exactly, pow2_step }
 import ./internal/levels { Factor, kept, level_sum, pair_sum }

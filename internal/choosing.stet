@@ -5,11 +5,14 @@
 // power of two. The search may overlook most of them, since one more slice needs at most twice as
 // many and has 256 times as many. So the choice is never more than one over the least count.
 
+part proofs/choosing
+
 import parallel
 import cpu/simd512
 import ../ozaki { Accuracy }
 import ./bands
-import ./outlines { Bulk, Exponent, Outline, block_size, exponent_of, zero_exponent }
+import ./doubles { pow2_step }
+import ./outlines { Bulk, Exponent, Outline, block_size, exponent_of, reaching, zero_exponent }
 
 // The smallest term, under the largest scales and with the smallest relative part, takes under 700.
 pub type Count = Int where 1 <= it <= 1000
@@ -20,15 +23,18 @@ pub type Count = Int where 1 <= it <= 1000
 const late_margin = 8
 
 // The exponents of an accuracy's parts, and the number of terms in each entry.
-data Goal { relative: Exponent, absolute: Exponent, depth: Size }
+pub data Goal { relative: Exponent, absolute: Exponent, depth: Size }
+
+pub fn Goal.new(accuracy: Accuracy, depth: Size) -> Goal {
+  Goal { relative: exponent_of(accuracy.relative), absolute: exponent_of(accuracy.absolute), depth }
+}
 
 // Returns the least count that's enough for the accuracy, or one more.
-pub fn slice_count(rows: [Outline], columns: [Outline], depth: Size, accuracy: Accuracy) -> Count {
-  goal = Goal {
-    relative: exponent_of(accuracy.relative),
-    absolute: exponent_of(accuracy.absolute),
-    depth,
-  }
+pub fn slice_count(rows: [Outline], columns: [Outline], goal: Goal) -> Count {
+  proved require are_valid(rows, goal.depth), are_valid(columns, goal.depth)
+
+  claim are_covered_by(result, rows, columns, goal)
+  claim result == 1 or is_any_scarce(result - 1, rows, columns, goal)
 
   // `is_enough` treats a row and a column alike, and stays true with more slices. So neither
   // transposing nor the order of the entries can change the count.
@@ -37,15 +43,34 @@ pub fn slice_count(rows: [Outline], columns: [Outline], depth: Size, accuracy: A
     count_for_band(rows.chunk_up_to(band, height), columns, goal)
   })
 
-  counts.max() else 1
+  slices = counts.max() else 1
+  prove every i, row in rows {
+    every column in columns { is_covered_by(slices, row, column, goal) }
+  } by {
+    band = i / height
+    prove band < counts.size and identical(row, rows.chunk_up_to(band, height)[i % height])
+    prove are_covered_by(counts[band], rows.chunk_up_to(band, height), columns, goal)
+    prove is_covered_by(counts[band], row, column, goal)
+  }
+
+  slices
 }
 
 simd fn count_for_band(rows: [Outline], columns: [Outline], goal: Goal) -> Count {
+  proved require are_valid(rows, goal.depth), are_valid(columns, goal.depth)
+
+  claim are_covered_by(result, rows, columns, goal)
+  claim result == 1 or is_any_scarce(result - 1, rows, columns, goal)
+
   simd512.enable()
 
   // Every column's bulk is as good as this. With dense matrices, that settles a row at a time.
   var weakest = Bulk { count: goal.depth, drop: 0 }
-  for column in columns {
+  for j, column in columns {
+    invariant every earlier in columns[..j] {
+      weakest.count <= earlier.bulk.count and weakest.drop >= earlier.bulk.drop
+    }
+
     weakest = Bulk {
       count: min(weakest.count, column.bulk.count),
       drop: max(weakest.drop, column.bulk.drop),
@@ -53,10 +78,31 @@ simd fn count_for_band(rows: [Outline], columns: [Outline], goal: Goal) -> Count
   }
 
   var slices: Count = 1
-  for row in rows {
-    if are_bulks_enough(slices, row.bulk, weakest, goal) { continue }
-    for column in columns {
-      while not is_enough(slices, row, column, goal) { slices += 1 }
+  for i, row in rows {
+    invariant are_covered_by(slices, rows[..i], columns, goal)
+    invariant slices == 1 or is_any_scarce(slices - 1, rows, columns, goal)
+
+    if are_bulks_enough(slices, row.bulk, weakest, goal) {
+      prove every column in columns { is_covered_by(slices, row, column, goal) } by {
+        bulks_cover(slices, row, column, weakest, goal)
+      }
+
+      continue
+    }
+
+    spec before_row = slices
+    for j, column in columns {
+      invariant slices >= before_row
+      invariant every earlier in columns[..j] { is_covered_by(slices, row, earlier, goal) }
+      invariant slices == 1 or is_any_scarce(slices - 1, rows, columns, goal)
+
+      spec before_entry = slices
+      while not is_enough(slices, row, column, goal) {
+        invariant slices >= before_entry
+        invariant slices == 1 or is_any_scarce(slices - 1, rows, columns, goal)
+
+        slices += 1
+      }
     }
   }
 
@@ -65,6 +111,18 @@ simd fn count_for_band(rows: [Outline], columns: [Outline], goal: Goal) -> Count
 
 // Says whether an entry's units can be found, or it has no nonzero term. The quick ways come first.
 inline fn is_enough(slices: Count, row: Outline, column: Outline, goal: Goal) -> Bool {
+  proved require row.is_valid(goal.depth), column.is_valid(goal.depth)
+
+  claim if result {
+    is_covered(slices, row, column, goal)
+  } else {
+    is_scarce(slices, row, column, goal)
+  }
+
+  proof if bulks_reach(slices, row.bulk, column.bulk, goal) {
+    bulks_cover(slices, row, column, column.bulk, goal)
+  }
+
   if row.top == zero_exponent or column.top == zero_exponent { return true }
   needed = 5 * slices * goal.depth
   unit = Int(row.top) + column.top - 8 * slices
@@ -74,27 +132,74 @@ inline fn is_enough(slices: Count, row: Outline, column: Outline, goal: Goal) ->
   shift = goal.relative - 3 - unit
   are_bulks_enough(slices, row.bulk, column.bulk, goal)
     or reaches(1, goal.absolute - 1 - unit, needed)
-    or are_terms_enough(row, column, shift, needed)
+    or are_terms_enough(row, column, goal.depth, shift, needed)
 }
 
 // Counts only the terms that are in both lines' bulks, however those are placed.
 inline fn are_bulks_enough(slices: Count, row: Bulk, column: Bulk, goal: Goal) -> Bool {
+  claim result == bulks_reach(slices, row, column, goal)
+
   place = goal.relative - 3 + 8 * slices - row.drop - column.drop
   reaches(row.count + column.count - goal.depth, place, 5 * slices * goal.depth)
 }
 
 // Says whether `count` terms of 2^place units make `needed`. Those under one unit don't count.
 inline fn reaches(count: Int, place: Int, needed: Int) -> Bool {
+  proved require needed >= 0
+
+  claim result == (place >= 0 and count * pow2(place) >= needed)
+
+  proof if place >= 0 {
+    pow2_is_shift(min(place, 63))
+    pow2_grows(min(place, 63), place)
+  }
+
   place >= 0 and count > (needed - 1) >> min(place, 63)
 }
 
-inline fn are_terms_enough(row: Outline, column: Outline, shift: Int, needed: Int) -> Bool {
+inline fn are_terms_enough(
+  row: Outline,
+  column: Outline,
+  depth: Size,
+  shift: Int,
+  needed: Int,
+) -> Bool {
+  proved require row.is_valid(depth), column.is_valid(depth), shift < 24_000
+
+  spec total = weight(row, column, shift, depth)
+  claim if result { not has_a_term(row, column, depth) or total >= 256 * needed }
+  claim if not result {
+    has_a_term(row, column, depth) and total <= 12 * 256 * needed + 128 * depth
+  }
+
+  proof weight_has_terms(row, column, shift, depth, row.exponents.size)
+  proof if needed >= 0 { one_term_is_plenty(row, column, shift, depth, u64(needed)) }
   blocks = row.exponents.size / block_size
   plenty = u64(needed).bit_width() - shift  // A term with this exponent is enough alone.
   var found = 0, has_term = false           // `found` is in 256ths of a unit.
   for block in 0..blocks {
+    invariant has_term == has_a_term(row, column, block * block_size)
+    invariant 0 <= found <= 256 * late_margin * needed
+    invariant found <= weight(row, column, shift, block * block_size)
+    invariant 2 * weight(row, column, shift, block * block_size)
+      <= 3 * found + 256 * min(block * block_size, depth)
+
+    spec from = block * block_size
     terms = add(row.exponents.chunk(block, block_size), column.exponents.chunk(block, block_size))
     highest = highest_of(terms)
+    prove is_block(terms, row, column, from)
+    prove any step in from..from + block_size { row.at(step) + column.at(step) == highest } by {
+      step = from + (terms.find(highest) else 0)
+      prove row.at(step) + column.at(step) == highest
+    }
+
+    proof if highest + shift >= 0 {
+      shares_weigh(row, column, shift, terms, highest, from, block_size)
+      pow2_is_shift(highest + shift)
+    } else {
+      small_terms_weigh(row, column, shift, depth, from, from + block_size)
+    }
+
     if highest >= plenty { return true }
     if highest >= zero_exponent / 2 { has_term = true }
     if highest + shift >= 0 {
@@ -117,20 +222,40 @@ inline fn are_terms_enough(row: Outline, column: Outline, shift: Int, needed: In
 type Block = [i16; block_size]
 
 inline fn add(row: [i16], column: [i16]) -> Block {
+  claim every at in 0..block_size { result[at] == row[at] +% column[at] }
+
   var terms: Block = [0; block_size]
   for at in 0..block_size { terms[at] = row[at] +% column[at] }
   terms
 }
 
 inline fn highest_of(terms: Block) -> i16 {
+  claim terms.has(result) and every term in terms { term <= result }
+
   var highest = i16.min_value()
-  for at in 0..block_size { highest = max(highest, terms[at]) }
+  for at in 0..block_size {
+    invariant every earlier in 0..at { terms[earlier] <= highest }
+    invariant highest == i16.min_value() or terms.has(highest)
+
+    highest = max(highest, terms[at])
+  }
+
   highest
 }
 
 // Returns the terms' sum, in 256ths of the highest. Terms under a 256th are left out.
 inline fn weigh(terms: Block, highest: i16) -> Int {
+  proved require every term in terms { term <= highest }
+
+  claim result == shares(terms, highest, block_size)
+
   var sum = u16(0)
-  for at in 0..block_size { sum +%= u16(256) >> min(u16.wrap(highest -% terms[at]), 15) }
+  for at in 0..block_size {
+    invariant sum == shares(terms, highest, at) and sum <= 256 * at
+
+    proof if terms[at] - highest + 8 >= 0 { pow2_is_shift(terms[at] - highest + 8) }
+    sum +%= u16(256) >> min(u16.wrap(highest -% terms[at]), 15)
+  }
+
   sum
 }

@@ -1,9 +1,12 @@
 // Reduces each row or column of a matrix to its entries' exponents, for choosing a slice count.
 
+part proofs/outlines
+
 import parallel
 import cpu/simd512
 import ../ozaki { Matrix, Side }
-import ./doubles { exponent_above, size_bits }
+import ./doubles { exactly, exponent_above, size_bits }
+import ./scales
 
 // Terms are weighed this many at a time.
 pub const block_size = 128
@@ -33,11 +36,16 @@ pub data Bulk { count: Size, drop: i16 }
 
 // Returns the least e such that x is under 2^e in size, unless it's 0.
 pub inline fn exponent_of(x: F64) -> Exponent {
+  claim result == zero_exponent or result > -1074
+
   if size_bits(x) == 0 { zero_exponent } else { i16(exponent_above(size_bits(x))) }
 }
 
 // Returns none if an entry is infinite or undefined.
 pub fn of(matrix: Matrix, side: Side) -> List<Outline>? {
+  claim (result is not none) == matrix.is_finite()
+  claim if result is some(found) { describe(found, matrix, side) }
+
   Matrix { rows, columns, entries } = matrix
   lines = if side is :left {
     parallel.filled_by(rows, row => Outline.of(entries.chunk(row, columns)))
@@ -48,32 +56,51 @@ pub fn of(matrix: Matrix, side: Side) -> List<Outline>? {
     )
   }
 
+  proof tops_show_bad_entries(lines, matrix, side)
   if lines.any(line => line.top == bad_exponent) { none } else { lines }
 }
 
 simd fn Outline.of(entries: [F64]) -> Outline {
+  claim result.is_valid(entries.size)
+  claim every step, entry in entries { result.at(step) == exponent_of(entry) }
+
   simd512.enable()
   var exponents = List.filled(entries.size.round_up(block_size), i16(zero_exponent))
-  for step, entry in entries { exponents[step] = exponent_of(entry) }
+  for step, entry in entries {
+    invariant every at, exponent in exponents {
+      exponent == if at < step { exponent_of(entries[at]) } else { zero_exponent }
+    }
+
+    exponents[step] = exponent_of(entry)
+  }
 
   var top = i16(zero_exponent)
-  for exponent in exponents { top = max(top, exponent) }
+  for step, exponent in exponents {
+    invariant every earlier in 0..step { exponents[earlier] <= top }
+    invariant top == zero_exponent or exponents.has(top)
+
+    top = max(top, exponent)
+  }
 
   // The bulk goes down to the highest exponent that five eighths of the entries reach. Two such
   // share a quarter of their steps, and going lower would only count each term as a quarter.
   var least = i16(zero_exponent)
   for bit in reverse 0..15 {
     higher = least + (1 << bit)
-    if higher <= top and 8 * count_reaching(exponents, higher) >= 5 * entries.size {
+    if higher <= top and 8 * count_reaching(exponents, higher, exponents.size) >= 5 * entries.size {
       least = higher
     }
   }
 
-  bulk = Bulk { count: count_reaching(exponents[..entries.size], least), drop: top - least }
+  bulk = Bulk { count: count_reaching(exponents, least, entries.size), drop: top - least }
   peak = exponents.find(top) else 0  // An empty line has none.
   Outline { exponents, top, peak, bulk }
 }
 
-inline fn count_reaching(exponents: [i16], least: i16) -> Size {
-  exponents.count(exponent => exponent >= least)
+inline fn count_reaching(exponents: [i16], least: i16, depth: Size) -> Size {
+  require depth <= exponents.size
+  claim result == reaching(exponents, least, depth)
+
+  proof counts_reaching(exponents, least, depth)
+  exponents[..depth].count(exponent => exponent >= least)
 }

@@ -85,11 +85,11 @@ proof fn summary_describes(matrix: Matrix, side: Side, largest: [Int], lowest: [
   }
 }
 
-spec fn line_of(matrix: Matrix, side: Side, at: Int) -> Int {
+pub spec fn line_of(matrix: Matrix, side: Side, at: Int) -> Int {
   if side is :left { at / max(matrix.columns, 1) } else { at % max(matrix.columns, 1) }
 }
 
-proof fn is_a_term(matrix: Matrix, side: Side, at: Int) {
+pub proof fn is_a_term(matrix: Matrix, side: Side, at: Int) {
   require 0 <= at < matrix.entries.size
   claim 0 <= line_of(matrix, side, at) < matrix.lines(side)
   claim any step in 0..matrix.depth(side) {

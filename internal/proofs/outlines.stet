@@ -1,0 +1,88 @@
+part of outlines
+
+pub spec fn Outline.at(self, step: Int) -> Int { @exponents.get(step) else zero_exponent }
+
+// What holds of any outline of `depth` entries.
+pub spec fn Outline.is_valid(self, depth: Int) -> Bool {
+  0 <= depth <= @exponents.size
+    and @exponents.size % block_size == 0
+    and (every step, exponent in @exponents {
+      exponent == zero_exponent or (step < depth and -1074 < exponent <= @top)
+    })
+    and (@top == zero_exponent or (@peak < depth and @at(@peak) == @top))
+    and @bulk.count <= reaching(@exponents, @top - @bulk.drop, depth)
+}
+
+// How many of the first exponents are `least` or more.
+pub spec fn reaching(exponents: [i16], least: Int, count: Int) -> Int {
+  decreases max(count, 0)
+
+  if count <= 0 { return 0 }
+  reaching(exponents, least, count - 1)
+    + if (exponents.get(count - 1) else zero_exponent) >= least { 1 } else { 0 }
+}
+
+pub spec fn Outline.is_of(self, matrix: Matrix, side: Side, line: Int) -> Bool {
+  @is_valid(matrix.depth(side)) and every step in 0..matrix.depth(side) {
+    @at(step) == exponent_of(matrix.term(side, line, step))
+  }
+}
+
+pub spec fn describe(lines: [Outline], matrix: Matrix, side: Side) -> Bool {
+  lines.size == matrix.lines(side)
+    and every line, outline in lines { outline.is_of(matrix, side, line) }
+}
+
+proof fn tops_show_bad_entries(lines: [Outline], matrix: Matrix, side: Side) {
+  require describe(lines, matrix, side)
+  claim matrix.is_finite() == every outline in lines { outline.top != bad_exponent }
+
+  if matrix.is_finite() {
+    prove every line, outline in lines { outline.top != bad_exponent } by {
+      prove matrix.term(side, line, outline.peak).is_finite()
+    }
+  } else if every outline in lines { outline.top != bad_exponent } {
+    prove every at, entry in matrix.entries { entry.is_finite() } by {
+      scales.is_a_term(matrix, side, at)
+      line = scales.line_of(matrix, side, at)
+      prove lines[line].is_of(matrix, side, line)
+      prove every step in 0..matrix.depth(side) {
+        lines[line].at(step) < bad_exponent and matrix.term(side, line, step).is_finite()
+      }
+    }
+  }
+}
+
+// A finite double is 0, or is from half of its exponent's power of two up to that.
+pub proof fn brackets(x: F64) {
+  require x.is_finite()
+  claim (exponent_of(x) == zero_exponent) == (exactly(x) == 0)
+  claim if exactly(x) != 0 {
+    -1074 < exponent_of(x) <= 1024
+      and pow2(exponent_of(x) + 1073) <= exactly(x).abs() < 2 * pow2(exponent_of(x) + 1073)
+  }
+
+  doubles.is_just_above(size_bits(x))
+}
+
+pub proof fn top_is_scale(outline: Outline, matrix: Matrix, side: Side, line: Int) {
+  require outline.is_of(matrix, side, line), matrix.is_finite(), outline.top != zero_exponent
+  claim matrix.has_scale(side, line, Int(outline.top))
+
+  brackets(matrix.term(side, line, outline.peak))
+  prove 2 * exactly(matrix.term(side, line, outline.peak)).abs() >= pow2(outline.top + 1074)
+  prove every step in 0..matrix.depth(side) {
+    exactly(matrix.term(side, line, step)).abs() < pow2(outline.top + 1074)
+  } by {
+    brackets(matrix.term(side, line, step))
+    pow2_grows(outline.at(step) + 1073, outline.top + 1074)
+  }
+}
+
+proof fn counts_reaching(exponents: [i16], least: i16, count: Int) {
+  require 0 <= count <= exponents.size
+  decreases count
+  claim exponents[..count].count(exponent => exponent >= least) == reaching(exponents, least, count)
+
+  if count > 0 { counts_reaching(exponents, least, count - 1) }
+}
