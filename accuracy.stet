@@ -21,6 +21,23 @@ pub fn multiply_within(
   accuracy: Accuracy = Accuracy {},
   limit: SliceCount = 32,
 ) -> Product fails Refusal uses Accelerator {
+  // Bad matrices are refused, whatever the limit is, and good ones only for the limit or for size.
+  spec is_valid = left.columns == right.rows and left.is_finite() and right.is_finite()
+  claim is_valid == (succeeds or fails :over_limit(_, _) or fails :too_large(_, _))
+
+  // If the device's sums are right, every entry meets the accuracy.
+  claim if succeeds {
+    result.matrix.rows == left.rows and result.matrix.columns == right.columns
+  }
+
+  claim if succeeds and is_device_exact() {
+    every row in 0..left.rows {
+      every column in 0..right.columns {
+        is_accurate(result.matrix.at(row, column), left, right, accuracy, row, column)
+      }
+    }
+  }
+
   // The product is one call of `multiply`, for the quoted count, and that's within the limit.
   claim multiply.calls.size <= 1
   claim before multiply(_, _, count) {
@@ -39,7 +56,12 @@ pub fn multiply_within(
 
   slices = quote(left, right, accuracy)
   if slices > limit { fail :over_limit(slices, limit) }
-  multiply(left, right, slices)
+  product = multiply(left, right, slices)
+  proof if is_device_exact() {
+    entries_are_accurate(product.matrix, left, right, accuracy, slices)
+  }
+
+  product
 }
 
 // Returns the slice count that an accuracy takes. The *least count* is the first at which the

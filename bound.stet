@@ -67,7 +67,9 @@ spec fn is_within_bound(
   opaque
   exact = exact_entry(left, right, row, column, left.columns)
   scales = left.scale(:left, row) * right.scale(:right, column)
-  if scales == 0 { return exact == 0 and exactly(entry) == 0 }
+  if scales == 0 or exact_size(left, right, row, column, left.columns) == 0 {
+    return exact == 0 and exactly(entry) == 0
+  }
 
   // This is 5 s k R C. It isn't divided by 256^s, so all the rest is multiplied by that.
   truncation = 5 * slices * left.columns * scales
@@ -128,6 +130,24 @@ spec fn suffices(left: Matrix, right: Matrix, accuracy: Accuracy, slices: Int) -
   every row in 0..left.rows {
     every column in 0..right.columns { suffices_at(left, right, accuracy, slices, row, column) }
   }
+}
+
+// Says that `entry` is within its allowance of the exact product's, apart from its rounding.
+spec fn is_accurate(
+  entry: F64,
+  left: Matrix,
+  right: Matrix,
+  accuracy: Accuracy,
+  row: Int,
+  column: Int,
+) -> Bool {
+  opaque
+  if exact_size(left, right, row, column, left.columns) == 0 { return exactly(entry) == 0 }
+
+  error = (exactly(entry) * pow2(1074) - exact_entry(left, right, row, column, left.columns)).abs()
+  rounding = exactly(entry).abs() * pow2(1074 - 53) + pow2(1074)
+  entry.is_finite()
+    and (error - rounding) * pow2(1074) <= allowance(left, right, accuracy, row, column)
 }
 
 // With the simulator as the device, the claims on an answer's entries have no condition.

@@ -78,7 +78,11 @@ pub proof fn term_is_near(
 
   spec term = kept(a, b, slices, step + 1) - kept(a, b, slices, step)
   claim (r * c * term - 16 * pow2(8 * slices) * (x * y)).abs() <= 80 * slices * (r * c)
+  claim if x == 0 or y == 0 { term == 0 }
 
+  if x == 0 { zero_has_no_digits(a, step, slices) }
+  if y == 0 { zero_has_no_digits(b, step, slices) }
+  if x == 0 or y == 0 { nothing_is_kept(a, b, step, slices, slices) }
   kept_adds_term(a, b, step, slices)
   leaves_out(a, b, step, slices, slices)
   pow2_step(8 * (slices - 1), 8)
@@ -102,6 +106,28 @@ spec fn cross(a: Factor, b: Factor, step: Int, levels: Int, count: Int) -> Int {
   if count <= 0 { return 0 }
   cross(a, b, step, levels, count - 1)
     + a.digit(count - 1, step) * b.head(step, levels - (count - 1))
+}
+
+spec fn Factor.is_zero(self, step: Int, slices: Int) -> Bool {
+  every count in 0..slices + 1 { @head(step, count) == 0 }
+}
+
+proof fn zero_has_no_digits(a: Factor, step: Int, slices: Int) {
+  require slices >= 0, a.head(step, slices) == 0
+  decreases slices
+  claim a.is_zero(step, slices)
+
+  if slices > 0 { zero_has_no_digits(a, step, slices - 1) }
+}
+
+proof fn nothing_is_kept(a: Factor, b: Factor, step: Int, slices: Int, count: Int) {
+  require 0 <= count <= slices, a.is_zero(step, slices) or b.is_zero(step, slices)
+  decreases count
+  claim cross(a, b, step, slices, count) == 0
+
+  if count == 0 { return }
+  nothing_is_kept(a, b, step, slices, count - 1)
+  prove a.digit(count - 1, step) == a.head(step, count) - 256 * a.head(step, count - 1)
 }
 
 proof fn level_adds_term(a: Factor, b: Factor, step: Int, level: Int, pairs: Int) {

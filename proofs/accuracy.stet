@@ -251,3 +251,58 @@ proof fn choice_is_fair(job: Outlined, slices: Int) {
     }
   }
 }
+
+proof fn error_is_allowed(error: Int, truncation: Int, allowed: Int, weight: Int, unit: Int) {
+  require weight > 0, unit > 0, error * weight <= truncation, truncation * unit <= allowed * weight
+  claim error * unit <= allowed
+}
+
+proof fn entry_is_accurate(
+  entry: F64,
+  left: Matrix,
+  right: Matrix,
+  accuracy: Accuracy,
+  slices: Int,
+  row: Int,
+  column: Int,
+) {
+  require entry.is_finite(), is_within_bound(entry, left, right, slices, row, column)
+  require suffices_at(left, right, accuracy, slices, row, column)
+  claim is_accurate(entry, left, right, accuracy, row, column)
+
+  scales = left.scale(:left, row) * right.scale(:right, column)
+  if scales == 0 or exact_size(left, right, row, column, left.columns) == 0 { return }
+  error = (exactly(entry) * pow2(1074) - exact_entry(left, right, row, column, left.columns)).abs()
+  rounding = exactly(entry).abs() * pow2(1074 - 53) + pow2(1074)
+  error_is_allowed(
+    error - rounding,
+    5 * slices * left.columns * scales,
+    allowance(left, right, accuracy, row, column),
+    pow2(8 * slices),
+    pow2(1074),
+  )
+}
+
+proof fn entries_are_accurate(
+  product: Matrix,
+  left: Matrix,
+  right: Matrix,
+  accuracy: Accuracy,
+  slices: Int,
+) {
+  require product.rows == left.rows, product.columns == right.columns, product.is_finite()
+  require suffices(left, right, accuracy, slices)
+  require every row in 0..left.rows {
+    every column in 0..right.columns {
+      is_within_bound(product.at(row, column), left, right, slices, row, column)
+    }
+  }
+
+  claim every row in 0..left.rows {
+    every column in 0..right.columns {
+      is_accurate(product.at(row, column), left, right, accuracy, row, column)
+    }
+  } by {
+    entry_is_accurate(product.at(row, column), left, right, accuracy, slices, row, column)
+  }
+}

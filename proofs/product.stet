@@ -286,6 +286,9 @@ proof fn terms_are_near(
   spec exact = exact_entry(left, right, a.line, b.line, terms)
   claim (r * c * kept(a, b, slices, terms) - 16 * pow2(8 * slices) * exact).abs()
     <= 80 * slices * terms * (r * c)
+  claim if exact_size(left, right, a.line, b.line, terms) == 0 {
+    exact == 0 and kept(a, b, slices, terms) == 0
+  }
 
   if terms == 0 {
     levels.levels_are_zero(a, b, 0, 0, 0, slices, 0)
@@ -341,6 +344,12 @@ proof fn entry_is_within_bound(
   if (r, c) is (some(row_top), some(column_top)) {
     (row_scale, column_scale) = (pow2(row_top + 1074), pow2(column_top + 1074))
     terms_are_near(a, b, left.matrix, right.matrix, slices, row_scale, column_scale, shape.depth)
+    if exact_size(left.matrix, right.matrix, row, column, shape.depth) == 0 {
+      prove total == 0
+      rounding.zero_stays(entry, unit, row_top + column_top - 20)
+      return
+    }
+
     pow2_of_sum(row_top + 1074, column_top + 1074)
     exact = exact_entry(left.matrix, right.matrix, row, column, shape.depth)
     rounds_within_bound(
