@@ -83,11 +83,14 @@ simd fn Outline.of(entries: [F64]) -> Outline {
   }
 
   // The bulk goes down to the highest exponent that five eighths of the entries reach. Two such
-  // share a quarter of their steps, and going lower would only count each term as a quarter.
+  // share a quarter of their steps, and going lower would only count each term as a quarter. Zeros
+  // would count for nothing, so it stops short of those.
+  nonzero = count_reaching(exponents, zero_exponent + 1, exponents.size)
+  wanted = min((5 * entries.size).ceil_div(8), nonzero)
   var least = i16(zero_exponent)
   for bit in reverse 0..15 {
     higher = least + (1 << bit)
-    if higher <= top and 8 * count_reaching(exponents, higher, exponents.size) >= 5 * entries.size {
+    if higher <= top and count_reaching(exponents, higher, exponents.size) >= wanted {
       least = higher
     }
   }
