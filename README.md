@@ -78,7 +78,7 @@ matrices and the default accuracy, on four cores with AVX-512. They vary by 20% 
 
 Dense matrices of similar entries are settled a row at a time, without reading any terms. An entry
 with no nonzero term is the dearest, since all of its terms' exponents are read. So choosing can cost
-more than a product that takes one device call, if half of the entries or more are zero.
+more than a product that takes one device call, if about half of the entries or more are zero.
 
 ## The bound, and what slices cost
 A row's or a column's *scale* is the least power of two that's above all of its entries in size.
@@ -152,10 +152,20 @@ asking for an accuracy, above.
 
 ### Proved of `multiply`, on the simulator or any device whose sums are right
 - Every entry of an answer is within the bound above of the exact product's, for any finite entries,
-  any sizes and any slice count. A row or a column of zeros gives zeros.
+  any sizes and any slice count. An entry whose terms are all zero is zero.
 - `too_large` names an entry whose exact value is over the largest double, or within the bound's
   first part of that. Every entry before it has a finite double within its bound. An exact value
   that's too large isn't always refused, since a finite answer may be within its bound.
+
+### Proved of `quote` and `multiply_within`
+- A quote is the least count or one more, for any finite entries, any sizes and any accuracy. It uses
+  no device, and refuses just the input that `multiply` does, in the same words.
+- `multiply_within` calls `multiply` at most once, with the quoted count, and only if that's within
+  the limit. `over_limit` gives the quote and the limit, and only comes if the quote is the larger.
+- Bad input is refused whatever the limit is. Neither that refusal nor `over_limit` calls the device,
+  and the only other one is `too_large`.
+- On a device whose sums are right, every entry of an answer is within its allowance of the exact
+  product's, plus the rounding. An entry whose terms are all zero is zero.
 
 bound.stet states these in exact arithmetic, and is all that a reader has to check, with the few
 definitions that it uses from matrix.stet, accelerator.stet and internal/doubles.stet.
@@ -182,13 +192,17 @@ definitions that it uses from matrix.stet, accelerator.stet and internal/doubles
   take.
 - That enough slices give the exact product rounded once, and that the product of the transposes is
   the transpose of the product.
+- That a quote is the same for the product of the transposes, on any number of cores, and with or
+  without AVX-512 (test/accuracy.sh). That `multiply_within` gives `multiply`'s own bits, bounds and
+  `too_large`, and that a bad accuracy or limit panics.
 - That answers and refusals are the same on one core and on several, and with or without AVX-512
   (test/cores.sh).
 - The simulator's counts of its work, and the methods of `Matrix`.
 - The demo's density, against Jacobi's method.
 
-The bound, the rounding and the simulator's sums are tested too, against exact arithmetic. The
-inputs include subnormals, huge entries, ties, cancellation, the worst digits and long sums.
+The bound, the quotes, the accuracy, the rounding and the simulator's sums are tested too, against
+exact arithmetic. The inputs include subnormals, huge entries, ties, cancellation, the worst digits
+and long sums.
 
 ### Checked as the demo runs
 Each density has its electron count and its equations checked, to 0.001. It's also checked to fill
