@@ -31,7 +31,8 @@ pub fn Goal.new(accuracy: Accuracy, depth: Size) -> Goal {
 
 // Returns the least count that's enough for the accuracy, or one more.
 pub fn slice_count(rows: [Outline], columns: [Outline], goal: Goal) -> Count {
-  proved require are_valid(rows, goal.depth), are_valid(columns, goal.depth)
+  require rows.all(row => row.depth == goal.depth)
+  require columns.all(column => column.depth == goal.depth)
 
   claim are_covered_by(result, rows, columns, goal)
   claim result == 1 or is_any_scarce(result - 1, rows, columns, goal)

@@ -21,15 +21,18 @@ const bad_exponent = 1025
 pub type Exponent = i16 where zero_exponent <= it <= bad_exponent
 
 // A row of the left matrix, or a column of the right.
-pub data Outline {
+pub type Outline {
+  pub readonly depth: Size,
+
   // One for each entry, padded with zeros' to a whole number of blocks.
-  exponents: List<i16>,
+  pub readonly exponents: List<i16>,
 
   // The highest exponent, which is that of the line's scale, and the first step that has it.
-  top: Exponent,
-  peak: Size,
-  bulk: Bulk,
+  pub readonly top: Exponent,
+  pub readonly peak: Size,
+  pub readonly bulk: Bulk,
 }
+  claim @is_valid(@depth)
 
 // At least `count` of a line's entries have an exponent that's at most `drop` under its top.
 pub data Bulk { count: Size, drop: i16 }
@@ -97,7 +100,7 @@ simd fn Outline.of(entries: [F64]) -> Outline {
 
   bulk = Bulk { count: count_reaching(exponents, least, entries.size), drop: top - least }
   peak = exponents.find(top) else 0  // An empty line has none.
-  Outline { exponents, top, peak, bulk }
+  Outline { depth: entries.size, exponents, top, peak, bulk }
 }
 
 inline fn count_reaching(exponents: [i16], least: i16, depth: Size) -> Size {

@@ -4,7 +4,8 @@ pub spec fn Outline.at(self, step: Int) -> Int { @exponents.get(step) else zero_
 
 // What holds of any outline of `depth` entries.
 pub spec fn Outline.is_valid(self, depth: Int) -> Bool {
-  0 <= depth <= @exponents.size
+  @depth == depth
+    and depth <= @exponents.size
     and @exponents.size % block_size == 0
     and (every step, exponent in @exponents {
       exponent == zero_exponent or (step < depth and -1074 < exponent <= @top)
