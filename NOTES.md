@@ -4,7 +4,8 @@
 - **Is a matrix "dense" if about half of its entries are zero?** Taken as no. It only matters for small
   whole numbers, whose product takes one device call whatever the count is. At 500 on a side, asking
   for an accuracy then takes about 2.2 times as long for random zeros and ones, and 3.5 times for a
-  checkerboard of them, which is 1 or 2 ms more.
+  checkerboard of them, which is 1 or 2 ms more. The closest case with no zeros is a checkerboard of
+  1 and 64, at about twice as long.
 
 ## Rules that must always hold
 1. Every answer is within the stated bound of the exact product, for any finite entries, however
