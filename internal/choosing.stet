@@ -51,7 +51,6 @@ pub fn slice_count(rows: [Outline], columns: [Outline], goal: Goal) -> Count {
     band = i / height
     prove band < counts.size and identical(row, rows.chunk_up_to(band, height)[i % height])
     prove are_covered_by(counts[band], rows.chunk_up_to(band, height), columns, goal)
-    prove is_covered_by(counts[band], row, column, goal)
   }
 
   slices
@@ -67,11 +66,7 @@ simd fn count_for_band(rows: [Outline], columns: [Outline], goal: Goal) -> Count
 
   // Every column's bulk is as good as this. With dense matrices, that settles a row at a time.
   var weakest = Bulk { count: goal.depth, drop: 0 }
-  for j, column in columns {
-    invariant every earlier in columns[..j] {
-      weakest.count <= earlier.bulk.count and weakest.drop >= earlier.bulk.drop
-    }
-
+  for column in columns {
     weakest = Bulk {
       count: min(weakest.count, column.bulk.count),
       drop: max(weakest.drop, column.bulk.drop),
@@ -81,7 +76,6 @@ simd fn count_for_band(rows: [Outline], columns: [Outline], goal: Goal) -> Count
   var slices: Count = 1
   for i, row in rows {
     invariant are_covered_by(slices, rows[..i], columns, goal)
-    invariant slices == 1 or is_any_scarce(slices - 1, rows, columns, goal)
 
     if are_bulks_enough(slices, row.bulk, weakest, goal) {
       prove every column in columns { is_covered_by(slices, row, column, goal) } by {
@@ -95,15 +89,8 @@ simd fn count_for_band(rows: [Outline], columns: [Outline], goal: Goal) -> Count
     for j, column in columns {
       invariant slices >= before_row
       invariant every earlier in columns[..j] { is_covered_by(slices, row, earlier, goal) }
-      invariant slices == 1 or is_any_scarce(slices - 1, rows, columns, goal)
 
-      spec before_entry = slices
-      while not is_enough(slices, row, column, goal) {
-        invariant slices >= before_entry
-        invariant slices == 1 or is_any_scarce(slices - 1, rows, columns, goal)
-
-        slices += 1
-      }
+      while not is_enough(slices, row, column, goal) { slices += 1 }
     }
   }
 
@@ -188,11 +175,6 @@ inline fn are_terms_enough(
     spec from = block * block_size
     terms = add(row.exponents.chunk(block, block_size), column.exponents.chunk(block, block_size))
     highest = highest_of(terms)
-    prove is_block(terms, row, column, from)
-    prove any step in from..from + block_size { row.at(step) + column.at(step) == highest } by {
-      step = from + (terms.find(highest) else 0)
-      prove row.at(step) + column.at(step) == highest
-    }
 
     proof if highest + shift >= 0 {
       shares_weigh(row, column, shift, terms, highest, from, block_size)
@@ -235,7 +217,6 @@ inline fn highest_of(terms: Block) -> i16 {
 
   var highest = i16.min_value()
   for at in 0..block_size {
-    invariant every earlier in 0..at { terms[earlier] <= highest }
     invariant highest == i16.min_value() or terms.has(highest)
 
     highest = max(highest, terms[at])
@@ -254,7 +235,6 @@ inline fn weigh(terms: Block, highest: i16) -> Int {
   for at in 0..block_size {
     invariant sum == shares(terms, highest, at) and sum <= 256 * at
 
-    proof if terms[at] - highest + 8 >= 0 { pow2_is_shift(terms[at] - highest + 8) }
     sum +%= u16(256) >> min(u16.wrap(highest -% terms[at]), 15)
   }
 

@@ -69,17 +69,10 @@ simd fn Outline.of(entries: [F64]) -> Outline {
 
   simd512.enable()
   var exponents = List.filled(entries.size.round_up(block_size), i16(zero_exponent))
-  for step, entry in entries {
-    invariant every at, exponent in exponents {
-      exponent == if at < step { exponent_of(entries[at]) } else { zero_exponent }
-    }
-
-    exponents[step] = exponent_of(entry)
-  }
+  for step, entry in entries { exponents[step] = exponent_of(entry) }
 
   var top = i16(zero_exponent)
-  for step, exponent in exponents {
-    invariant every earlier in 0..step { exponents[earlier] <= top }
+  for exponent in exponents {
     invariant top == zero_exponent or exponents.has(top)
 
     top = max(top, exponent)
@@ -107,6 +100,5 @@ inline fn count_reaching(exponents: [i16], least: i16, depth: Size) -> Size {
   require depth <= exponents.size
   claim result == reaching(exponents, least, depth)
 
-  proof counts_reaching(exponents, least, depth)
   exponents[..depth].count(exponent => exponent >= least)
 }

@@ -92,7 +92,6 @@ proof fn finds_a_term(job: Outlined, i: Int, j: Int, row: Outline, column: Outli
   if count == 0 { return }
   finds_a_term(job, i, j, row, column, count - 1)
   (x, y) = (job.left.term(:left, i, count - 1), job.right.term(:right, j, count - 1))
-  prove row.at(count - 1) == exponent_of(x) and column.at(count - 1) == exponent_of(y)
   term_is_counted(x, y, 0.0, 1025, 1025, 0)
 }
 
@@ -176,6 +175,7 @@ proof fn entry_is_judged(
   finds_a_term(job, i, j, row, column, depth)
   if not has_a_term(row, column, depth) { return }
 
+  // Each line's top gives its scale, so this entry's unit is a power of two.
   outlines.top_is_scale(row, left, :left, i)
   outlines.top_is_scale(column, right, :right, j)
   finds_scale(left, :left, i, Int(row.top))
@@ -213,7 +213,6 @@ proof fn entry_is_judged(
   prove relative + absolute == allowed * pow2(8 * slices) by { pow2_of_sum(2148, 8 * slices) }
   parts_add_up(relative, absolute, counted, alone, unit, 5 * slices * depth, depth)
   each_slice = 5 * depth * unit
-  prove does_suffice == (other * each_slice <= allowed * pow2(8 * other))
   if other < slices {
     if does_suffice { more_slices_suffice(each_slice, allowed, other, slices) }
   } else if is_covered(slices, row, column, job.goal()) {

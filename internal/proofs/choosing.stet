@@ -79,8 +79,6 @@ proof fn bulks_overlap(row: Outline, column: Outline, shift: Int, place: Int, co
 
   if count == 0 { return }
   bulks_overlap(row, column, shift, place, count - 1)
-  term = row.at(count - 1) + column.at(count - 1) + shift
-  if term >= place { pow2_grows(place + 8, term + 8) }
 }
 
 spec fn bulks_reach(slices: Int, row: Bulk, column: Bulk, goal: Goal) -> Bool {
@@ -125,7 +123,6 @@ proof fn one_term_is_plenty(row: Outline, column: Outline, shift: Int, depth: In
       weight(row, column, shift, depth) >= 256 * needed
     }
   } by {
-    weight_has_terms(row, column, shift, depth, row.exponents.size)
     place = row.at(step) + column.at(step) + shift
     pow2_is_shift(needed.bit_width())
     pow2_step(needed.bit_width(), 8)

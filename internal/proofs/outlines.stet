@@ -38,18 +38,9 @@ proof fn tops_show_bad_entries(lines: [Outline], matrix: Matrix, side: Side) {
   require describe(lines, matrix, side)
   claim matrix.is_finite() == every outline in lines { outline.top != bad_exponent }
 
-  if matrix.is_finite() {
-    prove every line, outline in lines { outline.top != bad_exponent } by {
-      prove matrix.term(side, line, outline.peak).is_finite()
-    }
-  } else if every outline in lines { outline.top != bad_exponent } {
+  if every outline in lines { outline.top != bad_exponent } {
     prove every at, entry in matrix.entries { entry.is_finite() } by {
       scales.is_a_term(matrix, side, at)
-      line = scales.line_of(matrix, side, at)
-      prove lines[line].is_of(matrix, side, line)
-      prove every step in 0..matrix.depth(side) {
-        lines[line].at(step) < bad_exponent and matrix.term(side, line, step).is_finite()
-      }
     }
   }
 }
@@ -71,19 +62,10 @@ pub proof fn top_is_scale(outline: Outline, matrix: Matrix, side: Side, line: In
   claim matrix.has_scale(side, line, Int(outline.top))
 
   brackets(matrix.term(side, line, outline.peak))
-  prove 2 * exactly(matrix.term(side, line, outline.peak)).abs() >= pow2(outline.top + 1074)
   prove every step in 0..matrix.depth(side) {
     exactly(matrix.term(side, line, step)).abs() < pow2(outline.top + 1074)
   } by {
     brackets(matrix.term(side, line, step))
     pow2_grows(outline.at(step) + 1073, outline.top + 1074)
   }
-}
-
-proof fn counts_reaching(exponents: [i16], least: i16, count: Int) {
-  require 0 <= count <= exponents.size
-  decreases count
-  claim exponents[..count].count(exponent => exponent >= least) == reaching(exponents, least, count)
-
-  if count > 0 { counts_reaching(exponents, least, count - 1) }
 }
