@@ -1,11 +1,11 @@
 # Notes
 
 ## Open questions about the spec
-- **Is a matrix "dense" if about half of its entries are zero?** Taken as no. It only matters for small
-  whole numbers, whose product takes one device call whatever the count is. At 500 on a side, asking
-  for an accuracy then takes about 2.2 times as long for random zeros and ones, and 3.5 times for a
-  checkerboard of them, which is 1 or 2 ms more. The closest case with no zeros is a checkerboard of
-  1 and 64, at about twice as long.
+- **Does "at most twice as long" cover dense matrices of small whole numbers?** Their product takes
+  one to three device calls whatever the count is, so it's only 1 or 2 ms at 500 on a side. Taken as
+  yes, unless about half of the entries are zero: random zeros and ones take 2.2 times as long, and
+  a checkerboard of them 3.5 times. Two cases with no zeros are at the limit, at 1.8 to 2.1 times:
+  random powers of two up to 2^13, and a checkerboard of 1 and 64.
 
 ## Rules that must always hold
 1. Every answer is within the stated bound of the exact product, for any finite entries, however

@@ -98,8 +98,8 @@ to a double. A row or a column of zeros gives exact zeros.
 
 The bound goes by the *largest* entries in a row and a column. If far smaller ones matter, add a
 slice for each factor of 256. Otherwise they can be lost altogether, and only `error_bound` shows it:
-`[1e10, 1e-10]` times `[1e-10, 1e10]` is 2, but eight slices give 0 +/- 1280. Asking for an accuracy
-avoids that.
+`[1e10, 1e-10]` times `[1e-10, 1e10]` is 2, but eight slices give 0 +/- 1280. Asking for an
+accuracy avoids that.
 
 Slices that would be all zeros at the end aren't made, so small whole numbers take one call, and a
 very large count gives the exact product, rounded once.
