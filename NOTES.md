@@ -1,11 +1,10 @@
 # Notes
 
 ## Open questions about the spec
-- **Does "at most twice as long" cover dense matrices of small whole numbers?** Their product takes
-  one to three device calls whatever the count is, so it's only 1 or 2 ms at 500 on a side. Taken as
-  yes, unless about half of the entries are zero: random zeros and ones take 2.2 times as long, and
-  a checkerboard of them 3.5 times. Two cases with no zeros are at the limit, at 1.8 to 2.1 times:
-  random powers of two up to 2^13, and a checkerboard of 1 and 64.
+- **Should a small entry be cleared even if 0 would miss the accuracy?** With an absolute part of
+  1e-9, `[1]` times `[1.002e-9]` comes out as 9.895e-10. That's small enough to clear, but 0 is off
+  by more than the allowance, which rule 6 forbids. Taken as no: just those entries stay as they came
+  out. Clearing them too would need rule 6 to allow a cleared entry the absolute part twice.
 
 ## Rules that must always hold
 1. Every answer is within the stated bound of the exact product, for any finite entries, however
@@ -21,6 +20,8 @@
    entries are. An entry whose terms are all zero is exactly 0.
 7. I never pay for more slices than my limit, my quote, or one over the least count, and a refusal
    for the limit costs no device work.
+8. Clearing only ever changes an entry to 0, and only one that was smaller than my absolute part.
+9. Clearing costs me no more slices and no more device work.
 
 ## Other rules
 - A refusal names the first bad entry, by rows and counting from 0. Sizes are checked first, then
@@ -35,8 +36,17 @@
 - One device call for each slice is sparing. A sum that's too long for one call takes more.
 - The count that's chosen for an accuracy depends only on the matrices and the accuracy, and is the
   same for the product of the transposes.
-- Choosing a count never works out a product in floating point. On dense matrices of 500 on a side,
-  asking for the default accuracy takes at most twice as long as asking for the chosen count.
+- Choosing a count never works out a product in floating point. On dense matrices of 500 on a side
+  whose product takes a device call for each slice, asking for the default accuracy takes at most
+  twice as long as asking for the chosen count. Small whole numbers and powers of two, which take
+  fewer calls, may cost what they do today, and README.md keeps their measured times.
+- Clearing is off unless it's asked for. It goes by the finished entry, and not by its terms: one
+  that's smaller in size than the absolute part becomes 0, and never -0, unless that would break rule
+  6. One that's exactly that size stays.
+- A cleared entry's error bound grows by the size of what was cleared, rounded up. Every other entry,
+  including one that came out as 0, keeps its bits and its error bound.
+- The slice count, the quote, the limit, the refusals and the device's work are the same with
+  clearing on or off.
 - A matrix may have no rows or no columns. A sum of no terms is 0.
 - A slice count or a limit under 1, or an index outside a matrix, is the caller's bug, and panics. So
   is an accuracy with a part that's negative, infinite or undefined, or with both parts 0.
