@@ -46,6 +46,20 @@ pub spec fn worth(bits: Int) -> Int {
   (bits - doublings * (1 << 52)) * pow2(doublings)
 }
 
+// A double is its significand times 2^doublings, in units of 2^-1074.
+pub data Parts { significand: Significand, doublings: Doublings }
+
+type Significand = Int where -(1 << 53) < it < 1 << 53
+type Doublings = Int where 0 <= it <= 2046
+
+pub inline fn parts_of(x: F64) -> Parts {
+  claim exactly(x) == result.significand * pow2(result.doublings)
+
+  doublings = max((size_bits(x) >> 52) - 1, 0)
+  size = size_bits(x) - (doublings << 52)
+  Parts { significand: if x.bits() >= 1 << 63 { -size } else { size }, doublings }
+}
+
 // A few values that show that `exactly` reads the bits as IEEE 754 does.
 pub proof fn reads_bits() {
   claim exactly(0.0) == 0 and exactly(-0.0) == 0 and exactly(5e-324) == 1
