@@ -15,11 +15,15 @@ pub data Accuracy { relative: F64 = 1.0 / F64(1 << 53), absolute: F64 = 0.0 }
 
 // Multiplies two matrices with the slice count that `quote` gives, unless that's over `limit`. Each
 // entry is within its allowance of the exact product's, apart from its rounding to a double.
+//
+// With `clear_small`, an entry that comes out smaller in size than the absolute part is returned as
+// 0, unless 0 would miss the accuracy.
 pub fn multiply_within(
   left: Matrix,
   right: Matrix,
   accuracy: Accuracy = Accuracy {},
   limit: SliceCount = 32,
+  clear_small: Bool = false,
 ) -> Product fails Refusal uses Accelerator {
   // Bad matrices are refused, whatever the limit is, and good ones only for the limit or for size.
   spec is_valid = left.columns == right.rows and left.is_finite() and right.is_finite()
@@ -61,7 +65,7 @@ pub fn multiply_within(
     entries_are_accurate(product.matrix, left, right, accuracy, slices)
   }
 
-  product
+  if clear_small { product.cleared(left, right, accuracy) } else { product }
 }
 
 // Returns the slice count that an accuracy takes. The *least count* is the first at which the

@@ -9,9 +9,9 @@
 
 pub module
 
-part matrix, accelerator, accuracy, bound, proofs/accuracy, proofs/product
+part matrix, accelerator, accuracy, clearing, bound, proofs/accuracy, proofs/product
 
-import ./internal/doubles { exactly, pow2_step }
+import ./internal/doubles { exactly, parts_of, pow2_step, size_bits }
 import ./internal/levels { Factor, kept, level_sum, pair_sum }
 import ./internal/rounding { is_nearest }
 import ./internal/scales
@@ -51,6 +51,9 @@ pub type Product {
   pub readonly column_exponents: List<Int?>,
   depth: Size,
   pub readonly slices: SliceCount,
+
+  // The matrix as it came out, if its small entries were then cleared.
+  uncleared: Matrix? = none,
 }
 
 // Returns how far an entry can be from the exact product's. With s slices, sums of k terms, and
@@ -62,6 +65,8 @@ pub type Product {
 // each of the k terms by at most 2 for each factor. The first level that's left out has s - 1 pairs
 // of at most 4 each, and each level after it is under a 256th of the one before. In all, that's
 // less than 4.02 s. internal/levels.stet proves that it's at most 5 s.
+//
+// A cleared entry has the bound that it came out with, plus the size of what was cleared.
 pub fn Product.error_bound(self, row: Int, column: Int) -> F64 {
   require 0 <= row < @matrix.rows, 0 <= column < @matrix.columns
 
@@ -71,11 +76,14 @@ pub fn Product.error_bound(self, row: Int, column: Int) -> F64 {
   // By 1,000 slices the first part is far too small for a double, whatever the scales are.
   slices = min(@slices, 1000)
   truncation = (5.0 * F64(slices) * F64(@depth)).ldexp(row_exponent + column_exponent - 8 * slices)
-  rounding = @matrix.at(row, column).abs().ldexp(-53)
+  entry = @matrix.at(row, column)
+  computed = if @uncleared is some(matrix) { matrix.at(row, column) } else { entry }
+  rounding = computed.abs().ldexp(-53)
 
   // One step up covers any rounding down of the sum, and of a part that's subnormal. The second
   // stands for 2^-1074, which an addition could round away.
-  (truncation + rounding).nextafter(F64.infinity()).nextafter(F64.infinity())
+  bound = (truncation + rounding).nextafter(F64.infinity()).nextafter(F64.infinity())
+  if entry == computed { bound } else { (bound + computed.abs()).nextafter(F64.infinity()) }
 }
 
 // Multiplies two matrices, using at most slices * (slices + 1) / 2 products of slices.

@@ -1,4 +1,3 @@
-import big { Integer }
 import ozaki {
   Accelerator, Accuracy, Matrix, Product, Refusal, Simulator, multiply, multiply_within, quote,
 }
@@ -14,15 +13,7 @@ fn column(entries: [F64]) -> Matrix { Matrix { rows: entries.size, columns: 1, e
 fn expect_accurate(left: Matrix, right: Matrix, accuracy: Accuracy, product: Product) {
   for i in 0..left.rows {
     for j in 0..right.columns {
-      entry = product.matrix.at(i, j)
-      if least.allowance(exact.row_of(left, i), exact.column_of(right, j), accuracy)
-          is some(allowed) {
-        error = exact.whole(entry).shl(1074).sub(exact.product_entry(left, right, i, j)).abs()
-        rounding = exact.whole(entry).abs().shl(1074 - 53).add(Integer.from_int(1).shl(1074))
-        expect error.sub(rounding).shl(1074).compare(allowed) <= 0
-      } else {
-        expect entry.bits() == 0
-      }
+      expect least.is_met(product.matrix.at(i, j), left, right, accuracy, i, j)
     }
   }
 }

@@ -17,6 +17,15 @@ pub fn allowance(row: [F64], column: [F64], accuracy: Accuracy) -> Integer? {
   exact.whole(accuracy.relative).mul(sizes).add(exact.whole(accuracy.absolute).shl(2148))
 }
 
+// Says whether `entry` meets the accuracy, as entry (i, j) of the product.
+pub fn is_met(entry: F64, left: Matrix, right: Matrix, accuracy: Accuracy, i: Int, j: Int) -> Bool {
+  allowed = allowance(exact.row_of(left, i), exact.column_of(right, j), accuracy)
+    else return entry.bits() == 0
+  error = exact.whole(entry).shl(1074).sub(exact.product_entry(left, right, i, j)).abs()
+  rounding = exact.whole(entry).abs().shl(1074 - 53).add(Integer.from_int(1).shl(1074))
+  error.sub(rounding).shl(1074).compare(allowed) <= 0
+}
+
 pub fn count(left: Matrix, right: Matrix, accuracy: Accuracy) -> Int {
   var slices = 1
   for i in 0..left.rows {
