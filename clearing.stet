@@ -13,13 +13,45 @@ import ./internal/tally { Tally }
 fn Product.cleared(take self, left: Matrix, right: Matrix, accuracy: Accuracy) -> Product {
   (rows, columns) = (@matrix.rows, @matrix.columns)
   entries = parallel.filled_by(rows * columns, at => {
-    entry = @matrix.entries[at]
-    is_cleared = 0 < size_bits(entry) < size_bits(accuracy.absolute)
-      and is_zero_accurate(left, right, accuracy, at / columns, at % columns)
-    if is_cleared { 0.0 } else { entry }
+    @cleared_entry(left, right, accuracy, at / columns, at % columns)
   })
 
   Product { ..self, matrix: Matrix { rows, columns, entries }, uncleared: @matrix }
+}
+
+inline fn Product.cleared_entry(
+  self,
+  left: Matrix,
+  right: Matrix,
+  accuracy: Accuracy,
+  row: Int,
+  column: Int,
+) -> F64 {
+  entry = @matrix.at(row, column)
+  is_cleared = 0 < size_bits(entry) < size_bits(accuracy.absolute)
+    and (@is_well_under(accuracy.absolute, row, column)
+      or is_zero_accurate(left, right, accuracy, row, column))
+  if is_cleared { 0.0 } else { entry }
+}
+
+// Says whether an entry that's under `limit` is still so with its error bound added. Most are, and
+// then their terms needn't be read.
+fn Product.is_well_under(self, limit: F64, row: Int, column: Int) -> Bool {
+  row_exponent = @row_exponents[row] else return true
+  column_exponent = @column_exponents[column] else return true
+  exponent = row_exponent + column_exponent - 8 * @slices
+  has_room(parts_of(limit), parts_of(@matrix.at(row, column)), 5 * @slices * @depth, exponent)
+}
+
+// Says whether an entry, its rounding and count * 2^exponent are sure to fit in `limit`.
+inline fn has_room(limit: Parts, entry: Parts, count: Int, exponent: Int) -> Bool {
+  // This is in units of the limit's last bit. One is for what the shift drops, and one for
+  // rounding.
+  room = limit.significand.abs()
+    - (entry.significand.abs() >> min(limit.doublings - entry.doublings, 63))
+    - 2
+  place = exponent + 1074 - limit.doublings
+  if place >= 0 { count <= room >> min(place, 63) } else { count >> min(-place, 63) < room }
 }
 
 // Says whether 0 meets the accuracy for an entry, by adding up its terms exactly.

@@ -11,7 +11,7 @@ pub module
 
 part matrix, accelerator, accuracy, clearing, bound, proofs/accuracy, proofs/product
 
-import ./internal/doubles { exactly, parts_of, pow2_step, size_bits }
+import ./internal/doubles { Parts, exactly, parts_of, pow2_step, size_bits }
 import ./internal/levels { Factor, kept, level_sum, pair_sum }
 import ./internal/rounding { is_nearest }
 import ./internal/scales

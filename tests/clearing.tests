@@ -175,3 +175,21 @@ test "just the small entries that can be 0 are cleared, and nothing else changes
   expect on.slices == off.slices
   expect_cleared(left, right, accuracy, on, off)
 }
+
+test "the same goes for entries at every distance from the absolute part" {
+  set_time_limit(120s)
+
+  // The second term is 0, but raises the scales. That varies the count, and the bound's size.
+  absolute = each(1e-315, 1e-9, 1e300)
+  left = row([1.0, 0.0])
+  raised = absolute.ldexp(each(0..12))
+  right = Matrix.filled_by(2, 200, (i, j) => if i == 0 {
+    absolute * (0.25 + F64(j) / 256.0)
+  } else {
+    raised
+  })
+
+  accuracy = Accuracy { absolute }
+  (on, off) = (cleared(left, right, absolute), multiply_within(left, right, accuracy))
+  expect_cleared(left, right, accuracy, on, off)
+}

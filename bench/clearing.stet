@@ -1,0 +1,56 @@
+// Times a product with clearing on and off. The best times go to standard error, and what was
+// cleared and a digest of the answer to standard output.
+//
+//     clearing SIDE RUNS
+
+import ozaki { Accelerator, Accuracy, Matrix, Simulator }
+import random
+import ./digest { digest }
+
+fn main() -> u8 {
+  [some(side), some(runs)] = Env.args().map(arg => arg.to_int()) else return usage()
+  if not [side, runs].all(n => 1 <= n < 1 << 28) { return usage() }
+
+  var rng = random.new(1)
+  decaying =
+    Matrix.filled_by(side, side, (i, j) => (1.0 + rng.float()).ldexp(-100 * (i - j).abs() / side))
+  dense = Matrix.filled_by(side, side, (_, _) => 2.0 * rng.float() - 1.0)
+
+  with Accelerator = Simulator.new() {
+    compare("decaying", decaying, Accuracy { absolute: 1e-10 }, runs)
+    compare("none small", dense, Accuracy { absolute: 1e-10 }, runs)
+    compare("most small", dense, Accuracy { absolute: 10.0 }, runs)
+
+    // This is the dearest case, since every error bound is over the absolute part.
+    compare("all in doubt", dense, Accuracy { relative: 1000.0, absolute: F64(side) / 52.0 }, runs)
+  }
+
+  0
+}
+
+fn usage() -> u8 {
+  Log.line("usage: clearing SIDE RUNS")
+  2
+}
+
+fn compare(name: Str, matrix: Matrix, accuracy: Accuracy, runs: Int) {
+  var best_on = 24h, best_off = 24h
+  for run in 0..runs {
+    start = Clock.monotonic()
+    on = ozaki.multiply_within(matrix, matrix, accuracy, clear_small: true)
+    middle = Clock.monotonic()
+    off = ozaki.multiply_within(matrix, matrix, accuracy)
+    best_off = min(best_off, Clock.monotonic() - middle)
+    best_on = min(best_on, middle - start)
+    if run == 0 {
+      (small, kept) = (count_small(off.matrix, accuracy), count_small(on.matrix, accuracy))
+      Console.print("{name}: {on.slices} slices, {small - kept} of {small}, {digest(on.matrix)}")
+    }
+  }
+
+  Log.line("{name}: {best_on.micros()} us on, {best_off.micros()} us off")
+}
+
+fn count_small(matrix: Matrix, accuracy: Accuracy) -> Int {
+  matrix.entries.count(entry => 0.0 < entry.abs() < accuracy.absolute)
+}
