@@ -53,6 +53,29 @@ pub fn multiply_within(
     most == limit and count > limit and quote(left, right, accuracy) returned count
   }
 
+  // Clearing only changes small entries to 0, and only leaves one where 0 would miss the accuracy.
+  claim if succeeds {
+    last multiply returned computed
+      and if clear_small {
+        result.is_cleared_from(computed, accuracy)
+      } else {
+        identical(result, computed)
+      }
+  }
+
+  claim if succeeds and clear_small {
+    every row in 0..left.rows {
+      every column in 0..right.columns {
+        if is_small(result.matrix.at(row, column), accuracy) {
+          not is_accurate(0.0, left, right, accuracy, row, column)
+        }
+      }
+    }
+  }
+
+  // All of the device's work is in that call of `multiply`, with clearing on or off.
+  claim never uses Accelerator except [multiply]
+
   // However it ends, the device does no more than the limit pays for, and nothing for most
   // refusals.
   claim 2 * depth_so_far() <= limit * (limit + 1) * left.columns

@@ -150,6 +150,27 @@ spec fn is_accurate(
     and (error - rounding) * pow2(1074) <= allowance(left, right, accuracy, row, column)
 }
 
+spec fn is_small(entry: F64, accuracy: Accuracy) -> Bool {
+  0 < exactly(entry).abs() < exactly(accuracy.absolute).abs()
+}
+
+// Says that an entry has the bits that it came out with, or was small and is now 0, and not -0.
+spec fn is_kept_or_cleared(entry: F64, computed: F64, accuracy: Accuracy) -> Bool {
+  identical(entry, computed) or (identical(entry, 0.0) and is_small(computed, accuracy))
+}
+
+// Says that only small entries have changed, and that `error_bound` still has what they were.
+spec fn Product.is_cleared_from(self, computed: Product, accuracy: Accuracy) -> Bool {
+  identical(self, Product { ..computed, matrix: @matrix, uncleared: computed.matrix })
+    and @matrix.rows == computed.matrix.rows
+    and @matrix.columns == computed.matrix.columns
+    and every row in 0..@matrix.rows {
+      every column in 0..@matrix.columns {
+        is_kept_or_cleared(@matrix.at(row, column), computed.matrix.at(row, column), accuracy)
+      }
+    }
+}
+
 // With the simulator as the device, the claims on an answer's entries have no condition.
 fn multiply_simulated(left: Matrix, right: Matrix, slices: SliceCount) -> Product fails Refusal {
   claim if succeeds {

@@ -9,7 +9,14 @@
 
 pub module
 
-part matrix, accelerator, accuracy, clearing, bound, proofs/accuracy, proofs/product
+part matrix
+part accelerator
+part accuracy
+part clearing
+part bound
+part proofs/accuracy
+part proofs/clearing
+part proofs/product
 
 import ./internal/doubles { Parts, exactly, parts_of, pow2_step, size_bits }
 import ./internal/levels { Factor, kept, level_sum, pair_sum }
@@ -103,7 +110,8 @@ pub fn multiply(left: Matrix, right: Matrix, slices: SliceCount = 8) -> Product 
     left.is_finite() and right.is_first_not_finite(row, column)
   }
 
-  // `error_bound` is given the input's own scales, depth and slice count.
+  // `error_bound` is given the input's own scales, depth and slice count, and nothing's cleared.
+  claim if succeeds { result.uncleared is none }
   claim if succeeds { result.depth == left.columns and result.slices == slices }
   claim if succeeds {
     left.has_scales(:left, result.row_exponents)

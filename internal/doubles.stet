@@ -54,6 +54,7 @@ type Doublings = Int where 0 <= it <= 2046
 
 pub inline fn parts_of(x: F64) -> Parts {
   claim exactly(x) == result.significand * pow2(result.doublings)
+  claim exactly(x).abs() == result.significand.abs() * pow2(result.doublings)
 
   doublings = max((size_bits(x) >> 52) - 1, 0)
   size = size_bits(x) - (doublings << 52)
