@@ -80,6 +80,39 @@ Dense matrices of similar entries are settled a row at a time, without reading a
 with no nonzero term is the dearest, since all of its terms' exponents are read. So choosing can cost
 more than a product that takes one device call, if about half of the entries or more are zero.
 
+## Clearing the entries that don't matter
+Entries under your absolute part still come back as tiny numbers, unless you ask to clear them.
+
+```stet
+import lab/ozaki { Accelerator, Accuracy, Matrix, Simulator }
+
+fn main() {
+  decaying = Matrix.filled_by(100, 100, (row, column) => 1.0.ldexp(-(row - column).abs()))
+  accuracy = Accuracy { absolute: 1e-9 }
+
+  with Accelerator = Simulator.new() {
+    full = ozaki.multiply_within(decaying, decaying, accuracy)
+    Console.print("{full.matrix.entries.count(x => x != 0.0)} nonzero")  // 7744 nonzero
+
+    banded = ozaki.multiply_within(decaying, decaying, accuracy, clear_small: true)
+    Console.print("{banded.matrix.entries.count(x => x != 0.0)} nonzero")  // 5840 nonzero
+  }
+}
+```
+
+An entry that comes out smaller in size than the absolute part is returned as 0, and its
+`error_bound` grows by the size of what was cleared. Every other entry keeps its bits and its bound.
+The slice count, the refusals and the device's work don't change.
+
+**Every entry still meets the accuracy,** so a small one stays if 0 wouldn't. With an absolute part
+of 1e-9, `[1]` times `[1.002e-9]` comes out as 9.895e-10, and isn't cleared. That can only happen if
+the exact entry is over the absolute part.
+
+To tell, the package adds up an entry's terms exactly, without the device, wherever its error bound
+reaches the absolute part. Few usually do, and clearing adds about 5 ms to a decaying product of 500
+on a side that takes 15. If the relative part is so loose that every bound does, and most entries
+are small, it adds a second or two.
+
 ## The bound, and what slices cost
 A row's or a column's *scale* is the least power of two that's above all of its entries in size.
 With `s` slices and sums of `k` terms, an entry whose row and column have scales `R` and `C` is within
@@ -116,6 +149,7 @@ package runs, and the bound only holds if they're right.
     stet build bench/main.stet -o tmp/bench && tmp/bench 500 500 500 8
     stet build bench/load.stet -o tmp/load && tmp/load
     stet build bench/accuracy.stet -o tmp/accuracy && tmp/accuracy 500 60
+    stet build bench/clearing.stet -o tmp/clearing && tmp/clearing 500 10
 
 The demo finds the electron density of a made-up flake of 96 carbon, boron and nitrogen atoms, in
 Hückel's model, by squaring a matrix until it settles. That takes 26 products and 208 device calls.
@@ -135,8 +169,8 @@ adds about 3% to this run's time, and more where sums are only a few terms long.
 | 80 products, 437 by 437 times 437 by 150 | 1.9 ms | 0.15 s |
 
 The run peaks at about 24 MB. One product of 4,000 on a side takes about 3 s and 0.85 GB with 8
-slices. A product uses up to four cores for each 512 rows. The third benchmark gives the times for
-asking for an accuracy, above.
+slices. A product uses up to four cores for each 512 rows. The last two benchmarks give the times
+for asking for an accuracy and for clearing, above.
 
 ## What's proved, and what's tested
 ### Proved of `multiply`, on any device
@@ -165,7 +199,11 @@ asking for an accuracy, above.
 - Bad input is refused whatever the limit is. Neither that refusal nor `over_limit` calls the device,
   and the only other one is `too_large`.
 - On a device whose sums are right, every entry of an answer is within its allowance of the exact
-  product's, plus the rounding. An entry whose terms are all zero is zero.
+  product's, plus the rounding, with clearing on or off. An entry whose terms are all zero is zero.
+- With clearing off, the answer is `multiply`'s own. With it on, each entry has `multiply`'s bits, or
+  else was smaller than the absolute part and is now 0, and not -0. A small entry only stays nonzero
+  if 0 would miss the accuracy.
+- Clearing costs no slices or device work: the device is only used by that one call of `multiply`.
 
 bound.stet states these in exact arithmetic, and is all that a reader has to check, with the few
 definitions that it uses from matrix.stet, accelerator.stet and internal/doubles.stet.
@@ -186,23 +224,24 @@ definitions that it uses from matrix.stet, accelerator.stet and internal/doubles
 
 ### Only tested
 - That `error_bound` is close to the formula and never under it. The formula is proved, and so are
-  the scales, depth and slice count that go into it, but it's worked out in doubles.
+  the scales, depth and slice count that go into it, but it's worked out in doubles. So is a cleared
+  entry's growth, and it's only tested that the other entries keep their bounds.
 - That the answer's bits and the device's work are exactly those of a plain version on big integers
   (tests/plain.tests). That includes sums of mixed digits that are broken up, and how few calls they
   take.
 - That enough slices give the exact product rounded once, and that the product of the transposes is
   the transpose of the product.
 - That a quote is the same for the product of the transposes, on any number of cores, and with or
-  without AVX-512 (test/accuracy.sh). That `multiply_within` gives `multiply`'s own bits, bounds and
-  `too_large`, and that a bad accuracy or limit panics.
+  without AVX-512 (test/accuracy.sh). That `multiply_within` gives `multiply`'s own `too_large`, with
+  clearing on or off, and that a bad accuracy or limit panics.
 - That answers and refusals are the same on one core and on several, and with or without AVX-512
-  (test/cores.sh).
+  (test/cores.sh). That clearing is the same on one core and on four (test/clearing.sh).
 - The simulator's counts of its work, and the methods of `Matrix`.
 - The demo's density, against Jacobi's method.
 
-The bound, the quotes, the accuracy, the rounding and the simulator's sums are tested too, against
-exact arithmetic. The inputs include subnormals, huge entries, ties, cancellation, the worst digits
-and long sums.
+The bound, the quotes, the accuracy, clearing, the rounding and the simulator's sums are tested too,
+against exact arithmetic. The inputs include subnormals, huge entries, ties, cancellation, the worst
+digits and long sums.
 
 ### Checked as the demo runs
 Each density has its electron count and its equations checked, to 0.001. It's also checked to fill
