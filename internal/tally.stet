@@ -19,9 +19,7 @@ pub spec fn Tally.value(self) -> Int { weighed(@bins, bin_count) }
 pub fn Tally.new() -> Tally {
   claim result.value() == 0
 
-  bins = List.filled(bin_count, i128(0))
-  proof zeros_weigh_nothing(bins, bin_count)
-  Tally { bins }
+  Tally { bins: List.filled(bin_count, 0) }
 }
 
 pub inline fn Tally.add_product(edit self, x: F64, y: F64) {
@@ -52,7 +50,6 @@ pub fn Tally.total(self) -> Integer {
   for at, bin in @bins {
     invariant total.value() == weighed(@bins, at)
 
-    prove weighed(@bins, at + 1) == weighed(@bins, at) + bin * pow2(8 * at)
     if bin != 0 { total = total.add(shifted(Integer.from_i128(bin), 8 * at)) }
   }
 

@@ -62,7 +62,6 @@ proof fn bits_show_small(entry: F64, accuracy: Accuracy) {
   claim is_small(entry, accuracy) == (0 < size_bits(entry) < size_bits(accuracy.absolute))
 
   (size, limit) = (size_bits(entry), size_bits(accuracy.absolute))
-  doubles.is_just_above(size)
   if size < limit {
     prove doubles.worth(size) < doubles.worth(size + 1)
     doubles.worth_grows(size + 1, limit)
@@ -85,7 +84,6 @@ proof fn room_is_left(limit: Parts, entry: Parts, room: Int) {
   pow2_grows(min(gap, 63), gap)
   pow2_of_sum(gap, entry.doublings)
   prove entry.significand.abs() <= units * pow2(gap)
-  prove size <= units * unit
   prove size <= (1 << 53) * unit
 }
 
@@ -127,7 +125,6 @@ proof fn truncation_fits(spare: Int, count: Int, r: Int, c: Int, bits: Int) {
   common = 1074 + bits + min(place, 0)
   pow2_of_sum(r + 1074, c + 1074)
   pow2_of_sum(common, place.abs())
-  prove (1 << 53) * count * pow2(r + c + 2148) <= spare * pow2(1074 + bits)
   pow2_of_sum(1074 - 53, bits)
   pow2_step(1074 - 53 + bits, 53)
 }
@@ -148,7 +145,6 @@ proof fn judges_zero(left: Matrix, right: Matrix, accuracy: Accuracy, row: Int, 
         + (exactly(accuracy.absolute).abs() + 1) * pow2(2148))
 
   sizes_cover_sum(left, right, row, column, left.columns)
-  prove exactly(0.0) == 0
   pow2_of_sum(1074, 1074)
 }
 
@@ -165,10 +161,6 @@ proof fn exact_fits(
   require (entry * unit - exact).abs() * weight <= truncation + (entry.abs() * fine + unit) * weight
   require truncation <= ((1 << 53) * (limit - entry.abs()) - entry.abs()) * fine * weight
   claim exact.abs() * unit <= (limit + 1) * (unit * unit)
-
-  prove (entry * unit - exact).abs() * weight <= (limit - entry.abs() + 1) * unit * weight
-  prove (entry * unit - exact).abs() <= (limit - entry.abs() + 1) * unit
-  prove exact.abs() <= (limit + 1) * unit
 }
 
 proof fn zero_is_accurate(
@@ -197,7 +189,6 @@ proof fn zero_is_accurate(
   c = product.column_exponents[column] else return
   count = 5 * product.slices * left.columns
   truncation_fits((1 << 53) * (limit - size) - size, count, r, c, 8 * product.slices)
-  pow2_step(1074 - 53, 53)
   truncation = count * (left.scale(:left, row) * right.scale(:right, column))
   exact_fits(
     exact,

@@ -8,14 +8,6 @@ spec fn weighed(bins: [i128], count: Int) -> Int {
   weighed(bins, count - 1) + (bins.get(count - 1) else 0) * pow2(8 * (count - 1))
 }
 
-proof fn zeros_weigh_nothing(bins: [i128], count: Int) {
-  require every bin in bins { bin == 0 }
-  decreases max(count, 0)
-  claim weighed(bins, count) == 0
-
-  if count > 0 { zeros_weigh_nothing(bins, count - 1) }
-}
-
 proof fn one_bin_changes(before: [i128], after: [i128], at: Int, count: Int) {
   require before.size == after.size, 0 <= at < before.size, 0 <= count <= before.size
   require every other, bin in before { other == at or after[other] == bin }
