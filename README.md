@@ -187,26 +187,27 @@ for asking for an accuracy and for clearing, above.
 ### Proved of `multiply`, on the simulator or any device whose sums are right
 - Every entry of an answer is within the bound above of the exact product's, for any finite entries,
   any sizes and any slice count. An entry whose terms are all zero is zero.
-- `too_large` names an entry whose exact value is over the largest double, or within the bound's
-  first part of that. Every entry before it has a finite double within its bound. An exact value
-  that's too large isn't always refused, since a finite answer may be within its bound.
+- `too_large` names an entry whose exact value is too large for a double, or is so close that the
+  bound's first part could take it over. No earlier entry had to be refused. An exact value that's
+  too large isn't always refused, since a finite answer may be within its bound.
 
 ### Proved of `quote` and `multiply_within`
 - A quote is the least count or one more, for any finite entries, any sizes and any accuracy. It uses
   no device, and refuses just the input that `multiply` does, in the same words.
 - `multiply_within` calls `multiply` at most once, with the quoted count, and only if that's within
   the limit. `over_limit` gives the quote and the limit, and only comes if the quote is the larger.
-- Bad input is refused whatever the limit is. Neither that refusal nor `over_limit` calls the device,
-  and the only other one is `too_large`.
+- Bad input is refused whatever the limit is. Neither that refusal nor `over_limit` calls the device.
+  The only other refusal is `too_large`. That it comes just when `multiply` gives it is only tested.
 - On a device whose sums are right, every entry of an answer is within its allowance of the exact
   product's, plus the rounding, with clearing on or off. An entry whose terms are all zero is zero.
-- With clearing off, the answer is `multiply`'s own. With it on, each entry has `multiply`'s bits, or
-  else was smaller than the absolute part and is now 0, and not -0. A small entry only stays nonzero
-  if 0 would miss the accuracy.
+- With clearing off, the answer is `multiply`'s own. Clearing only changes entries that are smaller
+  than the absolute part, and only to 0, never -0. Such an entry only stays nonzero if 0 would miss
+  the accuracy.
 - Clearing costs no slices or device work: the device is only used by that one call of `multiply`.
 
-bound.stet states these in exact arithmetic, and is all that a reader has to check, with the few
-definitions that it uses from matrix.stet, accelerator.stet and internal/doubles.stet.
+To check these, read the claims at the top of `multiply` in ozaki.stet, and of `multiply_within` and
+`quote` in accuracy.stet. bound.stet defines their terms in exact arithmetic, with a few definitions
+from matrix.stet, accelerator.stet and internal/doubles.stet.
 
 ### Proved of the steps
 - The simulator's sums are exact, for every shape that the port allows and all bytes. Its kernel
@@ -223,17 +224,16 @@ definitions that it uses from matrix.stet, accelerator.stet and internal/doubles
   source says.
 
 ### Only tested
-- That `error_bound` is close to the formula and never under it. The formula is proved, and so are
-  the scales, depth and slice count that go into it, but it's worked out in doubles. So is a cleared
-  entry's growth, and it's only tested that the other entries keep their bounds.
+- The number that `error_bound` returns. The proofs cover the bound's formula, and the scales, depth
+  and slice count that go into it. Tests show that the number is close to the formula and never under
+  it, that it grows by what was cleared, and that clearing leaves other entries' bounds alone.
 - That the answer's bits and the device's work are exactly those of a plain version on big integers
   (tests/plain.tests). That includes sums of mixed digits that are broken up, and how few calls they
   take.
 - That enough slices give the exact product rounded once, and that the product of the transposes is
   the transpose of the product.
 - That a quote is the same for the product of the transposes, on any number of cores, and with or
-  without AVX-512 (test/accuracy.sh). That `multiply_within` gives `multiply`'s own `too_large`, with
-  clearing on or off, and that a bad accuracy or limit panics.
+  without AVX-512 (test/accuracy.sh). That a bad accuracy or limit panics.
 - That answers and refusals are the same on one core and on several, and with or without AVX-512
   (test/cores.sh). That clearing is the same on one core and on four (test/clearing.sh).
 - The simulator's counts of its work, and the methods of `Matrix`.
@@ -247,5 +247,9 @@ digits and long sums.
 Each density has its electron count and its equations checked, to 0.001. It's also checked to fill
 the lowest orbitals: no occupied one may be over the Fermi level, or empty one under it, by more
 than a thousandth of the energies' range. That's about 0.02 eV for the flake. The demo gives up if a
-check fails. The checks themselves are only tested, and they have a limit: with two slices and a gap
-of about 0.02 eV or less, a density can pass them and be off by 0.09 electrons.
+check fails.
+
+The checks themselves are only tested. They can pass a wrong density if there are few slices, and the
+gap between the occupied orbitals and the empty ones is about 0.02 eV or less. With two slices, a
+density can be off by 0.09 electrons, and at a gap of 0.002 eV one was off by 2. With three slices
+and a gap of 0.00002 eV, one was off by 0.5. REVIEWS.md has examples.
