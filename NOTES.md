@@ -1,10 +1,7 @@
 # Notes
 
 ## Open questions about the spec
-- **Should a small entry be cleared even if 0 would miss the accuracy?** With an absolute part of
-  1e-9, `[1]` times `[1.002e-9]` comes out as 9.895e-10. That's small enough to clear, but 0 is off
-  by more than the allowance, which rule 6 forbids. Taken as no: just those entries stay as they came
-  out. Clearing them too would need rule 6 to allow a cleared entry the absolute part twice.
+None.
 
 ## Rules that must always hold
 1. Every answer is within the stated bound of the exact product, for any finite entries, however
@@ -20,7 +17,8 @@
    entries are. An entry whose terms are all zero is exactly 0.
 7. I never pay for more slices than my limit, my quote, or one over the least count, and a refusal
    for the limit costs no device work.
-8. Clearing only ever changes an entry to 0, and only one that was smaller than my absolute part.
+8. Clearing only ever changes an entry to 0, and only one that was smaller than my absolute part. A
+   small entry stays where 0 would miss the accuracy, and nowhere else.
 9. Clearing costs me no more slices and no more device work.
 
 ## Other rules
@@ -32,7 +30,7 @@
   1e400, is 0 with eight slices and has an infinite `error_bound`.
 - With a given slice count, an answer isn't refused for being smaller than its bound, and there's no
   limit on the count.
-- A device's sums are trusted, with no checksum.
+- A device's sums are trusted, with no checksum. A device can't wait or report a failure.
 - One device call for each slice is sparing. A sum that's too long for one call takes more.
 - The count that's chosen for an accuracy depends only on the matrices and the accuracy, and is the
   same for the product of the transposes.
@@ -40,6 +38,8 @@
   whose product takes a device call for each slice, asking for the default accuracy takes at most
   twice as long as asking for the chosen count. Small whole numbers and powers of two, which take
   fewer calls, may cost what they do today, and README.md keeps their measured times.
+- Choosing for a large, mostly zero matrix may cost what it does today, which is far more than the
+  product. README.md keeps the measured time for the identity of 4,000 on a side.
 - Clearing is off unless it's asked for. It goes by the finished entry, and not by its terms: one
   that's smaller in size than the absolute part becomes 0, and never -0, unless that would break rule
   6. One that's exactly that size stays.

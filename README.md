@@ -142,7 +142,8 @@ very large count gives the exact product, rounded once.
 sums of at most 65,536 terms (accelerator.stet). Slice products of the same weight share a call, and
 a longer sum is broken into several. `Simulator` provides the port and counts its work. To use
 another device, provide the port yourself. Its sums are trusted: nothing checks them as the
-package runs, and the bound only holds if they're right.
+package runs, and the bound only holds if they're right. A device can't wait or report a failure: a
+provider that waits doesn't compile, and the operation has no result but its sums.
 
 ## The demo and the benchmarks
     stet build demo/main.stet -o tmp/demo && tmp/demo
