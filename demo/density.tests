@@ -1,4 +1,5 @@
 import ozaki { Accelerator, Simulator }
+import random
 import ./molecule { Element, Molecule, flake }
 
 with Accelerator = Simulator.new()
@@ -176,5 +177,37 @@ test "a density's residual and energy are its own, however few slices found it" 
       expect density.residual <= tolerance and density.residual.is_near(residual, 1e-6)
       expect density.energy.is_near(2.0 * trace_of(hx), 1e-5)
     }
+  }
+}
+
+// Adds an atom whose own energy is `energy`, and that's coupled to the first one.
+fn with_guest(host: Matrix, energy: F64, coupling: F64) -> Matrix {
+  n = host.rows
+  Matrix.filled_by(n + 1, n + 1, (i, j) => {
+    if max(i, j) < n { return host.at(i, j) }
+    if i == j { energy } else if min(i, j) == 0 { coupling } else { 0.0 }
+  })
+}
+
+type Level = Int where 0 <= it < 6
+
+test "a density that's found is within 0.01 of the ground state, whatever the gap and the slices" (
+  elements: [Element; 6],
+  level: Level,
+  seed: Int,
+) {
+  set_time_limit(300s)
+  var rng = random.new(seed)
+  atoms = List.filled_by(6, at => molecule.Atom { element: elements[at], x: at % 3, y: at / 3 })
+  host = Molecule { atoms }.hamiltonian()
+
+  // The guest's orbital is close to one of the host's, and there are electrons for one of the two.
+  offset = rng.normal().ldexp(-rng.below(36))
+  coupling = if rng.chance(0.5) { 0.0 } else { offset * rng.normal() }
+  hamiltonian = with_guest(host, orbitals(host)[level].energy + offset, coupling)
+  all = orbitals(hamiltonian)
+  for slices in 1..=6 {
+    density = ground_state(hamiltonian, level + 1, slices) catch NotFound(_) { continue }
+    expect distance(density.matrix, density_of(all[..level + 1], 7)) <= 0.01
   }
 }
