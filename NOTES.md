@@ -11,8 +11,8 @@ None.
    answer is ever infinite or undefined.
 4. I pay for no more device work than I chose: `s` slices cost at most `s (s + 1) / 2` slice
    products, in at most `s` calls unless the sums have to be broken up.
-5. The demo's density is the molecule's ground state, with all of its electrons, or the demo says
-   that it couldn't find it.
+5. The demo's density has all of the molecule's electrons, and is within 0.01 of the ground state's in
+   every entry, however few slices found it. Otherwise the demo says that it couldn't find it.
 6. If I ask for an accuracy, every entry that I get meets it, however large, small or mixed my
    entries are. An entry whose terms are all zero is exactly 0.
 7. I never pay for more slices than my limit, my quote, or one over the least count, and a refusal
@@ -54,8 +54,8 @@ None.
   transposes is exactly the transpose of the product. So a symmetric matrix's square is symmetric.
 - An entry that rounds to zero is 0, and never -0.
 - `error_bound` is infinite if the bound is too large for a double.
-- The demo gives up after 100 squarings, as it has to if the highest occupied level is only partly
-  full. With few slices, rounding may split such a level, and it then finds one of the ground states.
-  One slice may also fail to part two close levels, which is reported as no gap too.
+- The demo gives up after 100 squarings, and reports that as no gap. It also gives up where the gap is
+  too small to be sure of rule 5, even if the density is right. So it never finds one for a level
+  that's only partly full. Being sure takes no device work.
 - A density's check and its energy use at least four slices, however few it was found with. With
   fewer, that takes one more product.

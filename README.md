@@ -245,12 +245,22 @@ against exact arithmetic. The inputs include subnormals, huge entries, ties, can
 digits and long sums.
 
 ### Checked as the demo runs
-Each density has its electron count and its equations checked, to 0.001. It's also checked to fill
-the lowest orbitals: no occupied one may be over the Fermi level, or empty one under it, by more
-than a thousandth of the energies' range. That's about 0.02 eV for the flake. The demo gives up if a
-check fails.
+Each density has its electron count and its equations checked, to 0.001. Then it's checked to be
+within 0.01 of the ground state's in every entry, by a bound that allows for the gap between the
+occupied orbitals and the empty ones, the device's errors and the check's own rounding. The demo gives
+up if a check fails. The checks are only tested, and the bound's argument is in a comment above
+`is_sure` in demo/density.stet.
 
-The checks themselves are only tested. They can pass a wrong density if there are few slices, and the
-gap between the occupied orbitals and the empty ones is about 0.02 eV or less. With two slices, a
-density can be off by 0.09 electrons, and at a gap of 0.002 eV one was off by 2. With three slices
-and a gap of 0.00002 eV, one was off by 0.5. REVIEWS.md has examples.
+**Where the gap is too small to be sure, the demo says that it couldn't find the density,** even if it
+would have been right. It always says so of a level that's only partly full, which has no gap. The
+limit depends on the slices and the molecule. These are from 9,800 random ones of up to 192 atoms:
+
+| Slices | Smallest gap that was found | Largest that was too small |
+|-:|-:|-:|
+| 2 | 0.03 eV | 1.3 eV |
+| 3 | 0.0006 eV | 0.003 eV |
+| 4 | 3e-6 eV | 1.3e-6 eV |
+| 5 or more | 6e-7 eV, the smallest there was | |
+
+No count finds a gap under about 2e-7 eV, which would take more than 100 squarings. With one slice or
+two, many densities miss their equations whatever the gap is.

@@ -53,6 +53,10 @@ test "a level that's half full has no one density" {
   expect ground_state(benzene.hamiltonian(), 2, 8) fails NotFound.no_gap
 }
 
+test "nor is one found when few slices' rounding splits that level" {
+  expect ground_state(benzene.hamiltonian(), each(2, 4), each(1..8)) fails NotFound(_)
+}
+
 test "one slice is too few" {
   expect ground_state(
     Molecule.drawn(["CNCCB", "CCCCC"]).hamiltonian(),
@@ -77,7 +81,7 @@ test "noise in the trace doesn't steer the last steps" {
 fn check_orbitals(hamiltonian: Matrix, occupied: [Orbital], fermi_level: F64) -> F64 {
   density = density_of(occupied, hamiltonian.rows)
   x = Matrix { ..density, entries: density.entries.map(entry => entry / 2.0) }
-  square = ozaki.multiply(x, x).matrix
+  square = ozaki.multiply(x, x)
   check(hamiltonian, occupied.size, Candidate { x, square, fermi_level }, 8).0
 }
 
@@ -109,6 +113,19 @@ test "it refuses the flake's lowest excited state, even at an orbital's own leve
       all[..47] + [all[48]],
       fermi_level,
     ) fails NotFound.excited
+  }
+}
+
+test "the check goes by how far off a density is, however well it meets its equations" {
+  // The two orbitals' weights are turned by an angle, which puts the bond order off by twice that.
+  gap = each(1e-9, 1e-6, 1e-3)
+  hamiltonian = Matrix { rows: 2, columns: 2, entries: [1.0, 0.0, 0.0, 1.0 + gap] }
+  angle = each(0.0, 0.0049, -0.0049, 0.0051, -0.0051, 0.5, 1.5)
+  occupied = [Orbital { energy: 1.0, weights: [angle.cos(), angle.sin()] }]
+  if angle.abs() < 0.005 {
+    expect check_orbitals(hamiltonian, occupied, 1.0 + gap / 2.0).is_near(2.0, 1e-6)
+  } else {
+    expect check_orbitals(hamiltonian, occupied, 1.0 + gap / 2.0) fails NotFound.small_gap
   }
 }
 
