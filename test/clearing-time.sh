@@ -1,0 +1,21 @@
+#!/bin/sh
+# Clearing takes at most ten times as long as the product, on orthonormal and overlap matrices.
+set -e
+work=$(mktemp -d)
+trap 'rm -rf "$work"' EXIT
+
+stet build bench/squares.stet -o "$work/squares"
+default=1.1102230246251565e-16
+
+# usage: check KIND SIDE RELATIVE ABSOLUTE OUTPUT
+check() {
+  "$work/squares" "$1" "$2" 1 "$3" "$4" > "$work/output"
+  grep -x "$5" "$work/output"
+}
+
+check orthonormal 500 1e-8 1e-10 '5 slices, 500 nonzero, .*'
+check orthonormal 2000 1e-8 1e-10 '5 slices, 2000 nonzero, .*'
+check orthonormal 1000 1e-12 1e-15 '7 slices, 610872 nonzero, 389128 cleared, 0 kept'
+check overlap 1000 $default 1e-9 '6 slices, 1000 nonzero, .*'
+check overlap 2000 $default 1e-9 '6 slices, 2000 nonzero, .*'
+check decaying 500 $default 1e-14 '8 slices, 236182 nonzero, 13006 cleared, 4 kept'
