@@ -108,10 +108,24 @@ The slice count, the refusals and the device's work don't change.
 of 1e-9, `[1]` times `[1.002e-9]` comes out as 9.895e-10, and isn't cleared. That can only happen if
 the exact entry is over the absolute part.
 
-To tell, the package adds up an entry's terms exactly, without the device, wherever its error bound
-reaches the absolute part. Few usually do, and clearing adds about 5 ms to a decaying product of 500
-on a side that takes 15. If the relative part is so loose that every bound does, and most entries
-are small, it adds a second or two.
+Telling that takes no device work. The error bound settles most entries, a quick estimate of the terms'
+sum nearly all of the rest, and an exact sum what's left. On an orthonormal or an overlap matrix,
+clearing takes one to three times as long as the product alone, at any accuracy. It was up to six
+times for an overlap of 1e-5 to 1e-3 off the diagonal. These are best times on four cores with AVX-512:
+
+| The square of | Side | Relative, absolute | Clearing off | On |
+|-|-:|-|-:|-:|
+| An orthonormal matrix | 500 | 1e-8, 1e-10 | 6 ms | 9 ms |
+| The same | 2,000 | 1e-8, 1e-10 | 0.32 s | 0.38 s |
+| An overlap matrix, 3e-10 off the diagonal | 2,000 | default, 1e-9 | 0.5 s | 0.9 s |
+| A decaying matrix | 500 | default, 1e-14 | 13 ms | 16 ms |
+| 1.0001 everywhere, where every entry stays | 500 | default, 500.05 | 2.5 ms | 0.9 s |
+| The same | 2,000 | default, 2000.2 | 0.07 s | 79 s |
+
+**Clearing is still slow if many entries come out under the absolute part, but are really over it** or
+only just under, as in the last two rows. Each of those takes an exact sum, at 7 to 10 ns a term.
+That needs a product with many entries that are nearly equal, and an absolute part
+within their error of them, so a slightly different one avoids it.
 
 ## The bound, and what slices cost
 A row's or a column's *scale* is the least power of two that's above all of its entries in size.
@@ -151,6 +165,7 @@ provider that waits doesn't compile, and the operation has no result but its sum
     stet build bench/load.stet -o tmp/load && tmp/load
     stet build bench/accuracy.stet -o tmp/accuracy && tmp/accuracy 500 60
     stet build bench/clearing.stet -o tmp/clearing && tmp/clearing 500 10
+    stet build bench/squares.stet -o tmp/squares && tmp/squares orthonormal 2000 3 1e-8 1e-10
 
 The demo finds the electron density of a made-up flake of 96 carbon, boron and nitrogen atoms, in
 Hückel's model, by squaring a matrix until it settles. That takes 26 products and 208 device calls.
@@ -170,7 +185,7 @@ adds about 3% to this run's time, and more where sums are only a few terms long.
 | 80 products, 437 by 437 times 437 by 150 | 1.9 ms | 0.15 s |
 
 The run peaks at about 24 MB. One product of 4,000 on a side takes about 3 s and 0.85 GB with 8
-slices. A product uses up to four cores for each 512 rows. The last two benchmarks give the times
+slices. A product uses up to four cores for each 512 rows. The last three benchmarks give the times
 for asking for an accuracy and for clearing, above.
 
 ## What's proved, and what's tested
@@ -237,6 +252,7 @@ from matrix.stet, accelerator.stet and internal/doubles.stet.
   without AVX-512 (test/accuracy.sh). That a bad accuracy or limit panics.
 - That answers and refusals are the same on one core and on several, and with or without AVX-512
   (test/cores.sh). That clearing is the same on one core and on four (test/clearing.sh).
+- How long clearing takes (test/clearing-time.sh).
 - The simulator's counts of its work, and the methods of `Matrix`.
 - The demo's density, against Jacobi's method.
 

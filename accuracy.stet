@@ -112,6 +112,9 @@ pub fn quote(left: Matrix, right: Matrix, accuracy: Accuracy = Accuracy {}) -> S
     every fewer in 1..result - 1 { not suffices(left, right, accuracy, fewer) }
   }
 
+  // Each entry's bound is within one part of its allowance alone, which clearing relies on.
+  claim if succeeds { one_part_suffices(left, right, accuracy, result) }
+
   if left.columns != right.rows { fail :mismatched(left.columns, right.rows) }
   rows = outlines.of(left, :left) else fail not_finite(left, :left)
   columns = outlines.of(right, :right) else fail not_finite(right, :right)

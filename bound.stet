@@ -83,6 +83,23 @@ spec fn is_within_bound(
   error * pow2(8 * slices) <= truncation + rounding * pow2(8 * slices)
 }
 
+// Says that a finite entry is within the bound, even with 4.25 s in place of its 5 s.
+spec fn is_well_within_bound(
+  entry: F64,
+  left: Matrix,
+  right: Matrix,
+  slices: Int,
+  row: Int,
+  column: Int,
+) -> Bool {
+  opaque
+  scales = left.scale(:left, row) * right.scale(:right, column)
+  error = (exactly(entry) * pow2(1074) - exact_entry(left, right, row, column, left.columns)).abs()
+  rounding = exactly(entry).abs() * pow2(1074 - 53) + pow2(1074)
+  4 * error * pow2(8 * slices)
+    <= 17 * slices * left.columns * scales + 4 * rounding * pow2(8 * slices)
+}
+
 // Says that the product has an entry here that may be too large, and none before it that must be.
 spec fn is_first_too_large(
   left: Matrix,
@@ -129,6 +146,37 @@ spec fn suffices_at(
 spec fn suffices(left: Matrix, right: Matrix, accuracy: Accuracy, slices: Int) -> Bool {
   every row in 0..left.rows {
     every column in 0..right.columns { suffices_at(left, right, accuracy, slices, row, column) }
+  }
+}
+
+// The same, with just the larger of the allowance's two parts.
+spec fn one_part_suffices_at(
+  left: Matrix,
+  right: Matrix,
+  accuracy: Accuracy,
+  slices: Int,
+  row: Int,
+  column: Int,
+) -> Bool {
+  opaque
+  scales = left.scale(:left, row) * right.scale(:right, column) * pow2(1074)
+  exact_size(left, right, row, column, left.columns) == 0
+    or 5 * slices * left.columns * scales
+      <= larger_part(left, right, accuracy, row, column) * pow2(8 * slices)
+}
+
+spec fn larger_part(left: Matrix, right: Matrix, accuracy: Accuracy, row: Int, column: Int) -> Int {
+  max(
+    exactly(accuracy.relative).abs() * exact_size(left, right, row, column, left.columns),
+    exactly(accuracy.absolute).abs() * pow2(2148),
+  )
+}
+
+spec fn one_part_suffices(left: Matrix, right: Matrix, accuracy: Accuracy, slices: Int) -> Bool {
+  every row in 0..left.rows {
+    every column in 0..right.columns {
+      one_part_suffices_at(left, right, accuracy, slices, row, column)
+    }
   }
 }
 

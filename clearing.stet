@@ -2,16 +2,25 @@
 //
 // An entry may have used some of its allowance already, so one that came out small can still be too
 // far from 0. That one stays, since every entry has to meet the accuracy.
+//
+// There are three ways to tell, each far slower than the one before: by the entry's error bound, by
+// an estimate of its terms' sum, and by their exact sum. Only the last ever keeps an entry.
 
 part of ozaki
 
 import big { Integer }
 import parallel
+import ./internal/bands
+import ./internal/estimates { Line }
+import ./internal/grid
 import ./internal/tally { Tally, shifted }
+
+// This many rounded columns of a few thousand entries stay in a core's own cache.
+const strip_width = 32
 
 // `self` is the product of `left` and `right`, as `multiply` gave it.
 fn Product.cleared(take self, left: Matrix, right: Matrix, accuracy: Accuracy) -> Product {
-  proved require @is_of(left, right)
+  proved require @is_of(left, right), one_part_suffices(left, right, accuracy, @slices)
 
   claim result.is_cleared_from(old self, accuracy)
   claim every row in 0..left.rows {
@@ -21,11 +30,96 @@ fn Product.cleared(take self, left: Matrix, right: Matrix, accuracy: Accuracy) -
   }
 
   (rows, columns) = (@matrix.rows, @matrix.columns)
+  height = bands.height(rows)
+  size = height * columns
+  var are_sure = List.filled(rows * columns, false)
+  prove rows * columns <= rows.ceil_div(height) * size
+  parallel.each_index(rows.ceil_div(height), band => {
+    invariant every at in 0..min(band * size, rows * columns) {
+      if are_sure[at] {
+        @is_clearable(left, right, accuracy, at / columns, at % columns)
+      }
+    }
+
+    proof if columns > 0 { grid.band_rows(rows, columns, band, height) }
+    (top, bottom) = (band * height, min((band + 1) * height, rows))
+    @mark_band(left, right, accuracy, top, bottom, edit are_sure.chunk_up_to(band, size))
+  })
+
   entries = parallel.filled_by(rows * columns, at => {
-    @cleared_entry(left, right, accuracy, at / columns, at % columns)
+    @cleared_entry(left, right, accuracy, at / columns, at % columns, are_sure[at])
   })
 
   Product { ..self, matrix: Matrix { rows, columns, entries }, uncleared: @matrix }
+}
+
+// Marks the small entries in some rows that can be shown to be clearable without an exact sum.
+fn Product.mark_band(
+  self,
+  left: Matrix,
+  right: Matrix,
+  accuracy: Accuracy,
+  top: Size,
+  bottom: Size,
+  edit are_sure: [Bool],
+) {
+  proved require @is_of(left, right), one_part_suffices(left, right, accuracy, @slices)
+  proved require top <= bottom <= left.rows
+
+  claim @are_marks_right(are_sure, top, left, right, accuracy)
+
+  (limit, columns) = (accuracy.absolute, @matrix.columns)
+  are_sure.fill(false)
+
+  // Most lines have no entry in doubt, so each is only rounded when it's first needed.
+  var band = List<Line?>.filled(bottom - top, none)
+  for first in 0..columns by strip_width {
+    var strip = List<Line?>.filled(min(strip_width, columns - first), none)
+    for i in 0..band.size {
+      for j in 0..strip.size {
+        invariant are_lines_of(band, left, :left, top) and are_lines_of(strip, right, :right, first)
+        invariant @are_marks_right(are_sure, top, left, right, accuracy)
+
+        (row, column) = (top + i, first + j)
+        entry = @matrix.at(row, column)
+        if not 0 < size_bits(entry) < size_bits(limit) { continue }
+        spare = limit - entry.abs()
+        is_sure = @is_settled_by_bound(limit, row, column)
+          or is_estimate_under(left, right, row, column, edit band[i], edit strip[j], limit, spare)
+        proof zero_is_accurate(self, left, right, accuracy, row, column)
+        proof grid.is_row(i, columns)
+        are_sure[i * columns + column] = is_sure
+      }
+    }
+  }
+}
+
+// Says whether an entry's exact value is sure to be at most `limit` in size. This rounds its row
+// and its column, unless they've been rounded already.
+inline fn is_estimate_under(
+  left: Matrix,
+  right: Matrix,
+  row: Int,
+  column: Int,
+  edit rounded_row: Line?,
+  edit rounded_column: Line?,
+  limit: F64,
+  spare: F64,
+) -> Bool {
+  proved require left.columns == right.rows
+  proved require is_line_of(rounded_row, left, :left, row),
+    is_line_of(rounded_column, right, :right, column)
+
+  claim is_line_of(rounded_row, left, :left, row)
+    and is_line_of(rounded_column, right, :right, column)
+  claim if result { is_exact_under(left, right, limit, row, column) }
+
+  if rounded_row is none { rounded_row = Line.of(left, :left, row) }
+  if rounded_column is none { rounded_column = Line.of(right, :right, column) }
+  some(a) = rounded_row else panic("the row was just rounded")
+  some(b) = rounded_column else panic("the column was just rounded")
+  proof lines_give_entry(a, b, left, right, row, column, left.columns)
+  estimates.is_sum_under(a, b, limit, spare)
 }
 
 inline fn Product.cleared_entry(
@@ -35,33 +129,40 @@ inline fn Product.cleared_entry(
   accuracy: Accuracy,
   row: Int,
   column: Int,
+  is_sure: Bool,
 ) -> F64 {
   proved require @is_of(left, right), 0 <= row < left.rows, 0 <= column < right.columns
+  proved require if is_sure { @is_clearable(left, right, accuracy, row, column) }
 
   claim is_kept_or_cleared(result, @matrix.at(row, column), accuracy)
   claim @is_well_cleared(result, left, right, accuracy, row, column)
 
   entry = @matrix.at(row, column)
   proof bits_show_small(entry, accuracy)
-  proof zero_is_accurate(self, left, right, accuracy, row, column)
   is_cleared = 0 < size_bits(entry) < size_bits(accuracy.absolute)
-    and (@is_well_under(accuracy.absolute, row, column)
-      or is_zero_accurate(left, right, accuracy, row, column))
+    and (is_sure or is_zero_accurate(left, right, accuracy, row, column))
   if is_cleared { 0.0 } else { entry }
 }
 
-// Says whether an entry that's under `limit` is still so with its error bound added. Most are, and
-// then their terms needn't be read.
-fn Product.is_well_under(self, limit: F64, row: Int, column: Int) -> Bool {
+// Says whether the error bound shows that an entry that's under the absolute part can be 0. It does
+// if the entry is still under that with its error added. It also does if the bound's first part is
+// over that, since the relative part alone then covers the error.
+inline fn Product.is_settled_by_bound(self, absolute: F64, row: Int, column: Int) -> Bool {
   require 0 <= row < @matrix.rows, 0 <= column < @matrix.columns
-  require size_bits(@matrix.at(row, column)) < size_bits(limit)
+  require size_bits(@matrix.at(row, column)) < size_bits(absolute)
 
-  claim if result { @is_bound_under(limit, row, column) }
+  claim if result {
+    @is_bound_under(absolute, row, column) or @is_bound_over(absolute, row, column)
+  }
 
   row_exponent = @row_exponents[row] else return true
   column_exponent = @column_exponents[column] else return true
   exponent = row_exponent + column_exponent - 8 * @slices
-  has_room(parts_of(limit), parts_of(@matrix.at(row, column)), 5 * @slices * @depth, exponent)
+  (count, limit) = (@slices * @depth, parts_of(absolute))
+
+  // The stated 5 s could leave no room for even the smallest entry, so this takes 4.25 s.
+  has_room(limit, parts_of(@matrix.at(row, column)), 17 * count, exponent - 2)
+    or choosing.reaches(5 * count, exponent + 1074 - limit.doublings, limit.significand.abs() + 1)
 }
 
 // Says whether an entry, its rounding and count * 2^exponent are sure to fit in `limit`.

@@ -71,7 +71,7 @@ pub type Product {
 // The last two parts are for rounding the entry to a double. In units of R C / 256^s, slicing moves
 // each of the k terms by at most 2 for each factor. The first level that's left out has s - 1 pairs
 // of at most 4 each, and each level after it is under a 256th of the one before. In all, that's
-// less than 4.02 s. internal/levels.stet proves that it's at most 5 s.
+// less than 4.02 s. internal/levels.stet proves that it's at most 4.25 s.
 //
 // A cleared entry has the bound that it came out with, plus the size of what was cleared.
 pub fn Product.error_bound(self, row: Int, column: Int) -> F64 {
@@ -136,6 +136,15 @@ pub fn multiply(left: Matrix, right: Matrix, slices: SliceCount = 8) -> Product 
 
   claim if fails :too_large(row, column) and is_device_exact() {
     is_first_too_large(left, right, slices, row, column)
+  }
+
+  // The bound has some room to spare, which clearing relies on.
+  claim if succeeds and is_device_exact() {
+    every row in 0..left.rows {
+      every column in 0..right.columns {
+        is_well_within_bound(result.matrix.at(row, column), left, right, slices, row, column)
+      }
+    }
   }
 
   // No sum is long enough to overflow, whatever its bytes are.

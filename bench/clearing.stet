@@ -21,8 +21,12 @@ fn main() -> u8 {
     compare("none small", dense, Accuracy { absolute: 1e-10 }, runs)
     compare("most small", dense, Accuracy { absolute: 10.0 }, runs)
 
-    // This is the dearest case, since every error bound is over the absolute part.
+    // Every error bound is over the absolute part.
     compare("all in doubt", dense, Accuracy { relative: 1000.0, absolute: F64(side) / 52.0 }, runs)
+
+    // This is the dearest case. Every entry comes out small but isn't, which takes its exact sum.
+    level = Matrix.filled_by(side, side, (_, _) => 1.0001)
+    compare("all kept", level, Accuracy { absolute: 1.0001 * F64(side) }, runs)
   }
 
   0

@@ -132,7 +132,7 @@ inline fn are_bulks_enough(slices: Count, row: Bulk, column: Bulk, goal: Goal) -
 }
 
 // Says whether `count` terms of 2^place units make `needed`. Those under one unit don't count.
-inline fn reaches(count: Int, place: Int, needed: Int) -> Bool {
+pub inline fn reaches(count: Int, place: Int, needed: Int) -> Bool {
   proved require needed >= 0
 
   claim result == (place >= 0 and count * pow2(place) >= needed)

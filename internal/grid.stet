@@ -18,3 +18,14 @@ pub proof fn is_row(row: Int, width: Int) {
     if at >= row * width + width { at / width > row }
   }
 }
+
+pub proof fn band_rows(rows: Int, columns: Int, band: Int, height: Int) {
+  spec start = band * (height * columns)
+
+  require columns > 0, band >= 0, height > 0
+
+  claim every at in start..rows * columns {
+    band * height + (at - start) / columns == at / columns
+      and (at - start) % columns == at % columns
+  }
+}

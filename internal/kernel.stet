@@ -53,7 +53,7 @@ pub fn multiply(shape: Shape, left: [i8], right: [i8], edit sums: [i32]) {
       sums[at] == shape.sum(left, right, at / shape.columns, at % shape.columns, shape.depth)
     }
 
-    proof band_rows(shape.rows, shape.columns, band, height)
+    proof grid.band_rows(shape.rows, shape.columns, band, height)
     multiply_band(shape, left, right, band * height, edit sums.chunk_up_to(band, size))
   })
 }

@@ -62,7 +62,7 @@ pub spec fn Factor.is_near(self, step: Int, entry: Int, scale: Int, slices: Int)
     and (4 * @head(step, slices) * scale - entry * pow2(8 * slices)).abs() <= 2 * scale
 }
 
-// One term of a sum adds at most 5 s R C / 256^s to its error. Both sides are times 16 * 256^s
+// One term of a sum adds at most 4.25 s R C / 256^s to its error. Both sides are times 16 * 256^s
 // here.
 pub proof fn term_is_near(
   a: Factor,
@@ -77,7 +77,7 @@ pub proof fn term_is_near(
   require step >= 0, slices >= 1, a.is_near(step, x, r, slices), b.is_near(step, y, c, slices)
 
   spec term = kept(a, b, slices, step + 1) - kept(a, b, slices, step)
-  claim (r * c * term - 16 * pow2(8 * slices) * (x * y)).abs() <= 80 * slices * (r * c)
+  claim (r * c * term - 16 * pow2(8 * slices) * (x * y)).abs() <= 68 * slices * (r * c)
   claim if x == 0 or y == 0 { term == 0 }
 
   if x == 0 { zero_has_no_digits(a, step, slices) }
@@ -187,7 +187,7 @@ proof fn leaves_out(a: Factor, b: Factor, step: Int, slices: Int, count: Int) {
   product_is_small(weight, next * tail, weight, if index == 0 { 0 } else { 65 * pow2(8 * index) })
 }
 
-proof fn product_is_small(x: Int, y: Int, x_limit: Int, y_limit: Int) {
+pub proof fn product_is_small(x: Int, y: Int, x_limit: Int, y_limit: Int) {
   require x.abs() <= x_limit, y.abs() <= y_limit
   claim (x * y).abs() <= x_limit * y_limit
 }
@@ -210,7 +210,7 @@ proof fn errors_add_up(
   require (4 * a * r - x * w).abs() <= 2 * r, (4 * b * c - y * w).abs() <= 2 * c
   require (a * b - unit * term).abs() <= 65 * (slices - 1) * unit
 
-  claim (r * c * term - 16 * w * (x * y)).abs() <= 80 * slices * (r * c)
+  claim (r * c * term - 16 * w * (x * y)).abs() <= 68 * slices * (r * c)
 
   (dx, dy, left_out) = (4 * a * r - x * w, 4 * b * c - y * w, a * b - unit * term)
 

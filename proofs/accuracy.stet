@@ -149,7 +149,7 @@ proof fn parts_add_up(
   require unit > 0, counted >= 0, alone >= 0, 0 <= 5 * depth <= needed
   require is_counted(256 * relative, counted, unit, 8, depth),
     is_counted(absolute, alone, unit, 2, 1)
-  claim if alone >= needed or counted >= 256 * needed { needed * unit <= relative + absolute }
+  claim if alone >= needed or counted >= 256 * needed { needed * unit <= max(relative, absolute) }
   claim if alone < needed and counted <= 12 * 256 * needed + 128 * depth {
     relative + absolute < 128 * (needed * unit)
   }
@@ -167,7 +167,10 @@ proof fn entry_is_judged(
   require job.has_entry(i, j, row, column), 1 <= slices <= 1000, other >= 1
 
   spec does_suffice = suffices_at(job.left, job.right, job.accuracy, other, i, j)
-  claim if is_covered(slices, row, column, job.goal()) and other >= slices { does_suffice }
+  claim if is_covered(slices, row, column, job.goal()) and other >= slices {
+    does_suffice and one_part_suffices_at(job.left, job.right, job.accuracy, other, i, j)
+  }
+
   claim if is_scarce(slices, row, column, job.goal()) and other < slices { not does_suffice }
 
   Outlined { left, right, accuracy, .. } = job
@@ -216,6 +219,9 @@ proof fn entry_is_judged(
   if other < slices {
     if does_suffice { more_slices_suffice(each_slice, allowed, other, slices) }
   } else if is_covered(slices, row, column, job.goal()) {
+    larger = larger_part(left, right, accuracy, i, j)
+    prove max(relative, absolute) == larger * pow2(8 * slices) by { pow2_of_sum(2148, 8 * slices) }
+    more_slices_suffice(each_slice, larger, slices, other)
     more_slices_suffice(each_slice, allowed, slices, other)
   }
 }
@@ -226,6 +232,7 @@ proof fn choice_is_fair(job: Outlined, slices: Int) {
   require slices == 1 or choosing.is_any_scarce(slices - 1, job.rows, job.columns, job.goal())
 
   claim suffices(job.left, job.right, job.accuracy, slices)
+  claim one_part_suffices(job.left, job.right, job.accuracy, slices)
   claim every fewer in 1..slices - 1 { not suffices(job.left, job.right, job.accuracy, fewer) } by {
     prove every i, row in job.rows {
       every j, column in job.columns {
@@ -239,11 +246,15 @@ proof fn choice_is_fair(job: Outlined, slices: Int) {
   }
 
   prove every i in 0..job.left.rows {
-    every j in 0..job.right.columns { suffices_at(job.left, job.right, job.accuracy, slices, i, j) }
+    every j in 0..job.right.columns {
+      suffices_at(job.left, job.right, job.accuracy, slices, i, j)
+        and one_part_suffices_at(job.left, job.right, job.accuracy, slices, i, j)
+    }
   } by {
     prove every fewer in 1..slices + 1 {
       if is_covered(fewer, job.rows[i], job.columns[j], job.goal()) {
         suffices_at(job.left, job.right, job.accuracy, slices, i, j)
+          and one_part_suffices_at(job.left, job.right, job.accuracy, slices, i, j)
       }
     } by {
       entry_is_judged(job, i, j, job.rows[i], job.columns[j], fewer, slices)

@@ -285,7 +285,7 @@ proof fn terms_are_near(
 
   spec exact = exact_entry(left, right, a.line, b.line, terms)
   claim (r * c * kept(a, b, slices, terms) - 16 * pow2(8 * slices) * exact).abs()
-    <= 80 * slices * terms * (r * c)
+    <= 68 * slices * terms * (r * c)
   claim if exact_size(left, right, a.line, b.line, terms) == 0 {
     exact == 0 and kept(a, b, slices, terms) == 0
   }
@@ -331,6 +331,10 @@ proof fn entry_is_within_bound(
   require is_nearest(entry, total, unit, (r else 0) + (c else 0) - 20)
 
   claim is_within_bound(entry, left.matrix, right.matrix, slices, row, column)
+  claim if entry.is_finite() {
+    is_well_within_bound(entry, left.matrix, right.matrix, slices, row, column)
+  }
+
   claim if not entry.is_finite() {
     is_within_bound(F64.infinity(), left.matrix, right.matrix, slices, row, column)
   }
@@ -360,7 +364,7 @@ proof fn entry_is_within_bound(
       pow2(8 * slices),
       row_top + column_top + 2148,
       exact,
-      5 * slices * shape.depth * (row_scale * column_scale),
+      slices * shape.depth * (row_scale * column_scale),
     )
   } else {
     zeros_give_zero(left.matrix, right.matrix, row, column, shape.depth)
@@ -383,16 +387,16 @@ proof fn rounds_within_bound(
   weight: Int,
   scales: Int,
   exact: Int,
-  truncation: Int,
+  spread: Int,
 ) {
   require unit > 0, weight > 0, scales >= 0, total * weight == sum * 65_536 * unit
   require is_nearest(entry, total, unit, scales - 2168)
-  require (pow2(scales) * sum - 16 * weight * exact).abs() <= 16 * truncation
+  require (pow2(scales) * sum - 16 * weight * exact).abs() <= 68 * spread
   claim if entry.is_finite() {
-    (exactly(entry) * pow2(1074) - exact).abs() * weight
-      <= truncation + (exactly(entry).abs() * pow2(1074 - 53) + pow2(1074)) * weight
+    4 * (exactly(entry) * pow2(1074) - exact).abs() * weight
+      <= 17 * spread + 4 * (exactly(entry).abs() * pow2(1074 - 53) + pow2(1074)) * weight
   } else {
-    exact.abs() * weight + truncation > exactly(F64.max_value()) * pow2(1074) * weight
+    exact.abs() * weight + 5 * spread > exactly(F64.max_value()) * pow2(1074) * weight
   }
 
   (up, down) = (max(scales - 1094, 0), max(1094 - scales, 0))
@@ -414,7 +418,11 @@ spec fn are_within_bound(product: Matrix, left: Matrix, right: Matrix, slices: I
     every column in 0..right.columns {
       entry = product.term(:left, row, column)
       is_within_bound(entry, left, right, slices, row, column)
-        and (entry.is_finite() or is_within_bound(F64.infinity(), left, right, slices, row, column))
+        and if entry.is_finite() {
+          is_well_within_bound(entry, left, right, slices, row, column)
+        } else {
+          is_within_bound(F64.infinity(), left, right, slices, row, column)
+        }
     }
   }
 }
@@ -458,8 +466,11 @@ proof fn entries_are_within_bound(
     every column in 0..shape.columns {
       entry = product.term(:left, row, column)
       is_within_bound(entry, left.matrix, right.matrix, slices, row, column)
-        and (entry.is_finite()
-          or is_within_bound(F64.infinity(), left.matrix, right.matrix, slices, row, column))
+        and if entry.is_finite() {
+          is_well_within_bound(entry, left.matrix, right.matrix, slices, row, column)
+        } else {
+          is_within_bound(F64.infinity(), left.matrix, right.matrix, slices, row, column)
+        }
     }
   } by {
     at = row * shape.columns + column

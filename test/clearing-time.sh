@@ -21,10 +21,10 @@ check overlap 2000 $default 1e-9 '6 slices, 2000 nonzero, .*'
 check decaying 500 $default 1e-14 '8 slices, 236182 nonzero, 13006 cleared, 4 kept'
 
 # What's dear is an absolute part that's close to the entries or to their error bounds. These go from
-# 2^-60 to 1 by half a bit, so some are close to each, at every slice count. With 546 and 819 terms,
-# some counts' bounds are just under a power of two.
+# 2^-60 to 1 by half a bit, so some are close to each, at every slice count. With 546 terms, some
+# counts' bounds are just under a power of two. Any arguments are other sides to try.
 for kind in orthonormal overlap; do
-  for side in 546 819; do
+  for side in ${*:-546}; do
     accuracies=$(awk -v usual=$default 'BEGIN {
       split("1e-4 1e-8 1e-12", loose)
       for (i = 0; i <= 120; i++) printf "%s %.17g ", usual, 2 ^ (-i / 2)

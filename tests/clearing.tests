@@ -193,3 +193,33 @@ test "the same goes for entries at every distance from the absolute part" {
   (on, off) = (cleared(left, right, absolute), multiply_within(left, right, accuracy))
   expect_cleared(left, right, accuracy, on, off)
 }
+
+test "the same goes for long sums of terms that are large in some places and tiny in others" (
+  seed: Int,
+) {
+  set_time_limit(300s)
+  var rng = random.new(seed)
+  (depth, tiny) = (1 + rng.below(200), two_to(-rng.below(40)))
+  size_at = List.filled_by(8, _ => if rng.chance(0.3) { 1.0 } else { tiny })
+  left = Matrix.filled_by(2, depth, (_, t) => rng.normal() * size_at[t / 64])
+  right = Matrix.filled_by(depth, 2, (t, _) => rng.normal() * size_at[4 + t / 64])
+  rounded = exact.rounded_product(left, right) else panic("nothing here is large")
+  absolute = rounded.at(0, 0).abs() * (1.0 + (rng.float() - 0.5).ldexp(-rng.below(40)))
+  accuracy = Accuracy { absolute }
+  on = multiply_within(left, right, accuracy, clear_small: true)
+  expect_cleared(left, right, accuracy, on, multiply_within(left, right, accuracy))
+}
+
+test "each entry of a wide and tall product goes by its own row and column" {
+  set_time_limit(120s)
+
+  // All of these come out small and in doubt, and about half have to stay.
+  var rng = random.new(1)
+  left = Matrix.filled_by(37, 1, (_, _) => 1.0 + rng.float() / 256.0)
+  right = Matrix.filled_by(1, 70, (_, _) => 1e-9 * (1.0 - rng.float() / 256.0))
+  accuracy = Accuracy { absolute: 1e-9 }
+  (on, off) = (cleared(left, right, 1e-9), multiply_within(left, right, accuracy))
+  expect off.matrix.entries.all(entry => 0.0 < entry < 1e-9)
+  expect 1000 < on.matrix.entries.count(entry => entry == 0.0) < 1600
+  expect_cleared(left, right, accuracy, on, off)
+}

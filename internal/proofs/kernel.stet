@@ -437,14 +437,3 @@ proof fn strip_adds_block(
     dot_adds_terms(shape, left, right, top, step, strip, i, j, 4 * strip.left.quads())
   }
 }
-
-proof fn band_rows(rows: Int, columns: Int, band: Int, height: Int) {
-  spec start = band * (height * columns)
-
-  require columns > 0, band >= 0, height > 0
-
-  claim every at in start..rows * columns {
-    band * height + (at - start) / columns == at / columns
-      and (at - start) % columns == at % columns
-  }
-}
