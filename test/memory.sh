@@ -28,3 +28,13 @@ for points in 1000000 10000000; do
   check $points 3 3
   grep -Fx '8 slices, 8 calls' "$work/output"
 done
+
+# The same goes for any shape, whichever of its three sizes are short.
+for points in 1 3 40 2000 500000; do
+  for from in 1 3 40 2000 500000; do
+    for to in 1 3 40; do
+      size=$((points * from + from * to + to * points))
+      if [ $size -ge 500000 ] && [ $size -le 5000000 ]; then check $points $from $to; fi
+    done
+  done
+done
