@@ -38,6 +38,8 @@ None.
   whose product takes a device call for each slice, asking for the default accuracy takes at most
   twice as long as asking for the chosen count. Small whole numbers and powers of two, which take
   fewer calls, may cost what they do today, and README.md keeps their measured times.
+- On a long, thin product, either way round, asking for an accuracy peaks at no more than one and a
+  half times the memory of asking for the chosen count.
 - Choosing for a large, mostly zero matrix may cost what it does today, which is far more than the
   product. README.md keeps the measured time for the identity of 4,000 on a side.
 - Clearing is off unless it's asked for. It goes by the finished entry, and not by its terms: one

@@ -80,6 +80,9 @@ Dense matrices of similar entries are settled a row at a time, without reading a
 with no nonzero term is the dearest, since all of its terms' exponents are read. So choosing can cost
 more than a product that takes one device call, if about half of the entries or more are zero.
 
+Choosing takes little memory, since it looks at 4,096 rows and columns at a time. Transforming 10
+million points by a 3 by 3 matrix peaks at 1.3 GB, by accuracy or by count.
+
 ## Clearing the entries that don't matter
 Entries under your absolute part still come back as tiny numbers, unless you ask to clear them.
 
@@ -252,7 +255,7 @@ from matrix.stet, accelerator.stet and internal/doubles.stet.
   without AVX-512 (test/accuracy.sh). That a bad accuracy or limit panics.
 - That answers and refusals are the same on one core and on several, and with or without AVX-512
   (test/cores.sh). That clearing is the same on one core and on four (test/clearing.sh).
-- How long clearing takes (test/clearing-time.sh).
+- How long clearing takes (test/clearing-time.sh), and choosing's memory (test/memory.sh).
 - The simulator's counts of its work, and the methods of `Matrix`.
 - The demo's density, against Jacobi's method.
 

@@ -44,22 +44,27 @@ pub inline fn exponent_of(x: F64) -> Exponent {
   if size_bits(x) == 0 { zero_exponent } else { i16(exponent_above(size_bits(x))) }
 }
 
-// Returns none if an entry is infinite or undefined.
-pub fn of(matrix: Matrix, side: Side) -> List<Outline>? {
-  claim (result is not none) == matrix.is_finite()
-  claim if result is some(found) { describe(found, matrix, side) }
+// Outlines the lines from `first` up to `end`. Returns none if one has an entry that's infinite or
+// undefined.
+pub fn of(matrix: Matrix, side: Side, first: Size, end: Size) -> List<Outline>? {
+  require first <= end <= if side is :left { matrix.rows } else { matrix.columns }
+
+  claim (result is not none) == are_finite(matrix, side, first, end)
+  claim if result is some(found) {
+    found.size == end - first and describe(found, matrix, side, first)
+  }
 
   Matrix { rows, columns, entries } = matrix
   lines = if side is :left {
-    parallel.filled_by(rows, row => Outline.of(entries.chunk(row, columns)))
+    parallel.filled_by(end - first, at => Outline.of(entries.chunk(first + at, columns)))
   } else {
     parallel.filled_by(
-      columns,
-      column => Outline.of(List.filled_by(rows, row => entries[row * columns + column])),
+      end - first,
+      at => Outline.of(List.filled_by(rows, row => entries[row * columns + first + at])),
     )
   }
 
-  proof tops_show_bad_entries(lines, matrix, side)
+  proof tops_show_bad_entries(lines, matrix, side, first)
   if lines.any(line => line.top == bad_exponent) { none } else { lines }
 }
 

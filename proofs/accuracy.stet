@@ -2,21 +2,25 @@
 
 part of ozaki
 
-// What `quote` knows, once it has its outlines.
+// What `quote` knows, once it has a tile's outlines. Those begin at row `top` and column `first`.
 spec data Outlined {
   left: Matrix,
   right: Matrix,
   accuracy: Accuracy,
   rows: List<Outline>,
   columns: List<Outline>,
+  top: Int,
+  first: Int,
 }
 
 spec fn Outlined.is_valid(self) -> Bool {
   @left.columns == @right.rows
     and @left.is_finite()
     and @right.is_finite()
-    and outlines.describe(@rows, @left, :left)
-    and outlines.describe(@columns, @right, :right)
+    and 0 <= @top <= @left.rows - @rows.size
+    and 0 <= @first <= @right.columns - @columns.size
+    and outlines.describe(@rows, @left, :left, @top)
+    and outlines.describe(@columns, @right, :right, @first)
 }
 
 spec fn Outlined.goal(self) -> Goal { Goal.new(@accuracy, @left.columns) }
@@ -226,38 +230,74 @@ proof fn entry_is_judged(
   }
 }
 
-proof fn choice_is_fair(job: Outlined, slices: Int) {
-  require job.is_valid(), 1 <= slices <= 1000
-  require choosing.are_covered_by(slices, job.rows, job.columns, job.goal())
-  require slices == 1 or choosing.is_any_scarce(slices - 1, job.rows, job.columns, job.goal())
+// Says that this count is enough for an entry, and so is every larger one that could be chosen.
+spec fn is_ample(
+  slices: Int,
+  left: Matrix,
+  right: Matrix,
+  accuracy: Accuracy,
+  row: Int,
+  column: Int,
+) -> Bool {
+  every more in slices..1001 {
+    suffices_at(left, right, accuracy, more, row, column)
+      and one_part_suffices_at(left, right, accuracy, more, row, column)
+  }
+}
 
-  claim suffices(job.left, job.right, job.accuracy, slices)
-  claim one_part_suffices(job.left, job.right, job.accuracy, slices)
-  claim every fewer in 1..slices - 1 { not suffices(job.left, job.right, job.accuracy, fewer) } by {
-    prove every i, row in job.rows {
-      every j, column in job.columns {
+// Says that a count is ample for some rows' first entries, and that the product can't do with two
+// fewer. That means nothing if there's a bad entry.
+spec fn is_fair(
+  slices: Int,
+  left: Matrix,
+  right: Matrix,
+  accuracy: Accuracy,
+  top: Int,
+  bottom: Int,
+  columns: Int,
+) -> Bool {
+  if left.is_finite() and right.is_finite() {
+    (every fewer in 1..slices - 1 { not suffices(left, right, accuracy, fewer) })
+      and every row in top..bottom {
+        every column in 0..columns { is_ample(slices, left, right, accuracy, row, column) }
+      }
+  }
+}
+
+proof fn tile_is_fair(job: Outlined, slices: Int) {
+  spec (left, right, accuracy) = (job.left, job.right, job.accuracy)
+  spec (rows, columns, top, first) = (job.rows, job.columns, job.top, job.first)
+
+  require job.is_valid(), 1 <= slices <= 1000
+  require choosing.are_covered_by(slices, rows, columns, job.goal())
+  require slices == 1 or choosing.is_any_scarce(slices - 1, rows, columns, job.goal())
+
+  claim every fewer in 1..slices - 1 { not suffices(left, right, accuracy, fewer) } by {
+    prove every i, row in rows {
+      every j, column in columns {
         if is_scarce(slices - 1, row, column, job.goal()) {
-          not suffices_at(job.left, job.right, job.accuracy, fewer, i, j)
+          not suffices_at(left, right, accuracy, fewer, top + i, first + j)
         }
       }
     } by {
-      entry_is_judged(job, i, j, row, column, slices - 1, fewer)
+      entry_is_judged(job, top + i, first + j, row, column, slices - 1, fewer)
     }
   }
 
-  prove every i in 0..job.left.rows {
-    every j in 0..job.right.columns {
-      suffices_at(job.left, job.right, job.accuracy, slices, i, j)
-        and one_part_suffices_at(job.left, job.right, job.accuracy, slices, i, j)
-    }
+  claim every i in top..top + rows.size {
+    every j in first..first + columns.size { is_ample(slices, left, right, accuracy, i, j) }
   } by {
+    (row, column) = (rows[i - top], columns[j - first])
+    prove job.has_entry(i, j, row, column)
     prove every fewer in 1..slices + 1 {
-      if is_covered(fewer, job.rows[i], job.columns[j], job.goal()) {
-        suffices_at(job.left, job.right, job.accuracy, slices, i, j)
-          and one_part_suffices_at(job.left, job.right, job.accuracy, slices, i, j)
+      every more in slices..1001 {
+        if is_covered(fewer, row, column, job.goal()) {
+          suffices_at(left, right, accuracy, more, i, j)
+            and one_part_suffices_at(left, right, accuracy, more, i, j)
+        }
       }
     } by {
-      entry_is_judged(job, i, j, job.rows[i], job.columns[j], fewer, slices)
+      entry_is_judged(job, i, j, row, column, fewer, more)
     }
   }
 }

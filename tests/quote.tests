@@ -135,3 +135,22 @@ test "a quote refuses bad matrices as a product does" {
   )
   expect quote(good, bad) fails :not_finite(:right, 1, 2)
 }
+
+// Only 4,096 rows and columns are outlined at a time.
+test "a long, thin product's neediest entry is found wherever it is" {
+  set_time_limit(120s)
+  at = each(0, 4095, 4096, 8192)
+  long = Matrix.filled_by(8193, 2, (row, t) => if row == at and t == 0 { 1e-20 } else { 1.0 })
+  short = Matrix { rows: 2, columns: 1, entries: [1.0, 1e-20] }
+  expect quote(long, short) is 17 | 18
+  expect quote(short.transposed(), long.transposed()) == quote(long, short)
+}
+
+test "and so is its first bad entry, in the left matrix before the right" {
+  set_time_limit(120s)
+  long = Matrix.filled_by(4097, 1, (row, _) => if row == 4096 { F64.nan() } else { 1.0 })
+  short = Matrix.filled_by(1, each(0, 1), (_, _) => F64.nan())
+  expect quote(long, short) fails :not_finite(:left, 4096, 0)
+  good = Matrix.filled_by(each(0, 1), 1, (_, _) => 1.0)
+  expect quote(good, long.transposed()) fails :not_finite(:right, 0, 4096)
+}

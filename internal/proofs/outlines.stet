@@ -29,16 +29,34 @@ pub spec fn Outline.is_of(self, matrix: Matrix, side: Side, line: Int) -> Bool {
   }
 }
 
-pub spec fn describe(lines: [Outline], matrix: Matrix, side: Side) -> Bool {
-  lines.size == matrix.lines(side)
-    and every line, outline in lines { outline.is_of(matrix, side, line) }
+pub spec fn describe(lines: [Outline], matrix: Matrix, side: Side, first: Int) -> Bool {
+  every at, outline in lines { outline.is_of(matrix, side, first + at) }
 }
 
-proof fn tops_show_bad_entries(lines: [Outline], matrix: Matrix, side: Side) {
-  require describe(lines, matrix, side)
-  claim matrix.is_finite() == every outline in lines { outline.top != bad_exponent }
+pub spec fn are_finite(matrix: Matrix, side: Side, first: Int, end: Int) -> Bool {
+  every line in first..end {
+    every step in 0..matrix.depth(side) { matrix.term(side, line, step).is_finite() }
+  }
+}
+
+proof fn tops_show_bad_entries(lines: [Outline], matrix: Matrix, side: Side, first: Int) {
+  require describe(lines, matrix, side, first)
+  claim are_finite(matrix, side, first, first + lines.size)
+    == every outline in lines { outline.top != bad_exponent }
 
   if every outline in lines { outline.top != bad_exponent } {
+    prove every line in first..first + lines.size {
+      every step in 0..matrix.depth(side) { matrix.term(side, line, step).is_finite() }
+    } by {
+      prove lines[line - first].is_of(matrix, side, line)
+    }
+  }
+}
+
+pub proof fn lines_are_all(matrix: Matrix, side: Side) {
+  claim matrix.is_finite() == are_finite(matrix, side, 0, matrix.lines(side))
+
+  if are_finite(matrix, side, 0, matrix.lines(side)) {
     prove every at, entry in matrix.entries { entry.is_finite() } by {
       scales.is_a_term(matrix, side, at)
     }
