@@ -1,0 +1,10 @@
+#!/bin/sh
+# On dense matrices, asking for an accuracy takes at most twice as long as asking for its count.
+set -e
+work=$(mktemp -d)
+trap 'rm -rf "$work"' EXIT
+
+stet build bench/choosing.stet -o "$work/choosing"
+"$work/choosing" 20 > "$work/output"
+grep -Fx 'growing: 9 slices, 9 calls' "$work/output"
+grep -Fx 'waves: 9 slices, 9 calls' "$work/output"
