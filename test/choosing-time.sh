@@ -5,6 +5,6 @@ work=$(mktemp -d)
 trap 'rm -rf "$work"' EXIT
 
 stet build bench/choosing.stet -o "$work/choosing"
-"$work/choosing" 20 > "$work/output"
+"$work/choosing" 10 40 > "$work/output"
 grep -Fx 'growing: 9 slices, 9 calls' "$work/output"
 grep -Fx 'waves: 9 slices, 9 calls' "$work/output"
