@@ -71,14 +71,19 @@ matrices and the default accuracy, on four cores with AVX-512. They vary by 20% 
 | Dense, with sizes that vary by a million | 10 | 8.6 ms | 8.1 ms |
 | Dense whole numbers, from -9 to 9 | 9 | 0.9 ms | 0.7 ms |
 | Dense powers of two, from 1 to 2^13 | 9 | 2.0 ms | 1.1 ms |
+| Dense, growing by 2^14 along each row, times powers of two up to 32 | 9 | 4.2 ms | 3.0 ms |
 | Decaying, to 2^-100 in the corners | 21 | 32.4 ms | 31.6 ms |
 | Mostly zero: a ring | 9 | 7.6 ms | 6.2 ms |
 | Mostly zero: 2% filled at random | 11 | 8.6 ms | 6.8 ms |
 | Half zeros and half ones | 9 | 1.5 ms | 0.7 ms |
 
-Dense matrices of similar entries are settled a row at a time, without reading any terms. An entry
-with no nonzero term is the dearest, since all of its terms' exponents are read. So choosing can cost
-more than a product that takes one device call, if about half of the entries or more are zero.
+Dense matrices of similar entries are settled a row at a time, without reading any terms, and most
+other dense ones by a quick sum of each entry's heaviest terms. Of about 800 graded pairs that were drawn
+to be dear, nearly all took under 1.5 times as long by accuracy as by count, and the worst 1.96.
+
+An entry with no nonzero term is the dearest, since all of its terms' exponents are read. So choosing
+can cost more than a product that takes one device call, if about half of the entries or more are
+zero. For the identity of 4,000 on a side, it takes about 1.1 s, and the product 0.15 s.
 
 Choosing takes little memory, since it looks at 4,096 rows and columns at a time. Transforming 10
 million points by a 3 by 3 matrix peaks at 1.3 GB, by accuracy or by count.
@@ -167,6 +172,7 @@ provider that waits doesn't compile, and the operation has no result but its sum
     stet build bench/main.stet -o tmp/bench && tmp/bench 500 500 500 8
     stet build bench/load.stet -o tmp/load && tmp/load
     stet build bench/accuracy.stet -o tmp/accuracy && tmp/accuracy 500 60
+    stet build bench/choosing.stet -o tmp/choosing && tmp/choosing 60 10
     stet build bench/clearing.stet -o tmp/clearing && tmp/clearing 500 10
     stet build bench/squares.stet -o tmp/squares && tmp/squares orthonormal 2000 3 1e-8 1e-10
 
@@ -188,7 +194,7 @@ adds about 3% to this run's time, and more where sums are only a few terms long.
 | 80 products, 437 by 437 times 437 by 150 | 1.9 ms | 0.15 s |
 
 The run peaks at about 24 MB. One product of 4,000 on a side takes about 3 s and 0.85 GB with 8
-slices. A product uses up to four cores for each 512 rows. The last three benchmarks give the times
+slices. A product uses up to four cores for each 512 rows. The last four benchmarks give the times
 for asking for an accuracy and for clearing, above.
 
 ## What's proved, and what's tested
@@ -255,7 +261,8 @@ from matrix.stet, accelerator.stet and internal/doubles.stet.
   without AVX-512 (test/accuracy.sh). That a bad accuracy or limit panics.
 - That answers and refusals are the same on one core and on several, and with or without AVX-512
   (test/cores.sh). That clearing is the same on one core and on four (test/clearing.sh).
-- How long clearing takes (test/clearing-time.sh), and choosing's memory (test/memory.sh).
+- How long clearing and choosing take, and choosing's memory (test/clearing-time.sh,
+  test/choosing-time.sh and test/memory.sh).
 - The simulator's counts of its work, and the methods of `Matrix`.
 - The demo's density, against Jacobi's method.
 

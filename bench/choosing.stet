@@ -17,25 +17,23 @@ fn main() -> u8 {
   powers = Matrix.filled_by(side, side, (i, j) => 1.0.ldexp((i * i + 7 * i * j + j) % 1009 % 6))
   growing = Matrix.filled_by(side, side, (i, j) => (F64(i + j) / 50.0).exp())
   waves = Matrix.filled_by(side, side, (i, j) => F64(1 + i + j).sin() * (F64(j) / 35.0).exp())
-  var outcomes: List<Bool> = [
-    compare("growing", growing, powers, runs),
-    compare("waves", waves, powers, runs),
-  ]
+  if not compare("growing", growing, powers, runs) { return 1 }
+  if not compare("waves", waves, powers, runs) { return 1 }
 
   // Choosing weighs most when one side has full doubles and the other takes a single slice.
   var rng = random.new(1)
   for draw in 0..draws {
     (full, short) = (any_full(edit rng), any_short(edit rng))
-    outcomes.push(
-      if draw % 2 == 0 {
-        compare("draw {draw}", full, short, runs)
-      } else {
-        compare("draw {draw}", short.transposed(), full.transposed(), runs)
-      }
-    )
+    (left, right) = if draw % 2 == 0 {
+      (full, short)
+    } else {
+      (short.transposed(), full.transposed())
+    }
+
+    if not compare("draw {draw}", left, right, runs) { return 1 }
   }
 
-  if outcomes.has(false) { 1 } else { 0 }
+  0
 }
 
 fn usage() -> u8 {

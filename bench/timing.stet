@@ -1,7 +1,8 @@
 // Compares the times of two ways to do a job.
 
-// A busy machine can only slow a run down, so a way that seems too slow gets this many more tries.
-const extra_runs = 5
+// A busy machine can only slow a run down, so a way that seems too slow is tried again for this
+// long.
+const patience = 60s
 
 // Logs the best time of each way, and says whether the first is at most `limit` times the second.
 pub fn is_within<E>(
@@ -12,8 +13,10 @@ pub fn is_within<E>(
   second: fn() fails E,
 ) -> Bool fails E {
   var best_first = 24h, best_second = 24h
-  for run in 0..runs + extra_runs {
-    if run >= runs and best_first <= best_second * limit { break }
+  var done = 0
+  deadline = Clock.monotonic() + patience
+  while done < runs or (best_first > best_second * limit and Clock.monotonic() < deadline) {
+    done += 1
     start = Clock.monotonic()
     first()
     middle = Clock.monotonic()

@@ -5,6 +5,7 @@
 // power of two. The search may overlook most of them, since one more slice needs at most twice as
 // many and has 256 times as many. So the choice is never more than one over the least count.
 
+part shares
 part proofs/choosing
 
 import parallel
@@ -21,6 +22,9 @@ pub type Count = Int where 1 <= it <= 1000
 // times as many. That may take the spare slice, but then entries like it needn't have all their
 // terms read.
 const late_margin = 8
+
+// This many columns' shares stay in a core's own cache, while each row of a band is read.
+const strip_width = 64
 
 // The exponents of an accuracy's parts, and the number of terms in each entry.
 pub data Goal { relative: Exponent, absolute: Exponent, depth: Size }
@@ -39,24 +43,36 @@ pub fn slice_count(rows: [Outline], columns: [Outline], goal: Goal) -> Count {
 
   // `is_enough` treats a row and a column alike, and stays true with more slices. So neither
   // transposing nor the order of the entries can change the count.
-  height = bands.height(rows.size)
-  counts = parallel.filled_by(rows.size.ceil_div(height), band => {
-    count_for_band(rows.chunk_up_to(band, height), columns, goal)
+  (height, across) = (bands.height(rows.size), columns.size.ceil_div(strip_width))
+  counts = parallel.filled_by(rows.size.ceil_div(height) * across, at => {
+    count_for_part(
+      rows.chunk_up_to(at / across, height),
+      columns.chunk_up_to(at % across, strip_width),
+      goal,
+    )
   })
 
   slices = counts.max() else 1
   prove every i, row in rows {
-    every column in columns { is_covered_by(slices, row, column, goal) }
+    every j, column in columns { is_covered_by(slices, row, column, goal) }
   } by {
-    band = i / height
-    prove band < counts.size and identical(row, rows.chunk_up_to(band, height)[i % height])
-    prove are_covered_by(counts[band], rows.chunk_up_to(band, height), columns, goal)
+    (band, strip) = (i / height, j / strip_width)
+    at = band * across + strip
+    prove at < counts.size and at / across == band and at % across == strip
+    prove identical(row, rows.chunk_up_to(band, height)[i % height])
+    prove identical(column, columns.chunk_up_to(strip, strip_width)[j % strip_width])
+    prove are_covered_by(
+      counts[at],
+      rows.chunk_up_to(band, height),
+      columns.chunk_up_to(strip, strip_width),
+      goal,
+    )
   }
 
   slices
 }
 
-simd fn count_for_band(rows: [Outline], columns: [Outline], goal: Goal) -> Count {
+simd fn count_for_part(rows: [Outline], columns: [Outline], goal: Goal) -> Count {
   proved require are_valid(rows, goal.depth), are_valid(columns, goal.depth)
 
   claim are_covered_by(result, rows, columns, goal)
@@ -73,9 +89,11 @@ simd fn count_for_band(rows: [Outline], columns: [Outline], goal: Goal) -> Count
     }
   }
 
-  var slices: Count = 1
+  var slices: Count = 1, column_shares = List<List<Share>>()
   for i, row in rows {
     invariant are_covered_by(slices, rows[..i], columns, goal)
+    invariant column_shares.size == 0 or column_shares.size == columns.size
+    invariant every j, shares in column_shares { are_shares_of(shares, columns[j]) }
 
     if are_bulks_enough(slices, row.bulk, weakest, goal) {
       prove every column in columns { is_covered_by(slices, row, column, goal) } by {
@@ -85,10 +103,31 @@ simd fn count_for_band(rows: [Outline], columns: [Outline], goal: Goal) -> Count
       continue
     }
 
+    // Shares pay if there are several dense columns to read, once the first row has set the count.
+    tries_shares = i > 0
+      and columns.size >= 8
+      and row.bulk.count + weakest.count > goal.depth
+      and not columns.all(column => is_plainly_enough(slices, row, column, goal))
+    quota = if tries_shares { Quota.of(slices, goal) } else { none }
+    row_shares = if quota is none { List<Share>() } else { shares_of(row) }
+    if quota is not none and column_shares.is_empty() { column_shares = columns.map(shares_of) }
+
+    // They're given up for the rest of the row if they fail more often than they succeed.
+    var credit = 3
     spec before_row = slices
     for j, column in columns {
       invariant slices >= before_row
       invariant every earlier in columns[..j] { is_covered_by(slices, row, earlier, goal) }
+
+      if credit > 0 and quota is some(wanted) {
+        if wanted.is_met(row_shares, column_shares[j]) {
+          proof quota_covers(before_row, row, column, row_shares, column_shares[j], wanted, goal)
+          credit += 1
+          continue
+        }
+
+        credit -= 1
+      }
 
       while not is_enough(slices, row, column, goal) { slices += 1 }
     }
@@ -97,7 +136,7 @@ simd fn count_for_band(rows: [Outline], columns: [Outline], goal: Goal) -> Count
   slices
 }
 
-// Says whether an entry's units can be found, or it has no nonzero term. The quick ways come first.
+// Says whether an entry's units can be found, or it has no nonzero term.
 inline fn is_enough(slices: Count, row: Outline, column: Outline, goal: Goal) -> Bool {
   proved require row.is_valid(goal.depth), column.is_valid(goal.depth)
 
@@ -107,20 +146,28 @@ inline fn is_enough(slices: Count, row: Outline, column: Outline, goal: Goal) ->
     is_scarce(slices, row, column, goal)
   }
 
+  if is_plainly_enough(slices, row, column, goal) { return true }
+
+  // A term whose factors' exponents add up to e is worth 2^(e + shift) units or more, since each
+  // factor and the relative part is at least half of the power above it.
+  shift = goal.relative - 3 - (Int(row.top) + column.top - 8 * slices)
+  are_terms_enough(row, column, goal.depth, shift, 5 * slices * goal.depth)
+}
+
+// Tries the ways that read no terms.
+inline fn is_plainly_enough(slices: Count, row: Outline, column: Outline, goal: Goal) -> Bool {
+  proved require row.is_valid(goal.depth), column.is_valid(goal.depth)
+
+  claim if result { is_covered(slices, row, column, goal) }
+
   proof if bulks_reach(slices, row.bulk, column.bulk, goal) {
     bulks_cover(slices, row, column, column.bulk, goal)
   }
 
   if row.top == zero_exponent or column.top == zero_exponent { return true }
-  needed = 5 * slices * goal.depth
   unit = Int(row.top) + column.top - 8 * slices
-
-  // A term whose factors' exponents add up to e is worth 2^(e + shift) units or more, since each
-  // factor and the relative part is at least half of the power above it.
-  shift = goal.relative - 3 - unit
   are_bulks_enough(slices, row.bulk, column.bulk, goal)
-    or reaches(1, goal.absolute - 1 - unit, needed)
-    or are_terms_enough(row, column, goal.depth, shift, needed)
+    or reaches(1, goal.absolute - 1 - unit, 5 * slices * goal.depth)
 }
 
 // Counts only the terms that are in both lines' bulks, however those are placed.

@@ -154,3 +154,18 @@ test "and so is its first bad entry, in the left matrix before the right" {
   good = Matrix.filled_by(each(0, 1), 1, (_, _) => 1.0)
   expect quote(good, long.transposed()) fails :not_finite(:right, 0, 4096)
 }
+
+test "a wide, graded product has the count of its neediest entry too" (depth: Depth, seed: Int) {
+  set_time_limit(120s)
+  var rng = random.new(seed)
+  (bits, columns) = (rng.below(20), 60 + rng.below(10))
+  left = Matrix.filled_by(3, depth, (_, t) => rng.normal().ldexp(bits * t / depth))
+  right = Matrix.filled_by(depth, columns, (_, _) => 1.0.ldexp(rng.below(6)))
+  accuracy = Accuracy { relative: 1.0.ldexp(-rng.below(60)) }
+  alone = List.filled_by(columns, j => {
+    quote(left, Matrix { rows: depth, columns: 1, entries: exact.column_of(right, j) }, accuracy)
+  })
+
+  expect alone.max() == quote(left, right, accuracy)
+  expect alone.max() == quote(right.transposed(), left.transposed(), accuracy)
+}

@@ -194,3 +194,77 @@ proof fn shares_weigh(
     pow2_grows(term + shift + 8, highest + shift)
   }
 }
+
+spec fn are_shares_of(shares: [Share], line: Outline) -> Bool {
+  shares.size == line.exponents.size
+    and every step, share in shares { share == whole(share_bits - (line.top - line.at(step))) }
+}
+
+spec fn shares_sum(row: [Share], column: [Share], count: Int) -> Int {
+  decreases max(count, 0)
+
+  if count <= 0 { return 0 }
+  shares_sum(row, column, count - 1)
+    + Int(row.get(count - 1) else 0) * Int(column.get(count - 1) else 0)
+}
+
+// Says that shares that beat either part of a quota are worth the units that are needed.
+spec fn Quota.is_for(self, slices: Int, goal: Goal) -> Bool {
+  place = goal.relative - 3 + 8 * slices - 2 * share_bits + 1
+  place >= 0 and (min(@early, @late) + 1) * pow2(place) >= 2 * 5 * slices * goal.depth
+}
+
+proof fn shares_are_weighed(
+  row: Outline,
+  column: Outline,
+  xs: [Share],
+  ys: [Share],
+  shift: Int,
+  count: Int,
+) {
+  spec place = row.top + column.top + shift - 2 * share_bits + 1
+
+  require are_shares_of(xs, row),
+    are_shares_of(ys, column),
+    0 <= count <= xs.size == ys.size,
+    place >= 0
+  decreases count
+
+  claim 128 * shares_sum(xs, ys, count) * pow2(place) <= weight(row, column, shift, count)
+
+  if count == 0 { return }
+  shares_are_weighed(row, column, xs, ys, shift, count - 1)
+  m = share_bits - (row.top - row.at(count - 1))
+  n = share_bits - (column.top - column.at(count - 1))
+  if m >= 0 and n >= 0 {
+    pow2_of_sum(m, n)
+    pow2_of_sum(m + n, place)
+    pow2_step(m + n + place, 7)
+  }
+}
+
+proof fn quota_covers(
+  slices: Int,
+  row: Outline,
+  column: Outline,
+  xs: [Share],
+  ys: [Share],
+  quota: Quota,
+  goal: Goal,
+) {
+  require 1 <= slices <= 1000,
+    row.is_valid(goal.depth),
+    column.is_valid(goal.depth),
+    quota.is_for(slices, goal)
+  require are_shares_of(xs, row), are_shares_of(ys, column), quota.quarter <= xs.size == ys.size
+  require shares_sum(xs, ys, xs.size) > quota.late
+    or shares_sum(xs, ys, quota.quarter) > quota.early
+
+  claim is_covered(slices, row, column, goal)
+
+  if row.top == zero_exponent or column.top == zero_exponent { return }
+  shift = goal.relative - 3 - unit_of(slices, row, column)
+  count = if shares_sum(xs, ys, xs.size) > quota.late { xs.size } else { quota.quarter }
+  shares_are_weighed(row, column, xs, ys, shift, count)
+  weight_has_terms(row, column, shift, goal.depth, xs.size)
+}
