@@ -138,7 +138,6 @@ fn count_for_product(left: Matrix, right: Matrix, accuracy: Accuracy) -> Count? 
   }
 
   proof outlines.lines_are_all(left, :left)
-  proof outlines.lines_are_all(right, :right)
 
   // Even with no rows, the right matrix has to be looked at.
   var slices: Count = 1

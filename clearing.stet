@@ -33,7 +33,6 @@ fn Product.cleared(take self, left: Matrix, right: Matrix, accuracy: Accuracy) -
   height = bands.height(rows)
   size = height * columns
   var are_sure = List.filled(rows * columns, false)
-  prove rows * columns <= rows.ceil_div(height) * size
   parallel.each_index(rows.ceil_div(height), band => {
     invariant every at in 0..min(band * size, rows * columns) {
       if are_sure[at] {

@@ -59,7 +59,6 @@ pub fn slice_count(rows: [Outline], columns: [Outline], goal: Goal) -> Count {
     (band, strip) = (i / height, j / strip_width)
     at = band * across + strip
     prove at < counts.size and at / across == band and at % across == strip
-    prove identical(row, rows.chunk_up_to(band, height)[i % height])
     prove identical(column, columns.chunk_up_to(strip, strip_width)[j % strip_width])
     prove are_covered_by(
       counts[at],

@@ -52,13 +52,7 @@ simd fn round_line(doubles: [F64]) -> Line {
   for x in doubles { doublings = max(doublings, parts_of(x).doublings) }
 
   var entries = List<Rounded>.filled(doubles.size, 0)
-  for step, x in doubles {
-    invariant every done in 0..step {
-      is_rounded(exactly(doubles[done]), entries[done], pow2(doublings))
-    }
-
-    entries[step] = round(parts_of(x), doublings)
-  }
+  for step, x in doubles { entries[step] = round(parts_of(x), doublings) }
 
   blocks = List.filled_by(
     entries.size.ceil_div(block_size),
@@ -158,11 +152,7 @@ inline fn high_sum(row: [Rounded], column: [Rounded]) -> Int {
   claim result == products(row, column, low_bits, row.size)
 
   var sum = 0
-  for step, x in row {
-    invariant sum == products(row, column, low_bits, step)
-
-    sum += (x >> low_bits) * (column[step] >> low_bits)
-  }
+  for step, x in row { sum += (x >> low_bits) * (column[step] >> low_bits) }
 
   sum
 }
@@ -173,11 +163,7 @@ inline fn full_sum(row: [Rounded], column: [Rounded]) -> i128 {
   claim result == products(row, column, 0, row.size)
 
   var sum = i128(0)
-  for step, x in row {
-    invariant sum == products(row, column, 0, step)
-
-    sum += i128(x) * column[step]
-  }
+  for step, x in row { sum += i128(x) * column[step] }
 
   sum
 }

@@ -56,11 +56,7 @@ inline fn dot(row: [Share], column: [Share], count: Size) -> Int {
   claim result <= shares_sum(row, column, count)
 
   var sum = i32(0)
-  for step in 0..count {
-    invariant sum <= shares_sum(row, column, step)
-
-    sum +%= i32(u8(row[step])) * i32(column[step])
-  }
+  for step in 0..count { sum +%= i32(u8(row[step])) * i32(column[step]) }
 
   sum
 }

@@ -186,7 +186,7 @@ proof fn entry_is_judged(
   outlines.top_is_scale(row, left, :left, i)
   outlines.top_is_scale(column, right, :right, j)
   finds_scale(left, :left, i, Int(row.top))
-  finds_scale(right, :right, j, Int(column.top))
+  finds_scale(right, :right, j, Int(column.top))  // The same goes for the column.
   pow2_of_sum(row.top + 1074, column.top + 1074)
   pow2_of_sum(row.top + column.top + 2148, 1074)
   unit = pow2(row.top + column.top + 3222)
@@ -224,7 +224,7 @@ proof fn entry_is_judged(
     if does_suffice { more_slices_suffice(each_slice, allowed, other, slices) }
   } else if is_covered(slices, row, column, job.goal()) {
     larger = larger_part(left, right, accuracy, i, j)
-    prove max(relative, absolute) == larger * pow2(8 * slices) by { pow2_of_sum(2148, 8 * slices) }
+    prove max(relative, absolute) == larger * pow2(8 * slices)
     more_slices_suffice(each_slice, larger, slices, other)
     more_slices_suffice(each_slice, allowed, slices, other)
   }
@@ -288,7 +288,6 @@ proof fn tile_is_fair(job: Outlined, slices: Int) {
     every j in first..first + columns.size { is_ample(slices, left, right, accuracy, i, j) }
   } by {
     (row, column) = (rows[i - top], columns[j - first])
-    prove job.has_entry(i, j, row, column)
     prove every fewer in 1..slices + 1 {
       every more in slices..1001 {
         if is_covered(fewer, row, column, job.goal()) {

@@ -129,12 +129,7 @@ proof fn bits_show_small(entry: F64, accuracy: Accuracy) {
   claim is_small(entry, accuracy) == (0 < size_bits(entry) < size_bits(accuracy.absolute))
 
   (size, limit) = (size_bits(entry), size_bits(accuracy.absolute))
-  if size < limit {
-    prove doubles.worth(size) < doubles.worth(size + 1)
-    doubles.worth_grows(size + 1, limit)
-  } else {
-    doubles.worth_grows(limit, size)
-  }
+  if size < limit { doubles.worth_grows(size + 1, limit) } else { doubles.worth_grows(limit, size) }
 }
 
 proof fn room_is_left(limit: Parts, entry: Parts, room: Int) {
@@ -256,8 +251,6 @@ proof fn truncation_is_over(count: Int, limit: Parts, r: Int, c: Int, bits: Int)
   pow2_of_sum(place, limit.doublings + 2148 + bits)
   unit = pow2(limit.doublings + 2148 + bits)
   prove count * pow2(place) * unit > limit.significand.abs() * unit
-  prove pow2(r + 1074) * pow2(c + 1074) * pow2(1074) == pow2(place) * unit
-  prove pow2(limit.doublings) * pow2(2148) * pow2(bits) == unit
 }
 
 // The relative part pays for the truncation, and the absolute part for the entry and its rounding.
@@ -280,7 +273,6 @@ proof fn parts_pay(
   error = (entry * unit - exact).abs() - (entry.abs() * fine + unit)
   error_is_allowed(error, 5 * spread, relative, weight, unit)
   prove entry.abs() * unit + entry.abs() * fine <= limit * unit
-  prove exact.abs() <= error + (limit + 1) * unit
 }
 
 proof fn zero_is_accurate(
@@ -311,16 +303,14 @@ proof fn zero_is_accurate(
   (r, c) = (product.row_exponents[row], product.column_exponents[column])
   if r is none or c is none { zeros_give_zero(left, right, row, column, left.columns) }
   finds_scale(left, :left, row, r)
-  finds_scale(right, :right, column, c)
+  finds_scale(right, :right, column, c)  // The same goes for the column.
   (some(row_top), some(column_top)) = (r, c) else return
   (limit, size) = (exactly(accuracy.absolute).abs(), exactly(entry).abs())
   exact = exact_entry(left, right, row, column, left.columns)
   (count, bits) = (product.slices * left.columns, 8 * product.slices)
   spread = count * (left.scale(:left, row) * right.scale(:right, column))
-  pow2_step(1074 - 53, 53)
   if is_under {
     truncation_fits((1 << 53) * (limit - size) - size, 17 * count, row_top, column_top, bits + 2)
-    pow2_step(bits, 2)
     exact_fits(
       exact,
       exactly(entry),
@@ -338,7 +328,6 @@ proof fn zero_is_accurate(
     scales = left.scale(:left, row) * right.scale(:right, column) * pow2(1074)
     prove exact_size(left, right, row, column, left.columns) > 0
     prove 5 * count * scales <= max(relative, limit * pow2(2148)) * pow2(bits)
-    prove 5 * count * scales > limit * pow2(2148) * pow2(bits)
     parts_pay(
       exact,
       exactly(entry),

@@ -68,7 +68,6 @@ proof fn rounds_to_odd(significand: Int, own: Int, doublings: Int, rounded: Int)
   pow2_of_sum(gap, own)
   slip = if rounded % 2 == 0 { 0 } else { 1 }
   prove (2 * size - rounded * pow2(gap)).abs() <= slip * pow2(gap)
-  product_is_small(2 * size - rounded * pow2(gap), pow2(own), slip * pow2(gap), pow2(own))
 }
 
 proof fn shift_rounds_down(size: Int, doublings: Int, place: Int, whole: Int) {
@@ -110,11 +109,7 @@ proof fn product_is_near(
   require x.abs() <= x_most, exact_y.abs() <= y_most * v
   claim is_near(exact_x * exact_y, x * y, x_error * y_most + y_error * x_most, u * v)
 
-  prove exact_x * exact_y - x * y * (u * v)
-    == (exact_x - x * u) * exact_y + x * u * (exact_y - y * v)
-
   product_is_small(exact_x - x * u, exact_y, x_error * u, y_most * v)
-  product_is_small(x, u, x_most, u)
   product_is_small(x * u, exact_y - y * v, x_most * u, y_error * v)
 }
 
@@ -128,9 +123,6 @@ proof fn entry_is_near(exact: Int, x: Int, ceiling: Int, unit: Int) {
   claim is_near(128 * exact, (x >> low_bits) * high, high, unit)
   claim (128 * exact).abs() <= ceiling * high * unit
   claim ((x >> low_bits) * high).abs() <= ceiling * high
-
-  product_is_small(x, unit, ceiling * high - 1, unit)
-  product_is_small(x - (x >> low_bits) * high, unit, high - 1, unit)
 }
 
 // Says that each of the three ways to read some terms is as near to `exact` as it's taken to be.
