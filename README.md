@@ -127,13 +127,14 @@ times for an overlap of 1e-5 to 1e-3 off the diagonal. These are best times on f
 | The same | 2,000 | 1e-8, 1e-10 | 0.32 s | 0.38 s |
 | An overlap matrix, 3e-10 off the diagonal | 2,000 | default, 1e-9 | 0.5 s | 0.9 s |
 | A decaying matrix | 500 | default, 1e-14 | 13 ms | 16 ms |
-| 1.0001 everywhere, where every entry stays | 500 | default, 500.05 | 2.5 ms | 0.9 s |
+| 1.0001 everywhere, with every entry just under | 2,000 | default, 2020 | 0.04 s | 0.6 s |
+| The same, with every entry just over | 500 | default, 500.05 | 2.5 ms | 0.9 s |
 | The same | 2,000 | default, 2000.2 | 0.07 s | 79 s |
 
-**Clearing is still slow if many entries come out under the absolute part, but are really over it** or
-only just under, as in the last two rows. Each of those takes an exact sum, at 7 to 10 ns a term.
-That needs a product with many entries that are nearly equal, and an absolute part
-within their error of them, so a slightly different one avoids it.
+**Clearing is still slow if many entries are within their error of the absolute part,** as in the last
+three rows. Where they're just under it, the estimate has to read all of their terms. Where they come
+out under it but are really over, or are too close to tell, each takes an exact sum, at 7 to 10 ns a
+term. Either way it takes many entries that are nearly equal, and another absolute part avoids it.
 
 ## The bound, and what slices cost
 A row's or a column's *scale* is the least power of two that's above all of its entries in size.
