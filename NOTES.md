@@ -50,7 +50,8 @@ None.
 - The slice count, the quote, the limit, the refusals and the device's work are the same with
   clearing on or off.
 - On an orthonormal or an overlap matrix of 500 to 3,000 on a side, a call with clearing takes at most
-  ten times as long as one without, whatever the accuracy. README.md says which inputs are slower.
+  ten times as long as one without, with a loose relative part or the default. It may be far slower
+  on any matrix if many entries are within their error of the absolute part, as README.md says.
 - A matrix may have no rows or no columns. A sum of no terms is 0.
 - A slice count or a limit under 1, or an index outside a matrix, is the caller's bug, and panics. So
   is an accuracy with a part that's negative, infinite or undefined, or with both parts 0.

@@ -78,8 +78,9 @@ matrices and the default accuracy, on four cores with AVX-512. They vary by 20% 
 | Half zeros and half ones | 9 | 1.5 ms | 0.7 ms |
 
 Dense matrices of similar entries are settled a row at a time, without reading any terms, and most
-other dense ones by a quick sum of each entry's heaviest terms. Of about 800 graded pairs that were drawn
-to be dear, nearly all took under 1.5 times as long by accuracy as by count, and the worst 1.96.
+other dense ones by a quick sum of each entry's heaviest terms. Of about 800 graded pairs that were
+drawn to be dear, nearly all took under 1.5 times as long by accuracy as by count, and the worst
+took 1.96 times.
 
 An entry with no nonzero term is the dearest, since all of its terms' exponents are read. So choosing
 can cost more than a product that takes one device call, if about half of the entries or more are
@@ -116,10 +117,10 @@ The slice count, the refusals and the device's work don't change.
 of 1e-9, `[1]` times `[1.002e-9]` comes out as 9.895e-10, and isn't cleared. That can only happen if
 the exact entry is over the absolute part.
 
-Telling that takes no device work. The error bound settles most entries, a quick estimate of the terms'
-sum nearly all of the rest, and an exact sum what's left. On an orthonormal or an overlap matrix,
-clearing takes one to three times as long as the product alone, at any accuracy. It was up to six
-times for an overlap of 1e-5 to 1e-3 off the diagonal. These are best times on four cores with AVX-512:
+Telling that takes no device work. The error bound settles most entries, a quick estimate of the
+terms' sum nearly all of the rest, and an exact sum what's left. The orthonormal and overlap matrices
+below took one to three times as long with clearing as without, at every accuracy that was tried.
+Larger overlaps, of 1e-5 to 1e-3, took up to six times. These are best times, measured as above:
 
 | The square of | Side | Relative, absolute | Clearing off | On |
 |-|-:|-|-:|-:|
@@ -135,6 +136,7 @@ times for an overlap of 1e-5 to 1e-3 off the diagonal. These are best times on f
 three rows. Where they're just under it, the estimate has to read all of their terms. Where they come
 out under it but are really over, or are too close to tell, each takes an exact sum, at 7 to 10 ns a
 term. Either way it takes many entries that are nearly equal, and another absolute part avoids it.
+An overlap matrix is no exception, if it has the same number everywhere off its diagonal.
 
 ## The bound, and what slices cost
 A row's or a column's *scale* is the least power of two that's above all of its entries in size.
@@ -242,6 +244,7 @@ from matrix.stet, accelerator.stet and internal/doubles.stet.
   each digit where the device looks for it. It only makes fewer slices if those lose nothing.
 - The totals are exact, and each is rounded once to the nearest double, with ties to even. That
   covers subnormals and overflow.
+- Clearing's estimate never says that a sum is under a limit that it's over.
 
 ### Where the proofs stop
 - They're about calls that return. That a call ends, and doesn't panic, is only tested. Indexes and
@@ -259,7 +262,8 @@ from matrix.stet, accelerator.stet and internal/doubles.stet.
 - That enough slices give the exact product rounded once, and that the product of the transposes is
   the transpose of the product.
 - That a quote is the same for the product of the transposes, on any number of cores, and with or
-  without AVX-512 (test/accuracy.sh). That a bad accuracy or limit panics.
+  without AVX-512 (test/accuracy.sh). That a bad accuracy or limit panics. That the quick sum of
+  an entry's heaviest terms leaves a quote as it would be without it.
 - That answers and refusals are the same on one core and on several, and with or without AVX-512
   (test/cores.sh). That clearing is the same on one core and on four (test/clearing.sh).
 - How long clearing and choosing take, and choosing's memory (test/clearing-time.sh,
