@@ -119,7 +119,7 @@ the exact entry is over the absolute part.
 
 Telling that takes no device work. The error bound settles most entries, a quick estimate of the
 terms' sum nearly all of the rest, and an exact sum what's left. The orthonormal and overlap matrices
-below took one to three times as long with clearing as without, at every accuracy that was tried.
+below took one to four times as long with clearing as without, at every accuracy that was tried.
 Larger overlaps, of 1e-5 to 1e-3, took up to six times. These are best times, measured as above:
 
 | The square of | Side | Relative, absolute | Clearing off | On |
