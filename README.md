@@ -46,7 +46,7 @@ fn main() {
 ```
 
 An `Accuracy` has a `relative` part, by default 2^-53, and an `absolute` part, by default 0. They
-have to be finite and not negative, and can't both be 0. An entry's *allowance* is the relative part
+have to be finite and not negative, and can't both be 0, or the call panics. An entry's *allowance* is the relative part
 times the exact sum of `|a b|` over its terms, plus the absolute part. Each entry is within
 
     its allowance  +  |entry| / 2^53  +  2^-1074
@@ -199,6 +199,14 @@ adds about 3% to this run's time, and more where sums are only a few terms long.
 The run peaks at about 24 MB. One product of 4,000 on a side takes about 3 s and 0.85 GB with 8
 slices. A product uses up to four cores for each 512 rows. The last four benchmarks give the times
 for asking for an accuracy and for clearing, above.
+
+## Limits on time and memory
+- On dense matrices of 500 on a side whose product takes a device call for each slice, asking for the
+  default accuracy takes at most twice as long as asking for the chosen count.
+- On a long, thin product, either way round, asking for an accuracy peaks at no more than one and a
+  half times the memory of asking for the chosen count.
+- On an orthonormal or an overlap matrix of 500 to 3,000 on a side, a call with clearing takes at most
+  ten times as long as one without, with a loose relative part or the default.
 
 ## What's proved, and what's tested
 ### Proved of `multiply`, on any device
