@@ -1,11 +1,10 @@
 import random
-import ../ozaki { Matrix }
+import ../tests/matrices
 
 type Depth = Int where 1 <= it <= 700
 
 fn outline_of(entries: [F64]) -> Outline {
-  row = Matrix { rows: 1, columns: entries.size, entries }
-  (outlines.of(row, :left, 0, 1) else panic("these are finite"))[0]
+  (outlines.of(matrices.row(entries), :left, 0, 1) else panic("these are finite"))[0]
 }
 
 test "shares only settle an entry that its terms would, so they never change a count" (

@@ -1,8 +1,7 @@
 import big { Integer }
 import random
 import ../tests/exact { Spread }
-
-fn column(entries: [F64]) -> Matrix { Matrix { rows: entries.size, columns: 1, entries } }
+import ../tests/matrices { column }
 
 fn split_columns(matrix: Matrix, wanted: SliceCount) -> Slices {
   split(matrix, :right, scales.of_columns(matrix) else panic("not finite"), wanted)

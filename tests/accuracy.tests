@@ -4,11 +4,9 @@ import ozaki {
 import random
 import ./exact { Spread }
 import ./least
+import ./matrices { column, row }
 
 with Accelerator = Simulator.new()
-
-fn row(entries: [F64]) -> Matrix { Matrix { rows: 1, columns: entries.size, entries } }
-fn column(entries: [F64]) -> Matrix { Matrix { rows: entries.size, columns: 1, entries } }
 
 fn expect_accurate(left: Matrix, right: Matrix, accuracy: Accuracy, product: Product) {
   for i in 0..left.rows {

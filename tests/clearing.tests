@@ -2,11 +2,10 @@ import ozaki { Accelerator, Accuracy, Matrix, Product, Refusal, Simulator, multi
 import random
 import ./exact { Spread }
 import ./least
+import ./matrices { column, row }
 
 with Accelerator = Simulator.new()
 
-fn row(entries: [F64]) -> Matrix { Matrix { rows: 1, columns: entries.size, entries } }
-fn column(entries: [F64]) -> Matrix { Matrix { rows: entries.size, columns: 1, entries } }
 fn decaying() -> Matrix { Matrix.filled_by(100, 100, (i, j) => two_to(-(i - j).abs())) }
 fn two_to(exponent: Int) -> F64 { 1.0.ldexp(exponent) }
 fn is_about(x: F64, expected: F64) -> Bool { (x - expected).abs() <= 2e-4 * expected }

@@ -1,11 +1,10 @@
 import ozaki { Accelerator, Matrix, Refusal, Simulator, max_depth, multiply }
 import random
 import ./exact { Spread }
+import ./matrices { column, row }
 
 with Accelerator = Simulator.new()
 
-fn row(entries: [F64]) -> Matrix { Matrix { rows: 1, columns: entries.size, entries } }
-fn column(entries: [F64]) -> Matrix { Matrix { rows: entries.size, columns: 1, entries } }
 fn zeros(rows: Size, columns: Size) -> Matrix { Matrix.filled_by(rows, columns, (_, _) => 0.0) }
 
 test "small whole numbers are multiplied exactly, in one call" {

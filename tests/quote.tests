@@ -4,6 +4,7 @@ import ozaki { Accuracy, Matrix, quote }
 import random
 import ./exact { Spread }
 import ./least
+import ./matrices { column, row }
 
 fn expect_fair(left: Matrix, right: Matrix, accuracy: Accuracy) {
   (quoted, fewest) = (quote(left, right, accuracy), least.count(left, right, accuracy))
@@ -95,8 +96,8 @@ test "many small terms count, wherever they are and whatever is beside them" {
 type Place = Int where 0 <= it < 37
 
 test "one entry that needs more slices is found anywhere in a dense product" (i: Place, j: Place) {
-  left = Matrix.filled_by(37, 2, (row, t) => if row == i and t == 0 { 1e-20 } else { 1.0 })
-  right = Matrix.filled_by(2, 37, (t, column) => if column == j and t == 1 { 1e-20 } else { 1.0 })
+  left = Matrix.filled_by(37, 2, (at, t) => if at == i and t == 0 { 1e-20 } else { 1.0 })
+  right = Matrix.filled_by(2, 37, (t, at) => if at == j and t == 1 { 1e-20 } else { 1.0 })
   expect quote(left, right) is 17 | 18
 }
 
@@ -107,16 +108,15 @@ test "settling a row at a time gives the count of its neediest entry" (seed: Int
   right = Matrix.filled_by(9, 3, (_, _) => rng.normal())
   accuracy = Accuracy { relative: 1.0.ldexp(-rng.below(60)) }
   alone = List.filled_by(18 * 3, at => {
-    row = Matrix { rows: 1, columns: 9, entries: exact.row_of(left, at / 3) }
-    quote(row, Matrix { rows: 9, columns: 1, entries: exact.column_of(right, at % 3) }, accuracy)
+    quote(row(exact.row_of(left, at / 3)), column(exact.column_of(right, at % 3)), accuracy)
   })
 
   expect alone.max() == quote(left, right, accuracy)
 }
 
 test "a quote has no limit, even for the smallest term under the largest scales" {
-  left = Matrix { rows: 1, columns: 3, entries: [F64.max_value(), 0.0, 5e-324] }
-  right = Matrix { rows: 3, columns: 1, entries: [0.0, F64.max_value(), 5e-324] }
+  left = row([F64.max_value(), 0.0, 5e-324])
+  right = column([0.0, F64.max_value(), 5e-324])
   expect quote(left, right, Accuracy { relative: 5e-324 }) is 661 | 662
   part = each(5e-324, F64.max_value())
   expect_fair(left, right, Accuracy { relative: part })
@@ -140,15 +140,15 @@ test "a quote refuses bad matrices as a product does" {
 test "a long, thin product's neediest entry is found wherever it is" {
   set_time_limit(120s)
   at = each(0, 4095, 4096, 8192)
-  long = Matrix.filled_by(8193, 2, (row, t) => if row == at and t == 0 { 1e-20 } else { 1.0 })
-  short = Matrix { rows: 2, columns: 1, entries: [1.0, 1e-20] }
+  long = Matrix.filled_by(8193, 2, (i, t) => if i == at and t == 0 { 1e-20 } else { 1.0 })
+  short = column([1.0, 1e-20])
   expect quote(long, short) is 17 | 18
   expect quote(short.transposed(), long.transposed()) == quote(long, short)
 }
 
 test "and so is its first bad entry, in the left matrix before the right" {
   set_time_limit(120s)
-  long = Matrix.filled_by(4097, 1, (row, _) => if row == 4096 { F64.nan() } else { 1.0 })
+  long = Matrix.filled_by(4097, 1, (i, _) => if i == 4096 { F64.nan() } else { 1.0 })
   short = Matrix.filled_by(1, each(0, 1), (_, _) => F64.nan())
   expect quote(long, short) fails :not_finite(:left, 4096, 0)
   good = Matrix.filled_by(each(0, 1), 1, (_, _) => 1.0)
@@ -162,10 +162,7 @@ test "a wide, graded product has the count of its neediest entry too" (depth: De
   left = Matrix.filled_by(3, depth, (_, t) => rng.normal().ldexp(bits * t / depth))
   right = Matrix.filled_by(depth, columns, (_, _) => 1.0.ldexp(rng.below(6)))
   accuracy = Accuracy { relative: 1.0.ldexp(-rng.below(60)) }
-  alone = List.filled_by(columns, j => {
-    quote(left, Matrix { rows: depth, columns: 1, entries: exact.column_of(right, j) }, accuracy)
-  })
-
+  alone = List.filled_by(columns, j => quote(left, column(exact.column_of(right, j)), accuracy))
   expect alone.max() == quote(left, right, accuracy)
   expect alone.max() == quote(right.transposed(), left.transposed(), accuracy)
 }
