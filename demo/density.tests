@@ -53,11 +53,11 @@ test "a level that's half full has no one density" {
   expect ground_state(benzene.hamiltonian(), 2, 8) fails NotFound.no_gap
 }
 
-test "nor is one found when few slices' rounding splits that level" {
+test "no density is found when few slices' rounding splits a level that's half full" {
   expect ground_state(benzene.hamiltonian(), each(2, 4), each(1..8)) fails NotFound(_)
 }
 
-test "one slice is too few" {
+test "a density from one slice is refused as inaccurate" {
   expect ground_state(
     Molecule.drawn(["CNCCB", "CCCCC"]).hamiltonian(),
     5,
@@ -103,7 +103,7 @@ test "the check passes the lowest orbitals, and no others at any Fermi level" {
   }
 }
 
-test "it refuses the flake's lowest excited state, even at an orbital's own level" {
+test "the check refuses the flake's lowest excited state, even at an orbital's own level" {
   set_time_limit(300s)
   all = orbitals(flake.hamiltonian())
   (below, above) = (all[47].energy, all[48].energy)
@@ -158,7 +158,7 @@ test "a small molecule's density is that of its lowest orbitals" (
     <= 1e3.ldexp(-8 * slices) + 1e-13
 }
 
-test "so is the flake's, in few device calls" {
+test "the flake's density is that of its lowest orbitals, and takes few device calls" {
   set_time_limit(300s)
   occupied = orbitals(flake.hamiltonian())[..48].list()
   density = ground_state(flake.hamiltonian(), 48, 8)

@@ -75,7 +75,7 @@ test "every entry is within its bound" (
 
 type Depth = Int where 5 <= it <= 600
 
-test "so is every entry that's a long sum" (depth: Depth, few: Few, seed: Int) {
+test "every entry that's a long sum is within its bound" (depth: Depth, few: Few, seed: Int) {
   set_time_limit(120s)
   spreads: (Spread, Spread) = each((:even, :even), (:mixed, :even), (:near_underflow, :anything))
   var rng = random.new(seed)
@@ -84,7 +84,7 @@ test "so is every entry that's a long sum" (depth: Depth, few: Few, seed: Int) {
   expect_within_bound(left, right, few, multiply(left, right, few))
 }
 
-test "so is every entry of a product that spans several tiles" {
+test "every entry of a product that spans several of the kernel's tiles is within its bound" {
   set_time_limit(120s)
   var rng = random.new(1)
   left = exact.awkward_matrix(edit rng, 35, 7, :mixed)
@@ -102,7 +102,7 @@ test "the worst digits come close to the bound, and stay within it" {
   expect (product.matrix.at(0, 0) - entry * entry).abs() > product.error_bound(0, 0) / 2.0
 }
 
-test "so does a long sum of them, whose errors all add up" {
+test "a long sum of the worst digits comes close to the bound, and stays within it" {
   set_time_limit(120s)
   entry = F64(0x40_0000_0000_0000 - 0x8080_8080_8080).ldexp(-54)
   (depth, slices) = each((1000, 1), (1000, 3), (14_000, 5))  // The last is broken up.

@@ -175,7 +175,7 @@ test "just the small entries that can be 0 are cleared, and nothing else changes
   expect_cleared(left, right, accuracy, on, off)
 }
 
-test "the same goes for entries at every distance from the absolute part" {
+test "just the entries that can be 0 are cleared, at every distance from the absolute part" {
   set_time_limit(120s)
 
   // The second term is 0, but raises the scales. That varies the count, and the bound's size.
@@ -193,7 +193,7 @@ test "the same goes for entries at every distance from the absolute part" {
   expect_cleared(left, right, accuracy, on, off)
 }
 
-test "the same goes for long sums of terms that are large in some places and tiny in others" (
+test "just the entries that can be 0 are cleared, in long sums of large and tiny terms" (
   seed: Int,
 ) {
   set_time_limit(300s)
@@ -209,7 +209,7 @@ test "the same goes for long sums of terms that are large in some places and tin
   expect_cleared(left, right, accuracy, on, multiply_within(left, right, accuracy))
 }
 
-test "each entry of a wide and tall product goes by its own row and column" {
+test "each entry of a wide and tall product is cleared or kept by its own row and column" {
   set_time_limit(120s)
 
   // All of these come out small and in doubt, and about half have to stay.

@@ -39,7 +39,7 @@ test "a quote is the least count or one more, and is the same for the transposes
   expect_fair(left, right, least.any_accuracy(edit rng))
 }
 
-test "so is a quote for long sums, dense or mostly zero" (
+test "a quote for long sums, dense or mostly zero, is the least count or one more" (
   depth: Depth,
   spreads: (Spread, Spread),
   seed: Int,
@@ -56,7 +56,7 @@ test "so is a quote for long sums, dense or mostly zero" (
   expect_fair(left, right, least.any_accuracy(edit rng))
 }
 
-test "so is a quote for any doubles, unless they're refused" (
+test "a quote for any doubles is the least count or one more, unless they're refused" (
   entries: [F64; 12],
   parts: (F64, F64),
 ) {
@@ -71,7 +71,7 @@ test "so is a quote for any doubles, unless they're refused" (
   }
 }
 
-test "many small terms count, wherever they are and whatever is beside them" {
+test "a quote counts many small terms, wherever they are and whatever is beside them" {
   set_time_limit(120s)
 
   // The first two steps set the scales and add nothing. Then one term in 128 is larger.
@@ -146,7 +146,7 @@ test "a long, thin product's neediest entry is found wherever it is" {
   expect quote(short.transposed(), long.transposed()) == quote(long, short)
 }
 
-test "and so is its first bad entry, in the left matrix before the right" {
+test "a quote names a long, thin product's first bad entry, in the left matrix before the right" {
   set_time_limit(120s)
   long = Matrix.filled_by(4097, 1, (i, _) => if i == 4096 { F64.nan() } else { 1.0 })
   short = Matrix.filled_by(1, each(0, 1), (_, _) => F64.nan())
@@ -155,7 +155,7 @@ test "and so is its first bad entry, in the left matrix before the right" {
   expect quote(good, long.transposed()) fails :not_finite(:right, 0, 4096)
 }
 
-test "a wide, graded product has the count of its neediest entry too" (depth: Depth, seed: Int) {
+test "a wide, graded product has the count of its neediest entry" (depth: Depth, seed: Int) {
   set_time_limit(120s)
   var rng = random.new(seed)
   (bits, columns) = (rng.below(20), 60 + rng.below(10))

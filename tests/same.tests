@@ -27,7 +27,7 @@ fn expect_same(left: Matrix, right: Matrix, slices: Int) {
 type Side = Int where 0 <= it <= 10
 type Count = Int where 1 <= it <= 26
 
-test "small products are the plain version's" (
+test "small products match the plain version" (
   rows: Side,
   depth: Side,
   columns: Side,
@@ -45,7 +45,7 @@ test "small products are the plain version's" (
 type Few = Int where 0 <= it <= 3
 
 // The claims say nothing of a call that panics, so this looks for one among any doubles at all.
-test "so are those of any doubles, unless they're refused" (
+test "products of any doubles match the plain version, unless they're refused" (
   rows: Few,
   depth: Few,
   columns: Few,
@@ -64,7 +64,7 @@ test "so are those of any doubles, unless they're refused" (
   }
 }
 
-test "so are ones that are long in any direction" {
+test "products that are long in any direction match the plain version" {
   set_time_limit(120s)
   (rows, depth, columns) = each((70, 37, 75), (531, 9, 5), (3, 1100, 9), (2, 10, 1100))
   var rng = random.new(rows)
@@ -73,7 +73,7 @@ test "so are ones that are long in any direction" {
   expect_same(left, right, each(3, 8, 12))
 }
 
-test "so are sums of mixed digits that have to be broken up" {
+test "sums of mixed digits that have to be broken up match the plain version" {
   set_time_limit(300s)
 
   // The longest level has 65,536 terms, one more, and enough for three calls. In the last case,
@@ -85,7 +85,7 @@ test "so are sums of mixed digits that have to be broken up" {
   expect_same(left, right, slices)
 }
 
-test "so are the powers of the demo's Hamiltonian" {
+test "a high power of the demo's Hamiltonian matches the plain version" {
   set_time_limit(300s)
   var power = flake.hamiltonian()
   for _ in 0..4 {

@@ -37,14 +37,14 @@ test "the simulator's sums are exact" (rows: Side, columns: Side, depth: Side, s
   expect_exact(Shape { rows, columns, depth }, seed)
 }
 
-test "they're exact on each side of a tile's edges" {
+test "the simulator's sums are exact on each side of a tile's edges" {
   expect_exact(
     Shape { rows: each(1, 16, 17, 33), columns: each(15, 16, 17), depth: each(3, 4, 9) },
     1,
   )
 }
 
-test "they're exact across several bands, strips and blocks" {
+test "the simulator's sums are exact across several bands, strips and blocks" {
   set_time_limit(120s)
   (rows, columns, depth) = each((53, 113, 9), (77, 49, 6), (530, 3, 5), (5, 65, 513), (18, 2, 1030))
   expect_exact(Shape { rows, columns, depth }, 1)
