@@ -1,5 +1,5 @@
 #!/bin/sh
-# A bad accuracy or limit is the caller's bug, and panics.
+# A bad accuracy, limit, slice count or index is the caller's bug, and panics.
 set -e
 mkdir -p tmp
 work=$(mktemp -d tmp/misuse_XXXXXX)
@@ -25,3 +25,27 @@ for arguments in '0 0 32' '2 1 32' '3 1 32' '4 1 32' '1 2 32' '1 3 32' '1 4 32' 
   if "$work/ask" $arguments 2> "$work/errors"; then exit 1; fi
   grep -E 'not a valid (Accuracy|SliceCount)' "$work/errors"
 done
+
+cat > "$work/counted.stet" <<'END'
+import ozaki { Accelerator, Matrix, Simulator }
+
+fn main() {
+  [some(slices), some(at), some(bound_at)] = Env.args().map(arg => arg.to_int()) else return
+  left = Matrix.filled_by(2, 2, (_, _) => 1.0)
+  right = Matrix.filled_by(2, 3, (_, _) => 1.0)
+  product = with Accelerator = Simulator.new() { ozaki.multiply(left, right, slices) }
+  Console.print("{right.at(0, at)} {product.error_bound(0, bound_at)}")
+}
+END
+stet build "$work/counted.stet" --dev -o "$work/count"
+
+# usage: panics SLICES COLUMN_OF_ENTRY COLUMN_OF_BOUND MESSAGE
+panics() {
+  if "$work/count" "$1" "$2" "$3" 2> "$work/errors"; then exit 1; fi
+  grep -F "$4" "$work/errors"
+}
+
+"$work/count" 1 2 2
+panics 0 2 2 'not a valid SliceCount'
+panics 1 3 2 'Matrix.at: require'
+panics 1 2 3 'Product.error_bound: require'

@@ -119,6 +119,22 @@ test "a product that's too large is refused, but its terms may be" {
   expect multiply(row([1e200, 1e200]), column([1e200, -1e200]), 14).matrix.entries == [0.0]
 }
 
+test "the largest double times 1 is too large with six slices, and is itself with seven" {
+  (left, right) = (row([F64.max_value()]), column([1.0]))
+  expect multiply(left, right, slices: 6) fails :too_large(0, 0)
+  expect multiply(left, right, slices: 7).matrix.entries == [F64.max_value()]
+}
+
+test "an entry that's too large isn't refused if it comes out as 0, but its bound is infinite" {
+  product = multiply(row([1e300, 1e200]), column([0.0, 1e200]), slices: 8)
+  expect product.matrix.entries == [0.0] and product.error_bound(0, 0) == F64.infinity()
+}
+
+test "a negative entry that rounds to zero is 0, and not -0" {
+  product = multiply(row([-1e-200]), column([1e-200]), slices: 8)
+  expect product.matrix.at(0, 0).bits() == 0 and product.error_bound(0, 0) == 1e-323
+}
+
 test "a refusal says where the trouble is" {
   expect "{Refusal.mismatched(3, 2)}" == "the left matrix has 3 columns, but the right has 2 rows"
   expect "{Refusal.not_finite(:left, 1, 2)}"

@@ -146,6 +146,16 @@ test "a long, thin product's neediest entry is found wherever it is" {
   expect quote(short.transposed(), long.transposed()) == quote(long, short)
 }
 
+test "a quote finds the neediest entry when it's past the first 4,096 rows and columns" {
+  set_time_limit(120s)
+  var left = Matrix.filled_by(4097, 2, (_, _) => 1.0), right = left.transposed()
+  expect quote(left, right) == 8
+
+  left.entries[4096 * left.columns] = 1e-20
+  right.entries[right.columns + 4096] = 1e-20
+  expect quote(left, right) == 17
+}
+
 test "a quote names a long, thin product's first bad entry, in the left matrix before the right" {
   set_time_limit(120s)
   long = Matrix.filled_by(4097, 1, (i, _) => if i == 4096 { F64.nan() } else { 1.0 })

@@ -1,4 +1,6 @@
-import ozaki { Accelerator, Shape, Simulator, max_depth }
+// Tests the simulator, and products on a caller's own device.
+
+import ozaki { Accelerator, Matrix, Product, Shape, Simulator, max_depth }
 import random
 
 // The port's definition, with sums that are too wide to overflow.
@@ -67,4 +69,44 @@ test "the simulator counts its work" {
   }
 
   expect device.calls == 2 and device.byte_products == 6
+}
+
+// A caller's own device, which does just what the port's comment says.
+type PlainDevice { calls: Int = 0 }
+
+PlainDevice is Accelerator {
+  fn multiply(edit self, shape: Shape, left: [i8], right: [i8], edit sums: [i32]) {
+    @calls += 1
+    for at, sum in plain_sums(shape, left, right) { sums[at] = i32(sum) }
+  }
+}
+
+type BrokenDevice { calls: Int = 0 }
+
+BrokenDevice is Accelerator {
+  fn multiply(edit self, _shape: Shape, _left: [i8], _right: [i8], edit sums: [i32]) {
+    @calls += 1
+    sums.fill(0)
+  }
+}
+
+// README.md's first example.
+fn example_product() -> Product {
+  left = Matrix { rows: 2, columns: 2, entries: [0.1, 0.2, 0.3, 0.4] }
+  right = Matrix.filled_by(2, 3, (row, column) => 1.0 / F64(1 + row + column))
+  ozaki.multiply(left, right, slices: 4)
+}
+
+test "a caller's own device gives the simulator's bits" with Accelerator = PlainDevice {} {
+  product = example_product().matrix
+  expect Accelerator.calls == 4
+  expect product.at(1, 2) == 0.20000000033178367
+
+  simulated = with Accelerator = Simulator.new() { example_product().matrix }
+  expect product.entries.map(x => x.bits()) == simulated.entries.map(x => x.bits())
+}
+
+test "a device that writes 0 for every sum is trusted" with Accelerator = BrokenDevice {} {
+  expect example_product().matrix.entries == List.filled(6, 0.0)
+  expect Accelerator.calls == 4
 }
