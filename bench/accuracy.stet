@@ -6,6 +6,7 @@
 import ozaki { Accelerator, Matrix, Simulator }
 import random { Rng }
 import ./digest { digest }
+import ./timing
 
 type Kind =
   | dense
@@ -52,19 +53,15 @@ fn compare(kind: Kind, side: Size, runs: Int) {
   right = Matrix.filled_by(side, side, (i, j) => any_entry(edit rng, kind, (i - j).abs(), side))
   slices = ozaki.quote(right.transposed(), left.transposed())
 
-  var by_accuracy = 24h, by_count = 24h
-  for run in 0..runs {
-    start = Clock.monotonic()
-    chosen = ozaki.multiply_within(left, right)
-    middle = Clock.monotonic()
-    given = ozaki.multiply(left, right, slices)
-    by_count = min(by_count, Clock.monotonic() - middle)
-    by_accuracy = min(by_accuracy, middle - start)
-    if chosen.slices != slices or chosen.matrix != given.matrix { panic("the two ways differ") }
-    if run == 0 {
-      Console.print("{kind.name}: {slices} slices, {digest(chosen.matrix)}")
-    }
-  }
+  chosen = ozaki.multiply_within(left, right)
+  given = ozaki.multiply(left, right, slices)
+  if chosen.slices != slices or chosen.matrix != given.matrix { panic("the two ways differ") }
+  Console.print("{kind.name}: {slices} slices, {digest(chosen.matrix)}")
 
-  Log.line("{kind.name}: {by_accuracy.micros()} us by accuracy, {by_count.micros()} us by count")
+  best = timing.best_of(
+    runs,
+    () => { _ = ozaki.multiply_within(left, right) },
+    () => { _ = ozaki.multiply(left, right, slices) },
+  )
+  Log.line("{kind.name}: {best.first.micros()} us by accuracy, {best.second.micros()} us by count")
 }

@@ -3,9 +3,10 @@
 //
 //     clearing SIDE RUNS
 
-import ozaki { Accelerator, Accuracy, Matrix, Simulator }
+import ozaki { Accelerator, Accuracy, Matrix, Simulator, multiply_within }
 import random
 import ./digest { digest }
+import ./timing
 
 fn main() -> u8 {
   [some(side), some(runs)] = Env.args().map(arg => arg.to_int()) else return usage()
@@ -38,21 +39,19 @@ fn usage() -> u8 {
 }
 
 fn compare(name: Str, matrix: Matrix, accuracy: Accuracy, runs: Int) {
-  var best_on = 24h, best_off = 24h
-  for run in 0..runs {
-    start = Clock.monotonic()
-    on = ozaki.multiply_within(matrix, matrix, accuracy, clear_small: true)
-    middle = Clock.monotonic()
-    off = ozaki.multiply_within(matrix, matrix, accuracy)
-    best_off = min(best_off, Clock.monotonic() - middle)
-    best_on = min(best_on, middle - start)
-    if run == 0 {
-      (small, kept) = (count_small(off.matrix, accuracy), count_small(on.matrix, accuracy))
-      Console.print("{name}: {on.slices} slices, {small - kept} of {small}, {digest(on.matrix)}")
-    }
-  }
+  on = multiply_within(matrix, matrix, accuracy, clear_small: true)
+  off = multiply_within(matrix, matrix, accuracy)
+  (small, kept) = (count_small(off.matrix, accuracy), count_small(on.matrix, accuracy))
+  Console.print("{name}: {on.slices} slices, {small - kept} of {small}, {digest(on.matrix)}")
 
-  Log.line("{name}: {best_on.micros()} us on, {best_off.micros()} us off")
+  best = timing.best_of(
+    runs,
+    () => {
+      _ = multiply_within(matrix, matrix, accuracy, clear_small: true)
+    },
+    () => { _ = multiply_within(matrix, matrix, accuracy) },
+  )
+  Log.line("{name}: {best.first.micros()} us on, {best.second.micros()} us off")
 }
 
 fn count_small(matrix: Matrix, accuracy: Accuracy) -> Int {
