@@ -174,10 +174,10 @@ provider that waits doesn't compile, and the operation has no result but its sum
     stet build demo/main.stet -o tmp/demo && tmp/demo
     stet build bench/main.stet -o tmp/bench && tmp/bench 500 500 500 8
     stet build bench/load.stet -o tmp/load && tmp/load
-    stet build bench/accuracy.stet -o tmp/accuracy && tmp/accuracy 500 60
-    stet build bench/choosing.stet -o tmp/choosing && tmp/choosing 60 10
-    stet build bench/clearing.stet -o tmp/clearing && tmp/clearing 500 10
-    stet build bench/squares.stet -o tmp/squares && tmp/squares orthonormal 2000 3 1e-8 1e-10
+    stet build bench/choosing_table.stet -o tmp/accuracy && tmp/accuracy 500 60
+    stet build bench/choosing_limit.stet -o tmp/choosing && tmp/choosing 60 10
+    stet build bench/clearing_table.stet -o tmp/clearing && tmp/clearing 500 10
+    stet build bench/clearing_limit.stet -o tmp/squares && tmp/squares orthonormal 2000 3 1e-8 1e-10
 
 The demo finds the electron density of a made-up flake of 96 carbon, boron and nitrogen atoms, in
 Hückel's model, by squaring a matrix until it settles. That takes 26 products and 208 device calls.

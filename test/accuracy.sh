@@ -5,8 +5,8 @@ set -e
 work=$(mktemp -d)
 trap 'rm -rf "$work"' EXIT
 
-stet build bench/accuracy.stet -o "$work/widest"
-stet build bench/accuracy.stet --no-avx512 -o "$work/narrower"
+stet build bench/choosing_table.stet -o "$work/widest"
+stet build bench/choosing_table.stet --no-avx512 -o "$work/narrower"
 
 cat > "$work/expected" <<END
 dense: 8 slices, 77d4d73b3876bee8

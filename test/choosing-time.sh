@@ -4,7 +4,7 @@ set -e
 work=$(mktemp -d)
 trap 'rm -rf "$work"' EXIT
 
-stet build bench/choosing.stet -o "$work/choosing"
+stet build bench/choosing_limit.stet -o "$work/choosing"
 "$work/choosing" 10 40 > "$work/output"
 grep -Fx 'growing: 9 slices, 9 calls' "$work/output"
 grep -Fx 'waves: 9 slices, 9 calls' "$work/output"

@@ -4,12 +4,12 @@ set -e
 work=$(mktemp -d)
 trap 'rm -rf "$work"' EXIT
 
-stet build bench/squares.stet -o "$work/squares"
+stet build bench/clearing_limit.stet -o "$work/clearing"
 default=1.1102230246251565e-16
 
 # usage: check KIND SIDE RELATIVE ABSOLUTE OUTPUT
 check() {
-  "$work/squares" "$1" "$2" 1 "$3" "$4" > "$work/output"
+  "$work/clearing" "$1" "$2" 1 "$3" "$4" > "$work/output"
   grep -x "$5" "$work/output"
 }
 
@@ -30,6 +30,6 @@ for kind in orthonormal overlap; do
       for (i = 0; i <= 120; i++) printf "%s %.17g ", usual, 2 ^ (-i / 2)
       for (i = 0; i <= 60; i++) printf "%s %.17g ", loose[i % 3 + 1], 2 ^ -i
     }')
-    "$work/squares" $kind $side 1 $accuracies > /dev/null
+    "$work/clearing" $kind $side 1 $accuracies > /dev/null
   done
 done

@@ -5,7 +5,7 @@ set -e
 work=$(mktemp -d)
 trap 'rm -rf "$work"' EXIT
 
-stet build bench/clearing.stet -o "$work/clearing"
+stet build bench/clearing_table.stet -o "$work/clearing"
 
 cat > "$work/expected" <<END
 decaying: 7 slices, 44859 of 44859, 60e6d98470fcc6c6

@@ -9,14 +9,14 @@ fi
 work=$(mktemp -d)
 trap 'rm -rf "$work"' EXIT
 
-stet build bench/points.stet -o "$work/points"
+stet build bench/choosing_memory.stet -o "$work/memory"
 
 # usage: check POINTS FROM TO
 check() {
   for layout in rows columns; do
-    env time -f %M -o "$work/chosen" "$work/points" $layout "$@" > "$work/output"
+    env time -f %M -o "$work/chosen" "$work/memory" $layout "$@" > "$work/output"
     read -r slices _ < "$work/output"
-    env time -f %M -o "$work/given" "$work/points" $layout "$@" "$slices" | cmp - "$work/output"
+    env time -f %M -o "$work/given" "$work/memory" $layout "$@" "$slices" | cmp - "$work/output"
     read -r chosen < "$work/chosen"
     read -r given < "$work/given"
     echo "$* as $layout: $chosen KB by accuracy, $given KB by count"

@@ -1,7 +1,7 @@
 // Times a product with clearing on and off. The best times go to standard error, and what was
 // cleared and a digest of the answer to standard output.
 //
-//     clearing SIDE RUNS
+//     clearing_table SIDE RUNS
 
 import ozaki { Accelerator, Accuracy, Matrix, Simulator, multiply_within }
 import random
@@ -34,7 +34,7 @@ fn main() -> u8 {
 }
 
 fn usage() -> u8 {
-  Log.line("usage: clearing SIDE RUNS")
+  Log.line("usage: clearing_table SIDE RUNS")
   2
 }
 

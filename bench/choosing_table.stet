@@ -1,7 +1,7 @@
 // Times asking for an accuracy against asking for the count that's chosen. The best times go to
 // standard error, and the counts and a digest of the answers to standard output.
 //
-//     accuracy SIDE RUNS
+//     choosing_table SIDE RUNS
 
 import ozaki { Accelerator, Matrix, Simulator }
 import random { Rng }
@@ -30,7 +30,7 @@ fn main() -> u8 {
 }
 
 fn usage() -> u8 {
-  Log.line("usage: accuracy SIDE RUNS")
+  Log.line("usage: choosing_table SIDE RUNS")
   2
 }
 

@@ -1,7 +1,7 @@
 // Squares a matrix to each of some accuracies, and fails if clearing makes that take more than ten
 // times as long. The best times go to standard error, and what was cleared to standard output.
 //
-//     squares KIND SIDE RUNS [RELATIVE ABSOLUTE]...
+//     clearing_limit KIND SIDE RUNS [RELATIVE ABSOLUTE]...
 
 import math { pi }
 import ozaki { Accelerator, Accuracy, Matrix, Simulator, multiply_within }
@@ -28,7 +28,7 @@ fn main() -> u8 {
 }
 
 fn usage() -> u8 {
-  Log.line("usage: squares KIND SIDE RUNS [RELATIVE ABSOLUTE]...")
+  Log.line("usage: clearing_limit KIND SIDE RUNS [RELATIVE ABSOLUTE]...")
   2
 }
 

@@ -2,7 +2,7 @@
 // on dense matrices of 500 on a side whose product takes a device call for each slice. The best
 // times go to standard error, and the counts to standard output.
 //
-//     choosing RUNS DRAWS
+//     choosing_limit RUNS DRAWS
 
 import ozaki { Accelerator, Matrix, Simulator }
 import random { Rng }
@@ -37,7 +37,7 @@ fn main() -> u8 {
 }
 
 fn usage() -> u8 {
-  Log.line("usage: choosing RUNS DRAWS")
+  Log.line("usage: choosing_limit RUNS DRAWS")
   2
 }
 

@@ -1,7 +1,7 @@
 // Transforms some points once, so that a script can measure the memory that it takes. It asks for
 // the default accuracy unless it's given a slice count.
 //
-//     points rows|columns POINTS FROM TO [SLICES]
+//     choosing_memory rows|columns POINTS FROM TO [SLICES]
 //
 // Each point goes from FROM coordinates to TO. With `columns`, this is the product of the
 // transposes.
@@ -39,7 +39,7 @@ fn main() -> u8 {
 }
 
 fn usage() -> u8 {
-  Log.line("usage: points rows|columns POINTS FROM TO [SLICES]")
+  Log.line("usage: choosing_memory rows|columns POINTS FROM TO [SLICES]")
   2
 }
 

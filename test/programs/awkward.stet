@@ -3,7 +3,7 @@
 
 import ozaki { Accelerator, Matrix, Refusal, Simulator }
 import random { Rng }
-import ./digest { digest }
+import ../../bench/digest { digest }
 
 // Rows, depth and columns. The last one's sums are broken up.
 const shapes = [(67, 45, 131), (531, 37, 29), (9, 1100, 70), (1030, 3, 530), (35, 9001, 19)]
