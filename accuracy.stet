@@ -2,9 +2,6 @@
 
 part of ozaki
 
-import ./internal/choosing { Count, Goal, has_a_term, is_covered, is_scarce, unit_of }
-import ./internal/outlines { Outline, exponent_of, zero_exponent }
-
 // An entry's *allowance* is `relative` times the exact sum of its terms' sizes, plus `absolute`.
 pub data Accuracy { relative: F64 = 1.0 / F64(1 << 53), absolute: F64 = 0.0 }
   where relative.is_finite()
@@ -122,87 +119,4 @@ pub fn quote(left: Matrix, right: Matrix, accuracy: Accuracy = Accuracy {}) -> S
   } else {
     not_finite(left, :left)
   }
-}
-
-// A short line's outline takes far more memory than the line, so only this many rows and columns
-// are outlined at a time.
-const tile_side = 4096
-
-// Returns the count that the neediest entry takes, or none if either matrix has a bad entry.
-fn count_for_product(left: Matrix, right: Matrix, accuracy: Accuracy) -> Count? {
-  proved require left.columns == right.rows
-
-  claim (result is not none) == (left.is_finite() and right.is_finite())
-  claim if result is some(slices) {
-    is_fair(slices, left, right, accuracy, 0, left.rows, right.columns)
-  }
-
-  proof outlines.lines_are_all(left, :left)
-
-  // Even with no rows, the right matrix has to be looked at.
-  var slices: Count = 1
-  for tile in 0..max(left.rows.ceil_div(tile_side), 1) {
-    invariant outlines.are_finite(left, :left, 0, min(tile * tile_side, left.rows))
-    invariant tile == 0 or right.is_finite()
-    invariant is_fair(
-      slices,
-      left,
-      right,
-      accuracy,
-      0,
-      min(tile * tile_side, left.rows),
-      right.columns,
-    )
-
-    top = tile * tile_side
-    rows = try outlines.of(left, :left, top, min(top + tile_side, left.rows))
-    slices = max(slices, try count_for_rows(left, right, accuracy, rows, top))
-  }
-
-  slices
-}
-
-// The same, for the rows from `top` on that have these outlines. It only looks for bad entries on
-// the right.
-fn count_for_rows(
-  left: Matrix,
-  right: Matrix,
-  accuracy: Accuracy,
-  rows: [Outline],
-  top: Size,
-) -> Count? {
-  proved require left.columns == right.rows,
-    top + rows.size <= left.rows,
-    outlines.describe(rows, left, :left, top)
-
-  claim (result is not none) == right.is_finite()
-  claim if result is some(slices) {
-    is_fair(slices, left, right, accuracy, top, top + rows.size, right.columns)
-  }
-
-  proof outlines.lines_are_all(right, :right)
-  var slices: Count = 1
-  for tile in 0..right.columns.ceil_div(tile_side) {
-    invariant outlines.are_finite(right, :right, 0, min(tile * tile_side, right.columns))
-    invariant is_fair(
-      slices,
-      left,
-      right,
-      accuracy,
-      top,
-      top + rows.size,
-      min(tile * tile_side, right.columns),
-    )
-
-    first = tile * tile_side
-    columns = try outlines.of(right, :right, first, min(first + tile_side, right.columns))
-    count = choosing.slice_count(rows, columns, Goal.new(accuracy, left.columns))
-    proof if left.is_finite() and right.is_finite() {
-      tile_is_fair(Outlined { left, right, accuracy, rows, columns, top, first }, count)
-    }
-
-    slices = max(slices, count)
-  }
-
-  slices
 }

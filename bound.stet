@@ -10,6 +10,11 @@ spec fn is_device_exact() -> Bool {
   }
 }
 
+// The device's work so far, as the number of terms that it has added up for each entry.
+spec fn depth_so_far() -> Int {
+  Accelerator.multiply.calls.sum(call => call.args.shape.depth)
+}
+
 // An entry of the exact product, from its first `terms` terms.
 spec fn exact_entry(left: Matrix, right: Matrix, row: Int, column: Int, terms: Int) -> Int {
   decreases max(terms, 0)

@@ -1,5 +1,5 @@
 // What the slices' products add up to, and how far that can be from the exact product. This is all
-// for proofs. ozaki.stet says what a level is.
+// for proofs. device_work.stet says what a level is.
 
 import ../ozaki { Matrix, Side }
 import ./digits { above, digit, half, in_units }

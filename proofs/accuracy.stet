@@ -2,7 +2,7 @@
 
 part of ozaki
 
-// What `quote` knows, once it has a tile's outlines. Those begin at row `top` and column `first`.
+// What `quote` knows, once it has a batch's outlines. Those begin at row `top` and column `first`.
 spec data Outlined {
   left: Matrix,
   right: Matrix,
@@ -264,7 +264,7 @@ spec fn is_fair(
   }
 }
 
-proof fn tile_is_fair(job: Outlined, slices: Int) {
+proof fn batch_is_fair(job: Outlined, slices: Int) {
   spec (left, right, accuracy) = (job.left, job.right, job.accuracy)
   spec (rows, columns, top, first) = (job.rows, job.columns, job.top, job.first)
 

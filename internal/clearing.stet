@@ -10,10 +10,10 @@ part of ozaki
 
 import big { Integer }
 import parallel
-import ./internal/bands
-import ./internal/estimates { Line }
-import ./internal/grid
-import ./internal/tally { Tally, shifted }
+import ./bands
+import ./estimates { Line }
+import ./grid
+import ./tally { Tally, shifted }
 
 // This many rounded columns of a few thousand entries stay in a core's own cache.
 const strip_width = 32
