@@ -1,5 +1,11 @@
-// What's claimed of an answer's entries, and of a quote. This is all for proofs, and its arithmetic
-// is exact. A double is a whole number of units of 2^-1074, so a product of two is one of 2^-2148.
+// The promises that `multiply`, `quote` and `multiply_within` make in their claims:
+//
+// - `is_within_bound` is the stated bound, and `is_first_too_large` is when a product is refused.
+// - `is_accurate` is meeting an accuracy, and the least count is the first that `suffices`.
+// - `is_cleared_from` is all that clearing may change.
+//
+// None of this runs, and its arithmetic is exact. A double is a whole number of units of 2^-1074,
+// so a product of two is a whole number of units of 2^-2148.
 
 part of ozaki
 
@@ -58,6 +64,14 @@ spec fn Matrix.scale(self, side: Side, line: Int) -> Int {
   if largest == 0 { 0 } else { power_above(largest) }
 }
 
+// How far `entry` is from the exact product's.
+spec fn error_of(entry: F64, left: Matrix, right: Matrix, row: Int, column: Int) -> Int {
+  (exactly(entry) * pow2(1074) - exact_entry(left, right, row, column, left.columns)).abs()
+}
+
+// What's allowed for rounding an entry to a double, which is |entry| / 2^53 + 2^-1074.
+spec fn rounding_of(entry: F64) -> Int { exactly(entry).abs() * pow2(1074 - 53) + pow2(1074) }
+
 // Says that `entry` is within the stated bound of the exact product's. If it's infinite, that says
 // instead that the exact one is too large for a double, or is within the bound's first part of
 // that.
@@ -83,26 +97,8 @@ spec fn is_within_bound(
       > exactly(F64.max_value()) * pow2(1074) * pow2(8 * slices)
   }
 
-  error = (exactly(entry) * pow2(1074) - exact).abs()
-  rounding = exactly(entry).abs() * pow2(1074 - 53) + pow2(1074)
-  error * pow2(8 * slices) <= truncation + rounding * pow2(8 * slices)
-}
-
-// Says that a finite entry is within the bound, even with 4.25 s in place of its 5 s.
-spec fn is_well_within_bound(
-  entry: F64,
-  left: Matrix,
-  right: Matrix,
-  slices: Int,
-  row: Int,
-  column: Int,
-) -> Bool {
-  opaque
-  scales = left.scale(:left, row) * right.scale(:right, column)
-  error = (exactly(entry) * pow2(1074) - exact_entry(left, right, row, column, left.columns)).abs()
-  rounding = exactly(entry).abs() * pow2(1074 - 53) + pow2(1074)
-  4 * error * pow2(8 * slices)
-    <= 17 * slices * left.columns * scales + 4 * rounding * pow2(8 * slices)
+  error_of(entry, left, right, row, column) * pow2(8 * slices)
+    <= truncation + rounding_of(entry) * pow2(8 * slices)
 }
 
 // Says that the product has an entry here that may be too large, and none before it that must be.
@@ -154,37 +150,6 @@ spec fn suffices(left: Matrix, right: Matrix, accuracy: Accuracy, slices: Int) -
   }
 }
 
-// The same, with just the larger of the allowance's two parts.
-spec fn one_part_suffices_at(
-  left: Matrix,
-  right: Matrix,
-  accuracy: Accuracy,
-  slices: Int,
-  row: Int,
-  column: Int,
-) -> Bool {
-  opaque
-  scales = left.scale(:left, row) * right.scale(:right, column) * pow2(1074)
-  exact_size(left, right, row, column, left.columns) == 0
-    or 5 * slices * left.columns * scales
-      <= larger_part(left, right, accuracy, row, column) * pow2(8 * slices)
-}
-
-spec fn larger_part(left: Matrix, right: Matrix, accuracy: Accuracy, row: Int, column: Int) -> Int {
-  max(
-    exactly(accuracy.relative).abs() * exact_size(left, right, row, column, left.columns),
-    exactly(accuracy.absolute).abs() * pow2(2148),
-  )
-}
-
-spec fn one_part_suffices(left: Matrix, right: Matrix, accuracy: Accuracy, slices: Int) -> Bool {
-  every row in 0..left.rows {
-    every column in 0..right.columns {
-      one_part_suffices_at(left, right, accuracy, slices, row, column)
-    }
-  }
-}
-
 // Says that `entry` is within its allowance of the exact product's, apart from its rounding.
 spec fn is_accurate(
   entry: F64,
@@ -197,12 +162,12 @@ spec fn is_accurate(
   opaque
   if exact_size(left, right, row, column, left.columns) == 0 { return exactly(entry) == 0 }
 
-  error = (exactly(entry) * pow2(1074) - exact_entry(left, right, row, column, left.columns)).abs()
-  rounding = exactly(entry).abs() * pow2(1074 - 53) + pow2(1074)
+  error = error_of(entry, left, right, row, column)
   entry.is_finite()
-    and (error - rounding) * pow2(1074) <= allowance(left, right, accuracy, row, column)
+    and (error - rounding_of(entry)) * pow2(1074) <= allowance(left, right, accuracy, row, column)
 }
 
+// Says that an entry isn't 0, but is smaller in size than the absolute part.
 spec fn is_small(entry: F64, accuracy: Accuracy) -> Bool {
   0 < exactly(entry).abs() < exactly(accuracy.absolute).abs()
 }

@@ -18,6 +18,7 @@ part internal/clearing
 part internal/device_work
 part proofs/accuracy
 part proofs/clearing
+part proofs/margins
 part proofs/product
 
 import ./internal/doubles { Parts, exactly, parts_of, pow2_step, size_bits }
@@ -27,6 +28,7 @@ import ./internal/scales
 import ./internal/setup { Setup }
 import ./internal/slicing { Slices, first_slice_bits }
 import ./internal/totals { Pair, Totals, exponent_at }
+import ./internal/truncation { tight_quarters }
 
 // Each slice adds eight bits of accuracy.
 pub type SliceCount = Int where it >= 1
@@ -70,10 +72,8 @@ pub type Product {
 //
 //     5 s k R C / 256^s  +  |entry| / 2^53  +  2^-1074
 //
-// The last two parts are for rounding the entry to a double. In units of R C / 256^s, slicing moves
-// each of the k terms by at most 2 for each factor. The first level that's left out has s - 1 pairs
-// of at most 4 each, and each level after it is under a 256th of the one before. In all, that's
-// less than 4.02 s. internal/levels.stet proves that it's at most 4.25 s.
+// The first part is for slicing, as internal/truncation.stet explains. The last two are for
+// rounding the entry to a double.
 //
 // A cleared entry has the bound that it came out with, plus the size of what was cleared.
 pub fn Product.error_bound(self, row: Int, column: Int) -> F64 {
@@ -140,15 +140,6 @@ pub fn multiply(left: Matrix, right: Matrix, slices: SliceCount = 8) -> Product 
     is_first_too_large(left, right, slices, row, column)
   }
 
-  // The bound has some room to spare, which clearing relies on.
-  claim if succeeds and is_device_exact() {
-    every row in 0..left.rows {
-      every column in 0..right.columns {
-        is_well_within_bound(result.matrix.at(row, column), left, right, slices, row, column)
-      }
-    }
-  }
-
   // No sum is long enough to overflow, whatever its bytes are.
   claim before Accelerator.multiply(shape, _, _, _) { shape.depth * 128 * 128 < 1 << 31 }
 
@@ -159,6 +150,11 @@ pub fn multiply(left: Matrix, right: Matrix, slices: SliceCount = 8) -> Product 
 
   claim 2 * depth_so_far() <= slices * (slices + 1) * left.columns
   claim if slices * left.columns <= 65_536 { Accelerator.multiply.calls.size <= slices }
+
+  // This last one isn't a promise to callers. It's for clearing's proof (proofs/margins.stet).
+  claim if succeeds and is_device_exact() {
+    has_margin_on_bound(result.matrix, left, right, slices)
+  }
 
   if left.columns != right.rows { fail :mismatched(left.columns, right.rows) }
   rows = scales.of_rows(left) else fail not_finite(left, :left)

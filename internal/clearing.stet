@@ -20,7 +20,7 @@ const strip_width = 32
 
 // `self` is the product of `left` and `right`, as `multiply` gave it.
 fn Product.cleared(take self, left: Matrix, right: Matrix, accuracy: Accuracy) -> Product {
-  proved require @is_of(left, right), one_part_suffices(left, right, accuracy, @slices)
+  proved require @is_of(left, right), has_margin_on_count(left, right, accuracy, @slices)
 
   claim result.is_cleared_from(old self, accuracy)
   claim every row in 0..left.rows {
@@ -62,7 +62,7 @@ fn Product.mark_band(
   bottom: Size,
   edit are_sure: [Bool],
 ) {
-  proved require @is_of(left, right), one_part_suffices(left, right, accuracy, @slices)
+  proved require @is_of(left, right), has_margin_on_count(left, right, accuracy, @slices)
   proved require top <= bottom <= left.rows
 
   claim @are_marks_right(are_sure, top, left, right, accuracy)
@@ -157,11 +157,12 @@ inline fn Product.is_settled_by_bound(self, absolute: F64, row: Int, column: Int
   row_exponent = @row_exponents[row] else return true
   column_exponent = @column_exponents[column] else return true
   exponent = row_exponent + column_exponent - 8 * @slices
-  (count, limit) = (@slices * @depth, parts_of(absolute))
+  (entry, limit) = (parts_of(@matrix.at(row, column)), parts_of(absolute))
+  place = exponent + 1074 - limit.doublings
 
-  // The stated 5 s could leave no room for even the smallest entry, so this takes 4.25 s.
-  has_room(limit, parts_of(@matrix.at(row, column)), 17 * count, exponent - 2)
-    or choosing.reaches(5 * count, exponent + 1074 - limit.doublings, limit.significand.abs() + 1)
+  // The stated bound could leave no room for even the smallest entry, so this takes the tight one.
+  has_room(limit, entry, tight_quarters * (@slices * @depth), exponent - 2)
+    or choosing.reaches(truncation.units(@slices, @depth), place, limit.significand.abs() + 1)
 }
 
 // Says whether an entry, its rounding and count * 2^exponent are sure to fit in `limit`.

@@ -6,6 +6,7 @@ import ./digits { above, digit, half, in_units }
 import ./doubles { exactly, lowest_bit, pow2_step, size_bits }
 import ./scales { Scales, is_spanned }
 import ./slicing { Slices, rounded }
+import ./truncation { tight_quarters }
 
 // The digits of one line of a sliced matrix.
 pub spec data Factor { slices: Slices, side: Side, depth: Int, lines: Int, line: Int }
@@ -77,7 +78,8 @@ pub proof fn term_is_near(
   require step >= 0, slices >= 1, a.is_near(step, x, r, slices), b.is_near(step, y, c, slices)
 
   spec term = kept(a, b, slices, step + 1) - kept(a, b, slices, step)
-  claim (r * c * term - 16 * pow2(8 * slices) * (x * y)).abs() <= 68 * slices * (r * c)
+  claim (r * c * term - 16 * pow2(8 * slices) * (x * y)).abs()
+    <= 4 * tight_quarters * slices * (r * c)
   claim if x == 0 or y == 0 { term == 0 }
 
   if x == 0 { zero_has_no_digits(a, step, slices) }
@@ -210,7 +212,7 @@ proof fn errors_add_up(
   require (4 * a * r - x * w).abs() <= 2 * r, (4 * b * c - y * w).abs() <= 2 * c
   require (a * b - unit * term).abs() <= 65 * (slices - 1) * unit
 
-  claim (r * c * term - 16 * w * (x * y)).abs() <= 68 * slices * (r * c)
+  claim (r * c * term - 16 * w * (x * y)).abs() <= 4 * tight_quarters * slices * (r * c)
 
   (dx, dy, left_out) = (4 * a * r - x * w, 4 * b * c - y * w, a * b - unit * term)
 

@@ -172,7 +172,7 @@ proof fn entry_is_judged(
 
   spec does_suffice = suffices_at(job.left, job.right, job.accuracy, other, i, j)
   claim if is_covered(slices, row, column, job.goal()) and other >= slices {
-    does_suffice and one_part_suffices_at(job.left, job.right, job.accuracy, other, i, j)
+    does_suffice and larger_part_suffices_at(job.left, job.right, job.accuracy, other, i, j)
   }
 
   claim if is_scarce(slices, row, column, job.goal()) and other < slices { not does_suffice }
@@ -241,7 +241,7 @@ spec fn is_ample(
 ) -> Bool {
   every more in slices..1001 {
     suffices_at(left, right, accuracy, more, row, column)
-      and one_part_suffices_at(left, right, accuracy, more, row, column)
+      and larger_part_suffices_at(left, right, accuracy, more, row, column)
   }
 }
 
@@ -292,7 +292,7 @@ proof fn batch_is_fair(job: Outlined, slices: Int) {
       every more in slices..1001 {
         if is_covered(fewer, row, column, job.goal()) {
           suffices_at(left, right, accuracy, more, i, j)
-            and one_part_suffices_at(left, right, accuracy, more, i, j)
+            and larger_part_suffices_at(left, right, accuracy, more, i, j)
         }
       }
     } by {
@@ -321,10 +321,8 @@ proof fn entry_is_accurate(
 
   scales = left.scale(:left, row) * right.scale(:right, column)
   if scales == 0 or exact_size(left, right, row, column, left.columns) == 0 { return }
-  error = (exactly(entry) * pow2(1074) - exact_entry(left, right, row, column, left.columns)).abs()
-  rounding = exactly(entry).abs() * pow2(1074 - 53) + pow2(1074)
   error_is_allowed(
-    error - rounding,
+    error_of(entry, left, right, row, column) - rounding_of(entry),
     5 * slices * left.columns * scales,
     allowance(left, right, accuracy, row, column),
     pow2(8 * slices),

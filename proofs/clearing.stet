@@ -25,7 +25,14 @@ spec fn Product.is_clearable(
   column: Int,
 ) -> Bool {
   is_accurate(0.0, left, right, accuracy, row, column)
-    or not is_well_within_bound(@matrix.term(:left, row, column), left, right, @slices, row, column)
+    or not is_within_tight_bound(
+      @matrix.term(:left, row, column),
+      left,
+      right,
+      @slices,
+      row,
+      column,
+    )
 }
 
 // Says that only such entries are marked, in the rows from `top` on.
@@ -101,7 +108,8 @@ spec fn fits(limit: Int, size: Int, count: Int, exponent: Int) -> Bool {
     <= ((1 << 53) * (limit - size) - size) * pow2(-exponent - 1074)
 }
 
-// Says that an entry's size, its rounding and 4.25 s k R C / 256^s add up to `limit` at most.
+// Says that an entry's size, its rounding and the tight bound's first part add up to `limit` at
+// most.
 spec fn Product.is_bound_under(self, limit: F64, row: Int, column: Int) -> Bool {
   require 0 <= row < @matrix.rows, 0 <= column < @matrix.columns
 
@@ -110,7 +118,7 @@ spec fn Product.is_bound_under(self, limit: F64, row: Int, column: Int) -> Bool 
   fits(
     exactly(limit).abs(),
     exactly(@matrix.at(row, column)).abs(),
-    17 * @slices * @depth,
+    tight_quarters * @slices * @depth,
     r + c - 8 * @slices - 2,
   )
 }
@@ -235,7 +243,7 @@ proof fn rounding_fits(entry: F64, limit: F64) {
   doubles.worth_grows(size + 1, size_bits(limit))
 }
 
-// `is_bound_over`, in the units of `one_part_suffices_at`.
+// `is_bound_over`, in the units of `larger_part_suffices_at`.
 proof fn truncation_is_over(count: Int, limit: Parts, r: Int, c: Int, bits: Int) {
   spec place = r + c - bits + 1074 - limit.doublings
 
@@ -266,7 +274,7 @@ proof fn parts_pay(
 ) {
   require weight > 0, fine > 0, unit == fine * (1 << 53), spread >= 0
   require 4 * (entry * unit - exact).abs() * weight
-    <= 17 * spread + 4 * (entry.abs() * fine + unit) * weight
+    <= tight_quarters * spread + 4 * (entry.abs() * fine + unit) * weight
   require 5 * spread * unit <= relative * weight, ((1 << 53) + 1) * entry.abs() <= (1 << 53) * limit
   claim exact.abs() * unit <= relative + (limit + 1) * (unit * unit)
 
@@ -284,7 +292,7 @@ proof fn zero_is_accurate(
   column: Int,
 ) {
   require product.is_of(left, right), 0 <= row < left.rows, 0 <= column < right.columns
-  require one_part_suffices_at(left, right, accuracy, product.slices, row, column)
+  require larger_part_suffices_at(left, right, accuracy, product.slices, row, column)
 
   spec entry = product.matrix.at(row, column)
 
@@ -298,7 +306,7 @@ proof fn zero_is_accurate(
 
   judges_zero(left, right, accuracy, row, column)
   pow2_of_sum(1074, 1074)
-  if not is_well_within_bound(entry, left, right, product.slices, row, column) { return }
+  if not is_within_tight_bound(entry, left, right, product.slices, row, column) { return }
   if is_exact_under(left, right, accuracy.absolute, row, column) { return }
   (r, c) = (product.row_exponents[row], product.column_exponents[column])
   if r is none or c is none { zeros_give_zero(left, right, row, column, left.columns) }
@@ -310,12 +318,18 @@ proof fn zero_is_accurate(
   (count, bits) = (product.slices * left.columns, 8 * product.slices)
   spread = count * (left.scale(:left, row) * right.scale(:right, column))
   if is_under {
-    truncation_fits((1 << 53) * (limit - size) - size, 17 * count, row_top, column_top, bits + 2)
+    truncation_fits(
+      (1 << 53) * (limit - size) - size,
+      tight_quarters * count,
+      row_top,
+      column_top,
+      bits + 2,
+    )
     exact_fits(
       exact,
       exactly(entry),
       limit,
-      17 * spread,
+      tight_quarters * spread,
       4 * pow2(bits),
       pow2(1074 - 53),
       pow2(1074),

@@ -285,7 +285,7 @@ proof fn terms_are_near(
 
   spec exact = exact_entry(left, right, a.line, b.line, terms)
   claim (r * c * kept(a, b, slices, terms) - 16 * pow2(8 * slices) * exact).abs()
-    <= 68 * slices * terms * (r * c)
+    <= 4 * tight_quarters * slices * terms * (r * c)
   claim if exact_size(left, right, a.line, b.line, terms) == 0 {
     exact == 0 and kept(a, b, slices, terms) == 0
   }
@@ -332,7 +332,7 @@ proof fn entry_is_within_bound(
 
   claim is_within_bound(entry, left.matrix, right.matrix, slices, row, column)
   claim if entry.is_finite() {
-    is_well_within_bound(entry, left.matrix, right.matrix, slices, row, column)
+    is_within_tight_bound(entry, left.matrix, right.matrix, slices, row, column)
   }
 
   claim if not entry.is_finite() {
@@ -391,10 +391,10 @@ proof fn rounds_within_bound(
 ) {
   require unit > 0, weight > 0, scales >= 0, total * weight == sum * 65_536 * unit
   require is_nearest(entry, total, unit, scales - 2168)
-  require (pow2(scales) * sum - 16 * weight * exact).abs() <= 68 * spread
+  require (pow2(scales) * sum - 16 * weight * exact).abs() <= 4 * tight_quarters * spread
   claim if entry.is_finite() {
     4 * (exactly(entry) * pow2(1074) - exact).abs() * weight
-      <= 17 * spread + 4 * (exactly(entry).abs() * pow2(1074 - 53) + pow2(1074)) * weight
+      <= tight_quarters * spread + 4 * rounding_of(entry) * weight
   } else {
     exact.abs() * weight + 5 * spread > exactly(F64.max_value()) * pow2(1074) * weight
   }
@@ -419,7 +419,7 @@ spec fn are_within_bound(product: Matrix, left: Matrix, right: Matrix, slices: I
       entry = product.term(:left, row, column)
       is_within_bound(entry, left, right, slices, row, column)
         and if entry.is_finite() {
-          is_well_within_bound(entry, left, right, slices, row, column)
+          is_within_tight_bound(entry, left, right, slices, row, column)
         } else {
           is_within_bound(F64.infinity(), left, right, slices, row, column)
         }
@@ -467,7 +467,7 @@ proof fn entries_are_within_bound(
       entry = product.term(:left, row, column)
       is_within_bound(entry, left.matrix, right.matrix, slices, row, column)
         and if entry.is_finite() {
-          is_well_within_bound(entry, left.matrix, right.matrix, slices, row, column)
+          is_within_tight_bound(entry, left.matrix, right.matrix, slices, row, column)
         } else {
           is_within_bound(F64.infinity(), left.matrix, right.matrix, slices, row, column)
         }
