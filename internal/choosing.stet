@@ -248,17 +248,17 @@ inline fn are_terms_enough(
   not has_term
 }
 
-type Block = [i16; block_size]
+type Terms = [i16; block_size]
 
-inline fn add(row: [i16], column: [i16]) -> Block {
+inline fn add(row: [i16], column: [i16]) -> Terms {
   claim every at in 0..block_size { result[at] == row[at] +% column[at] }
 
-  var terms: Block = [0; block_size]
+  var terms: Terms = [0; block_size]
   for at in 0..block_size { terms[at] = row[at] +% column[at] }
   terms
 }
 
-inline fn highest_of(terms: Block) -> i16 {
+inline fn highest_of(terms: Terms) -> i16 {
   claim terms.has(result) and every term in terms { term <= result }
 
   var highest = i16.min_value()
@@ -272,7 +272,7 @@ inline fn highest_of(terms: Block) -> i16 {
 }
 
 // Returns the terms' sum, in 256ths of the highest. Terms under a 256th are left out.
-inline fn weigh(terms: Block, highest: i16) -> Int {
+inline fn weigh(terms: Terms, highest: i16) -> Int {
   proved require every term in terms { term <= highest }
 
   claim result == shares(terms, highest, block_size)

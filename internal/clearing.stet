@@ -11,7 +11,7 @@ part of ozaki
 import big { Integer }
 import parallel
 import ./bands
-import ./estimates { Line }
+import ./estimates { RoundedLine }
 import ./grid
 import ./tally { Tally, shifted }
 
@@ -71,9 +71,9 @@ fn Product.mark_band(
   are_sure.fill(false)
 
   // Most lines have no entry in doubt, so each is only rounded when it's first needed.
-  var band = List<Line?>.filled(bottom - top, none)
+  var band = List<RoundedLine?>.filled(bottom - top, none)
   for first in 0..columns by strip_width {
-    var strip = List<Line?>.filled(min(strip_width, columns - first), none)
+    var strip = List<RoundedLine?>.filled(min(strip_width, columns - first), none)
     for i in 0..band.size {
       for j in 0..strip.size {
         invariant are_lines_of(band, left, :left, top) and are_lines_of(strip, right, :right, first)
@@ -100,8 +100,8 @@ inline fn is_estimate_under(
   right: Matrix,
   row: Int,
   column: Int,
-  edit rounded_row: Line?,
-  edit rounded_column: Line?,
+  edit rounded_row: RoundedLine?,
+  edit rounded_column: RoundedLine?,
   limit: F64,
   spare: F64,
 ) -> Bool {
@@ -113,8 +113,8 @@ inline fn is_estimate_under(
     and is_line_of(rounded_column, right, :right, column)
   claim if result { is_exact_under(left, right, limit, row, column) }
 
-  if rounded_row is none { rounded_row = Line.of(left, :left, row) }
-  if rounded_column is none { rounded_column = Line.of(right, :right, column) }
+  if rounded_row is none { rounded_row = RoundedLine.of(left, :left, row) }
+  if rounded_column is none { rounded_column = RoundedLine.of(right, :right, column) }
   some(a) = rounded_row else panic("the row was just rounded")
   some(b) = rounded_column else panic("the column was just rounded")
   proof lines_give_entry(a, b, left, right, row, column, left.columns)

@@ -20,18 +20,18 @@ const low_bits = 32
 type Rounded = Int where -(1 << 60) < it < 1 << 60
 
 // A block's entries are under `ceiling * 2^low_bits` in size, and `odd` of them are odd.
-data Block { ceiling: Int where 0 < it <= 1 << 28, odd: Int where 0 <= it <= block_size }
+data Summary { ceiling: Int where 0 < it <= 1 << 28, odd: Int where 0 <= it <= block_size }
 
 // A row of the left matrix, or a column of the right, in units of 2^(doublings - 7 - 1074).
-pub type Line {
+pub type RoundedLine {
   doublings: Size,
   entries: List<Rounded>,
-  blocks: List<Block>,
+  summaries: List<Summary>,
   pub readonly doubles: ProofOnly<List<F64>>,
 }
   claim @is_valid()
 
-pub fn Line.of(matrix: Matrix, side: Side, line: Int) -> Line {
+pub fn RoundedLine.of(matrix: Matrix, side: Side, line: Int) -> RoundedLine {
   require 0 <= line < if side is :left { matrix.rows } else { matrix.columns }
 
   claim result.is_of(matrix, side, line)
@@ -44,7 +44,7 @@ pub fn Line.of(matrix: Matrix, side: Side, line: Int) -> Line {
   }
 }
 
-simd fn round_line(doubles: [F64]) -> Line {
+simd fn round_line(doubles: [F64]) -> RoundedLine {
   claim identical(result.doubles[..], doubles)
 
   simd512.enable()
@@ -54,11 +54,11 @@ simd fn round_line(doubles: [F64]) -> Line {
   var entries = List<Rounded>.filled(doubles.size, 0)
   for step, x in doubles { entries[step] = round(parts_of(x), doublings) }
 
-  blocks = List.filled_by(
+  summaries = List.filled_by(
     entries.size.ceil_div(block_size),
-    at => Block.of(entries.chunk_up_to(at, block_size)),
+    at => Summary.of(entries.chunk_up_to(at, block_size)),
   )
-  Line { doublings, entries, blocks, doubles: proof_only(doubles) }
+  RoundedLine { doublings, entries, summaries, doubles: proof_only(doubles) }
 }
 
 inline fn round(x: Parts, doublings: Int) -> Rounded {
@@ -74,19 +74,19 @@ inline fn round(x: Parts, doublings: Int) -> Rounded {
   if x.significand < 0 { -rounded } else { rounded }
 }
 
-inline fn Block.of(entries: [Rounded]) -> Block {
+inline fn Summary.of(entries: [Rounded]) -> Summary {
   require entries.size <= block_size
 
   claim result.is_of(entries)
 
   var largest = 0
   for entry in entries { largest = max(largest, entry.abs()) }
-  Block { ceiling: (largest >> low_bits) + 1, odd: entries.count(entry => entry % 2 != 0) }
+  Summary { ceiling: (largest >> low_bits) + 1, odd: entries.count(entry => entry % 2 != 0) }
 }
 
 // Says whether the sum of the lines' products is sure to be at most `limit` in size. It's expected
 // to be under that by about `spare`, which only decides how closely the terms are read.
-pub simd fn is_sum_under(row: Line, column: Line, limit: F64, spare: F64) -> Bool {
+pub simd fn is_sum_under(row: RoundedLine, column: RoundedLine, limit: F64, spare: F64) -> Bool {
   proved require row.doubles.size == column.doubles.size
 
   claim if result {
@@ -101,10 +101,10 @@ pub simd fn is_sum_under(row: Line, column: Line, limit: F64, spare: F64) -> Boo
   var sum = i128(0), error = i128(0), unread = i128(0)
 
   // Up to half of what's to spare goes to what's passed over.
-  share = spare / F64(2 * max(row.blocks.size, 1) * (block_size << low_bits))
-  negligible = Int(min(whole_part(parts_of(share), place), 1 << 62))
+  negligible_size = spare / F64(2 * max(row.summaries.size, 1) * (block_size << low_bits))
+  negligible = Int(min(whole_part(parts_of(negligible_size), place), 1 << 62))
   spec unit = pow2(row.doublings) * pow2(column.doublings)
-  for at, a in row.blocks {
+  for at, a in row.summaries {
     invariant is_near(
       exact_sum(row, column, min(at * block_size, row.doubles.size)) * (1 << 14),
       sum * (1 << low_bits),
@@ -112,7 +112,7 @@ pub simd fn is_sum_under(row: Line, column: Line, limit: F64, spare: F64) -> Boo
       unit,
     )
 
-    b = column.blocks[at]
+    b = column.summaries[at]
     proof block_is_near(row, column, at)
     if a.ceiling * b.ceiling <= negligible {
       unread += a.ceiling * b.ceiling
@@ -140,7 +140,7 @@ pub simd fn is_sum_under(row: Line, column: Line, limit: F64, spare: F64) -> Boo
   most <= allowed
 }
 
-inline fn Line.block(self, at: Int) -> [Rounded] {
+inline fn RoundedLine.block(self, at: Int) -> [Rounded] {
   require 0 <= at * block_size < @entries.size
 
   @entries.chunk_up_to(at, block_size)

@@ -4,7 +4,7 @@ import ../tests/exact { Spread }
 type Depth = Int where 0 <= it <= 200
 
 fn is_under(left: Matrix, right: Matrix, limit: F64, spare: F64) -> Bool {
-  is_sum_under(Line.of(left, :left, 0), Line.of(right, :right, 0), limit, spare)
+  is_sum_under(RoundedLine.of(left, :left, 0), RoundedLine.of(right, :right, 0), limit, spare)
 }
 
 test "a sum is never said to be under a limit that it's over" (

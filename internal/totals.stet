@@ -350,7 +350,7 @@ simd fn round_band(
     invariant every at in row * columns..entries.size { identical(entries[at], (old entries)[at]) }
 
     if count > 3 { merge_places(finished, count - 3, row * columns, edit rest) }
-    line = Line {
+    totals = Row {
       finished,
       start: row * columns,
       first: if count >= 1 { finished[count - 1].chunk(row, columns) } else { zeros[..] },
@@ -363,18 +363,18 @@ simd fn round_band(
       column_exponents,
     }
 
-    prove every column in 0..columns { line.has_places(column) } by {
+    prove every column in 0..columns { totals.has_places(column) } by {
       reads_places(
         finished,
         row * columns + column,
-        line.first[column],
-        line.second[column],
-        line.third[column],
+        totals.first[column],
+        totals.second[column],
+        totals.third[column],
         rest[column],
       )
     }
 
-    is_finite = line.round(edit entries.chunk(row, columns)) and is_finite
+    is_finite = totals.round(edit entries.chunk(row, columns)) and is_finite
   }
 
   is_finite
@@ -393,7 +393,7 @@ inline fn merge_places(finished: [List<u16>], count: Size, start: Size, edit res
 }
 
 // A row of a band's totals, which begins at `start`. `first` has their largest finished places.
-data Line {
+data Row {
   finished: [List<u16>],
   start: Size,
   first: [u16],
@@ -407,7 +407,7 @@ data Line {
 }
 
 // Returns whether the entries are all finite.
-inline fn Line.round(self, edit entries: [F64]) -> Bool {
+inline fn Row.round(self, edit entries: [F64]) -> Bool {
   proved require every column in 0..entries.size { @has_places(column) }
 
   claim result == every entry in entries { entry.is_finite() }
@@ -441,7 +441,7 @@ inline fn Line.round(self, edit entries: [F64]) -> Bool {
 }
 
 // Rounds the entries from column `at` on, unless one of them is hard.
-inline fn Line.round_lanes(self, at: Size, edit entries: [F64]) -> Bool {
+inline fn Row.round_lanes(self, at: Size, edit entries: [F64]) -> Bool {
   require entries.size == lanes
   proved require every column in at..at + lanes { @has_places(column) }
 
@@ -476,7 +476,7 @@ inline fn Line.round_lanes(self, at: Size, edit entries: [F64]) -> Bool {
   true
 }
 
-inline fn Line.round_one(self, column: Size, entry: F64) -> F64 {
+inline fn Row.round_one(self, column: Size, entry: F64) -> F64 {
   proved require @has_places(column)
 
   claim @is_rounded(column, entry, result)
@@ -491,11 +491,11 @@ inline fn Line.round_one(self, column: Size, entry: F64) -> F64 {
   round_quickly(whole, places, exponent)
 }
 
-inline fn Line.places(self, column: Size) -> Int {
+inline fn Row.places(self, column: Size) -> Int {
   top_places(@first[column], @second[column], @third[column], @rest[column])
 }
 
-inline fn Line.exponent(self, column: Size) -> Exponent {
+inline fn Row.exponent(self, column: Size) -> Exponent {
   Int(@row_exponent) + @column_exponents[column]
 }
 

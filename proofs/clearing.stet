@@ -52,11 +52,11 @@ spec fn Product.are_marks_right(
   }
 }
 
-spec fn is_line_of(rounded: Line?, matrix: Matrix, side: Side, line: Int) -> Bool {
+spec fn is_line_of(rounded: RoundedLine?, matrix: Matrix, side: Side, line: Int) -> Bool {
   if rounded is some(found) { found.is_of(matrix, side, line) }
 }
 
-spec fn are_lines_of(lines: [Line?], matrix: Matrix, side: Side, first: Int) -> Bool {
+spec fn are_lines_of(lines: [RoundedLine?], matrix: Matrix, side: Side, first: Int) -> Bool {
   every at, rounded in lines { is_line_of(rounded, matrix, side, first + at) }
 }
 
@@ -65,8 +65,8 @@ spec fn is_exact_under(left: Matrix, right: Matrix, limit: F64, row: Int, column
 }
 
 proof fn lines_give_entry(
-  a: Line,
-  b: Line,
+  a: RoundedLine,
+  b: RoundedLine,
   left: Matrix,
   right: Matrix,
   row: Int,

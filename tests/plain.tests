@@ -15,7 +15,7 @@ pub data Answer {
 }
 
 // A row of the left matrix, or a column of the right. Slice i is `digits[i]`.
-data Line { exponent: Int?, digits: List<List<Int>> }
+data SlicedLine { exponent: Int?, digits: List<List<Int>> }
 
 pub fn multiply(left: Matrix, right: Matrix, slices: Int) -> Answer {
   (rows, left_count) = split(List.filled_by(left.rows, i => exact.row_of(left, i)), slices)
@@ -39,7 +39,7 @@ pub fn multiply(left: Matrix, right: Matrix, slices: Int) -> Answer {
 }
 
 // Also returns the number of slices, which is `wanted` unless fewer hold every entry exactly.
-fn split(lines: [List<F64>], wanted: Int) -> (List<Line>, Int) {
+fn split(lines: [List<F64>], wanted: Int) -> (List<SlicedLine>, Int) {
   var count = 0
   for entries in lines {
     exponent = exact.scale_exponent(entries) else continue
@@ -65,10 +65,10 @@ fn in_units(x: F64, unit: Int) -> Integer {
   exact.whole(x).shl(3000).add(half).add(offset).shr(unit + 4074).sub(offset.shr(unit + 4074))
 }
 
-fn cut(entries: [F64], count: Int) -> Line {
+fn cut(entries: [F64], count: Int) -> SlicedLine {
   exponent = exact.scale_exponent(entries)
   var digits = List.filled(count, List.filled(entries.size, 0))
-  top = exponent else return Line { exponent, digits }
+  top = exponent else return SlicedLine { exponent, digits }
   for at, entry in entries {
     // With 128 added to each digit, they're ordinary bytes.
     var offsets = Integer.from_int(0)
@@ -80,10 +80,10 @@ fn cut(entries: [F64], count: Int) -> Line {
     }
   }
 
-  Line { exponent, digits }
+  SlicedLine { exponent, digits }
 }
 
-fn dot(row: Line, column: Line, slices: Int) -> F64 {
+fn dot(row: SlicedLine, column: SlicedLine, slices: Int) -> F64 {
   r = row.exponent else return 0.0
   c = column.exponent else return 0.0
   levels = min(slices, row.digits.size + column.digits.size)

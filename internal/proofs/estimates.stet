@@ -16,25 +16,25 @@ spec fn odd_count(entries: [Rounded], count: Int) -> Int {
   odd_count(entries, count - 1) + if (entries.get(count - 1) else 0) % 2 != 0 { 1 } else { 0 }
 }
 
-spec fn Block.is_of(self, entries: [Rounded]) -> Bool {
+spec fn Summary.is_of(self, entries: [Rounded]) -> Bool {
   @odd == odd_count(entries, entries.size)
     and every entry in entries { entry.abs() < @ceiling * (1 << low_bits) }
 }
 
-spec fn Line.is_valid(self) -> Bool {
+spec fn RoundedLine.is_valid(self) -> Bool {
   @entries.size == @doubles.size
-    and @blocks.size == @entries.size.ceil_div(block_size)
+    and @summaries.size == @entries.size.ceil_div(block_size)
     and (every step, x in @doubles { is_rounded(exactly(x), @entries[step], pow2(@doublings)) })
-    and every at, block in @blocks { block.is_of(@entries.chunk_up_to(at, block_size)) }
+    and every at, summary in @summaries { summary.is_of(@entries.chunk_up_to(at, block_size)) }
 }
 
-pub spec fn Line.is_of(self, matrix: Matrix, side: Side, line: Int) -> Bool {
+pub spec fn RoundedLine.is_of(self, matrix: Matrix, side: Side, line: Int) -> Bool {
   @doubles.size == matrix.depth(side)
     and every step, x in @doubles { identical(x, matrix.term(side, line, step)) }
 }
 
 // The exact sum of the lines' first products, in units of 2^-2148.
-pub spec fn exact_sum(row: Line, column: Line, count: Int) -> Int {
+pub spec fn exact_sum(row: RoundedLine, column: RoundedLine, count: Int) -> Int {
   decreases max(count, 0)
 
   if count <= 0 { return 0 }
@@ -130,8 +130,8 @@ spec fn are_near(
   exact: Int,
   xs: [Rounded],
   ys: [Rounded],
-  a: Block,
-  b: Block,
+  a: Summary,
+  b: Summary,
   count: Int,
   unit: Int,
 ) -> Bool {
@@ -152,12 +152,12 @@ spec fn are_near(
 }
 
 proof fn terms_are_near(
-  row: Line,
-  column: Line,
+  row: RoundedLine,
+  column: RoundedLine,
   xs: [Rounded],
   ys: [Rounded],
-  a: Block,
-  b: Block,
+  a: Summary,
+  b: Summary,
   from: Int,
   count: Int,
 ) {
@@ -220,14 +220,14 @@ proof fn terms_are_near(
   )
 }
 
-proof fn block_is_near(row: Line, column: Line, at: Int) {
+proof fn block_is_near(row: RoundedLine, column: RoundedLine, at: Int) {
   spec (from, to) = (at * block_size, min((at + 1) * block_size, row.doubles.size))
   spec exact = (exact_sum(row, column, to) - exact_sum(row, column, from)) * (1 << 14)
   spec (unit, high) = (pow2(row.doublings) * pow2(column.doublings), 1 << low_bits)
 
-  require row.doubles.size == column.doubles.size, 0 <= at < row.blocks.size
+  require row.doubles.size == column.doubles.size, 0 <= at < row.summaries.size
 
-  spec (a, b) = (row.blocks[at], column.blocks[at])
+  spec (a, b) = (row.summaries[at], column.summaries[at])
   spec (xs, ys) =
     (row.entries.chunk_up_to(at, block_size), column.entries.chunk_up_to(at, block_size))
   claim is_near(exact, 0, block_size * (a.ceiling * b.ceiling) * high * high, unit)

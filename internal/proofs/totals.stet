@@ -106,7 +106,7 @@ spec fn are_top_places(places: Int, finished: [List<u16>], at: Int) -> Bool {
     )
 }
 
-spec fn Line.has_places(self, column: Int) -> Bool {
+spec fn Row.has_places(self, column: Int) -> Bool {
   @first.get(column) is some(first)
     and @second.get(column) is some(second)
     and @third.get(column) is some(third)
@@ -114,13 +114,13 @@ spec fn Line.has_places(self, column: Int) -> Bool {
     and are_top_places(top_places(first, second, third, rest), @finished, @start + column)
 }
 
-spec fn Line.is_rounded(self, column: Int, carry: F64, entry: F64) -> Bool {
+spec fn Row.is_rounded(self, column: Int, carry: F64, entry: F64) -> Bool {
   whole = with_pair(carry, @low.get(column) else 0, @high.get(column) else 0)
   exponent = Int(@row_exponent) + (@column_exponents.get(column) else 0)
   is_total(entry, whole, @finished, @start + column, exponent)
 }
 
-spec fn Line.is_rounded_up_to(self, end: Int, carries: [F64], entries: [F64]) -> Bool {
+spec fn Row.is_rounded_up_to(self, end: Int, carries: [F64], entries: [F64]) -> Bool {
   carries.size == entries.size and every column, entry in entries {
     if column < end {
       @is_rounded(column, carries[column], entry)
