@@ -21,7 +21,8 @@ part proofs/clearing
 part proofs/margins
 part proofs/product
 
-import ./internal/doubles { Parts, exactly, parts_of, pow2_step, size_bits }
+import ./internal/arithmetic { pow2_step }
+import ./internal/doubles { Parts, exactly, parts_of, size_bits }
 import ./internal/levels { Factor, kept, level_sum, pair_sum }
 import ./internal/rounding { is_nearest }
 import ./internal/scales

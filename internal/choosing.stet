@@ -11,8 +11,8 @@ part proofs/choosing
 import parallel
 import cpu/simd512
 import ../ozaki { Accuracy }
+import ./arithmetic { pow2_step }
 import ./bands
-import ./doubles { pow2_step }
 import ./outlines { Bulk, Exponent, Outline, block_size, exponent_of, reaching, zero_exponent }
 
 // The smallest term, under the largest scales and with the smallest relative part, takes under 700.

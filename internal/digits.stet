@@ -3,7 +3,8 @@
 
 part proofs/digits
 
-import ./doubles { exactly, lowest_bit, pow2_step, size_bits }
+import ./arithmetic { pow2_step }
+import ./doubles { exactly, lowest_bit, size_bits }
 
 const digit_offsets: u64 = 0x8080_8080_8080_8080
 

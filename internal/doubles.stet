@@ -92,9 +92,3 @@ pub proof fn worth_grows(low: Int, high: Int) {
   pow2_grows(lower, higher)
   if lower < higher { prove worth(low) <= (1 << 53) * pow2(lower) }
 }
-
-// Gives the prover a power of two as a number, so that it can multiply by it.
-pub proof fn pow2_step(n: Int, step: Int) {
-  require n >= 0, 0 <= step <= 64
-  claim pow2(n + step) == pow2(n) * (1 << step)
-}

@@ -7,8 +7,8 @@ part proofs/estimates
 
 import cpu/simd512
 import ../ozaki { Matrix, Side }
-import ./doubles { Parts, exactly, parts_of, pow2_step }
-import ./levels { product_is_small }
+import ./arithmetic { pow2_step, product_is_small }
+import ./doubles { Parts, exactly, parts_of }
 
 // The sum of this many terms fits in an i128, and that of their factors' high halves in an Int.
 const block_size = 64

@@ -2,8 +2,9 @@
 // for proofs. device_work.stet says what a level is.
 
 import ../ozaki { Matrix, Side }
+import ./arithmetic { pow2_step, product_is_small }
 import ./digits { above, digit, half, in_units }
-import ./doubles { exactly, lowest_bit, pow2_step, size_bits }
+import ./doubles { exactly, lowest_bit, size_bits }
 import ./scales { Scales, is_spanned }
 import ./slicing { Slices, rounded }
 import ./truncation { tight_quarters }
@@ -187,11 +188,6 @@ proof fn leaves_out(a: Factor, b: Factor, step: Int, slices: Int, count: Int) {
       - unit * cross(a, b, step, slices, index)
       + weight * (next * tail)
   product_is_small(weight, next * tail, weight, if index == 0 { 0 } else { 65 * pow2(8 * index) })
-}
-
-pub proof fn product_is_small(x: Int, y: Int, x_limit: Int, y_limit: Int) {
-  require x.abs() <= x_limit, y.abs() <= y_limit
-  claim (x * y).abs() <= x_limit * y_limit
 }
 
 // Slicing moves each factor, and then some of their product is left out.

@@ -3,7 +3,8 @@
 part proofs/tally
 
 import big { Integer }
-import ./doubles { Parts, exactly, parts_of, pow2_step }
+import ./arithmetic { pow2_step }
+import ./doubles { Parts, exactly, parts_of }
 
 // A product is added in two pieces, this many bins apart, so that no sum can overflow a bin.
 const split = 7

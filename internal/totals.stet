@@ -7,8 +7,8 @@
 part proofs/totals
 
 import parallel
+import ./arithmetic { pow2_step }
 import ./bands
-import ./doubles { pow2_step }
 import ./grid
 import ./rounding { enough_bits, is_nearest, is_normal, stands_for, to_double, to_normal_double }
 
