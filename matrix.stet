@@ -27,6 +27,22 @@ pub fn Matrix.transposed(self) -> Matrix {
   Matrix.filled_by(@columns, @rows, (row, column) => @at(column, row))
 }
 
+internal inline fn Matrix.row(self, row: Int) -> [F64] {
+  require 0 <= row < @rows
+
+  @entries.chunk(row, @columns)
+}
+
+// Copies a column, so that its entries are side by side as a row's are.
+internal inline fn Matrix.column(self, column: Int) -> List<F64> {
+  require 0 <= column < @columns
+
+  claim result.size == @rows
+  claim every row, entry in result { identical(entry, @term(:right, column, row)) }
+
+  List.filled_by(@rows, row => @entries[row * @columns + column])
+}
+
 // Returns the row and column of the first entry that's infinite or undefined.
 fn Matrix.find_not_finite(self) -> (Int, Int)? {
   claim (result is none) == @is_finite()

@@ -36,12 +36,7 @@ pub fn RoundedLine.of(matrix: Matrix, side: Side, line: Int) -> RoundedLine {
 
   claim result.is_of(matrix, side, line)
 
-  Matrix { rows, columns, entries } = matrix
-  if side is :left {
-    round_line(entries.chunk(line, columns))
-  } else {
-    round_line(List.filled_by(rows, row => entries[row * columns + line]))
-  }
+  if side is :left { round_line(matrix.row(line)) } else { round_line(matrix.column(line)) }
 }
 
 simd fn round_line(doubles: [F64]) -> RoundedLine {

@@ -54,14 +54,10 @@ pub fn of(matrix: Matrix, side: Side, first: Size, end: Size) -> List<Outline>? 
     found.size == end - first and describe(found, matrix, side, first)
   }
 
-  Matrix { rows, columns, entries } = matrix
   lines = if side is :left {
-    parallel.filled_by(end - first, at => Outline.of(entries.chunk(first + at, columns)))
+    parallel.filled_by(end - first, at => Outline.of(matrix.row(first + at)))
   } else {
-    parallel.filled_by(
-      end - first,
-      at => Outline.of(List.filled_by(rows, row => entries[row * columns + first + at])),
-    )
+    parallel.filled_by(end - first, at => Outline.of(matrix.column(first + at)))
   }
 
   proof tops_show_bad_entries(lines, matrix, side, first)
