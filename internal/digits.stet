@@ -4,7 +4,7 @@
 part proofs/digits
 
 import ./arithmetic { pow2_step }
-import ./doubles { exactly, lowest_bit, size_bits }
+import ./doubles { exactly, lowest_bit, parts_of, size_bits }
 
 const digit_offsets: u64 = 0x8080_8080_8080_8080
 
@@ -29,8 +29,8 @@ pub spec fn digit(n: Int, place: Int) -> Int { above(n, place) - 256 * above(n, 
 // x / 2^unit, plus `rounding`, without its fraction.
 pub spec fn in_units(x: F64, unit: Int, rounding: Int) -> Int {
   opaque
-  (significand, exponent) = take_apart(x)
-  shifted(significand, exponent - unit, rounding)
+  parts = parts_of(x)
+  shifted(parts.significand, parts.exponent() - unit, rounding)
 }
 
 // Returns a double's eight digits from 2^unit up. The bits that are shifted out at the top belong
@@ -38,7 +38,8 @@ pub spec fn in_units(x: F64, unit: Int, rounding: Int) -> Int {
 pub inline fn word_of(x: F64, unit: i32, rounding: Rounding) -> u64 {
   claim has_digits(result, in_units(x, unit, rounding))
 
-  (significand, exponent) = take_apart(x)
+  parts = parts_of(x)
+  (significand, exponent) = (parts.significand, parts.exponent())
   shift = exponent - unit
   n = shift_rounded(significand, max(min(unit - exponent, 62), 0), rounding)
   low_bits = if shift < 64 { n <<% max(shift, 0) } else { 0 }
@@ -60,19 +61,6 @@ pub spec fn has_digits(word: u64, n: Int) -> Bool {
 
 pub spec fn byte_of(word: u64, place: Int) -> Int {
   if 0 <= place < 8 { i8.wrap(word >> (8 * place)) } else { 0 }
-}
-
-// Returns the whole number and the power of two whose product is a finite double.
-inline fn take_apart(x: F64) -> (Int, Int) {
-  claim result.1 == max(size_bits(x) / (1 << 52), 1) - 1075
-  claim result.0.abs() == size_bits(x) - (result.1 + 1074) * (1 << 52)
-  claim if x.bits() >= 1 << 63 { result.0 <= 0 } else { result.0 >= 0 }
-
-  bits = x.bits()
-  size = Int(bits & ~(u64(1) << 63))
-  doublings = max(size - (1 << 52), 0) & (0x7ff << 52)
-  significand = size - doublings
-  (if Int.wrap(bits) < 0 { -significand } else { significand }, (doublings >> 52) - 1074)
 }
 
 // Returns significand / 2^shift, plus `rounding`, without its fraction.

@@ -53,13 +53,23 @@ type Significand = Int where -(1 << 53) < it < 1 << 53
 type Doublings = Int where 0 <= it <= 2046
 
 pub inline fn parts_of(x: F64) -> Parts {
+  claim result.doublings == max(size_bits(x) / (1 << 52) - 1, 0)
+  claim result.significand.abs() == size_bits(x) - result.doublings * (1 << 52)
+  claim if x.bits() >= 1 << 63 { result.significand <= 0 } else { result.significand >= 0 }
   claim exactly(x) == result.significand * pow2(result.doublings)
   claim exactly(x).abs() == result.significand.abs() * pow2(result.doublings)
 
-  doublings = max((size_bits(x) >> 52) - 1, 0)
-  size = size_bits(x) - (doublings << 52)
-  Parts { significand: if x.bits() >= 1 << 63 { -size } else { size }, doublings }
+  // Slicing calls this for every entry, in a loop that's only vectorized if this keeps no guard.
+  // That's why it reads the bits itself, and not by `size_bits`.
+  bits = x.bits()
+  size = Int(bits & ~(u64(1) << 63))
+  high_bits = max(size - (1 << 52), 0) & (0x7ff << 52)
+  significand = if Int.wrap(bits) < 0 { -(size - high_bits) } else { size - high_bits }
+  Parts { significand, doublings: high_bits >> 52 }
 }
+
+// The double is also its significand times 2^this.
+pub inline fn Parts.exponent(self) -> Int { @doublings + least_exponent }
 
 // A few values that show that `exactly` reads the bits as IEEE 754 does.
 pub proof fn reads_bits() {

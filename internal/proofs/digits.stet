@@ -8,7 +8,7 @@ pub proof fn is_within_half(x: F64, unit: Int) {
   claim if size_bits(x) == 0 { in_units(x, unit, half) == 0 }
   claim if size_bits(x) == 0 or unit <= lowest_bit(size_bits(x)) { error == 0 }
 
-  (significand, exponent) = take_apart(x)
+  (significand, exponent) = (parts_of(x).significand, parts_of(x).exponent())
   n = in_units(x, unit, half)
   (up, down) = (max(unit + 1074, 0), max(-unit - 1074, 0))
   prove pow2(unit + 1074) == pow2(up) and pow2(-unit - 1074) == pow2(down)
@@ -50,7 +50,7 @@ pub proof fn skips_words(x: F64, unit: Int, words: Int) {
   if words == 0 { return }
   skips_words(x, unit, words - 1)
   above_adds(in_units(x, unit, half), 8 * (words - 1), 8)
-  (significand, exponent) = take_apart(x)
+  (significand, exponent) = (parts_of(x).significand, parts_of(x).exponent())
   rounding = if words == 1 { half } else { half_and_offsets }
   skips_word(significand, exponent - unit - 64 * (words - 1), rounding)
 }
