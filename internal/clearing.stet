@@ -33,14 +33,15 @@ fn Product.cleared(take self, left: Matrix, right: Matrix, accuracy: Accuracy) -
   height = bands.height(rows)
   size = height * columns
   var are_sure = List.filled(rows * columns, false)
-  parallel.each_index(rows.ceil_div(height), band => {
+  count = if columns == 0 { 0 } else { rows.ceil_div(height) }
+  parallel.each_index(count, band => {
     invariant every at in 0..min(band * size, rows * columns) {
       if are_sure[at] {
         @is_clearable(left, right, accuracy, at / columns, at % columns)
       }
     }
 
-    proof if columns > 0 { grid.band_rows(rows, columns, band, height) }
+    proof grid.band_rows(rows, columns, band, height)
     (top, bottom) = (band * height, min((band + 1) * height, rows))
     @mark_band(left, right, accuracy, top, bottom, edit are_sure.chunk_up_to(band, size))
   })

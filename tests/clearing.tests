@@ -222,3 +222,10 @@ test "each entry of a wide and tall product is cleared or kept by its own row an
   expect 1000 < on.matrix.entries.count(entry => entry == 0.0) < 1600
   expect_cleared(left, right, accuracy, on, off)
 }
+
+test "a product with no rows, no terms or no columns can be cleared, however long its other sides" {
+  (rows, depth, columns) = (each(0, 1, 17, 40), each(0, 2), each(0, 1, 40))
+  left = Matrix.filled_by(rows, depth, (_, _) => 1e-6)
+  right = Matrix.filled_by(depth, columns, (_, _) => 1e-6)
+  expect cleared(left, right, 1e-9).matrix == Matrix.filled_by(rows, columns, (_, _) => 0.0)
+}
