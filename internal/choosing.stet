@@ -14,6 +14,7 @@ import ../ozaki { Accuracy }
 import ./arithmetic { pow2_step }
 import ./bands
 import ./outlines { Bulk, Exponent, Outline, block_size, exponent_of, reaching, zero_exponent }
+import ./truncation
 
 // The smallest term, under the largest scales and with the smallest relative part, takes under 700.
 pub type Count = Int where 1 <= it <= 1000
@@ -23,6 +24,10 @@ pub type Count = Int where 1 <= it <= 1000
 // terms read.
 const late_margin = 8
 
+// A number is at least half of the power of two that's above it, so going by its exponent costs a
+// bit. A term's worth has this many such numbers: its two factors, and the relative part.
+const rounded_numbers = 3
+
 // This many columns' shares stay in a core's own cache, while each row of a band is read.
 const strip_width = 64
 
@@ -31,6 +36,15 @@ pub data Goal { relative: Exponent, absolute: Exponent, depth: Size }
 
 pub fn Goal.new(accuracy: Accuracy, depth: Size) -> Goal {
   Goal { relative: exponent_of(accuracy.relative), absolute: exponent_of(accuracy.absolute), depth }
+}
+
+// Returns the units that each entry needs.
+inline fn Goal.needed(self, slices: Count) -> Int { truncation.units(slices, @depth) }
+
+// A term adds at least 2^this units to its entry's allowance, if its two factors' exponents are
+// `drop` under their lines' tops in all.
+inline fn Goal.term_place(self, slices: Count, drop: Int) -> Int {
+  @relative - rounded_numbers + 8 * slices - drop
 }
 
 // Returns the least count that's enough for the accuracy, or one more.
@@ -147,10 +161,9 @@ inline fn is_enough(slices: Count, row: Outline, column: Outline, goal: Goal) ->
 
   if is_plainly_enough(slices, row, column, goal) { return true }
 
-  // A term whose factors' exponents add up to e is worth 2^(e + shift) units or more, since each
-  // factor and the relative part is at least half of the power above it.
-  shift = goal.relative - 3 - (Int(row.top) + column.top - 8 * slices)
-  are_terms_enough(row, column, goal.depth, shift, 5 * slices * goal.depth)
+  // A term whose factors' exponents add up to e is worth 2^(e + shift) units or more.
+  shift = goal.term_place(slices, Int(row.top) + column.top)
+  are_terms_enough(row, column, goal.depth, shift, goal.needed(slices))
 }
 
 // Tries the ways that read no terms.
@@ -166,15 +179,15 @@ inline fn is_plainly_enough(slices: Count, row: Outline, column: Outline, goal: 
   if row.top == zero_exponent or column.top == zero_exponent { return true }
   unit = Int(row.top) + column.top - 8 * slices
   are_bulks_enough(slices, row.bulk, column.bulk, goal)
-    or reaches(1, goal.absolute - 1 - unit, 5 * slices * goal.depth)
+    or reaches(1, goal.absolute - 1 - unit, goal.needed(slices))
 }
 
 // Counts only the terms that are in both lines' bulks, however those are placed.
 inline fn are_bulks_enough(slices: Count, row: Bulk, column: Bulk, goal: Goal) -> Bool {
   claim result == bulks_reach(slices, row, column, goal)
 
-  place = goal.relative - 3 + 8 * slices - row.drop - column.drop
-  reaches(row.count + column.count - goal.depth, place, 5 * slices * goal.depth)
+  place = goal.term_place(slices, Int(row.drop) + column.drop)
+  reaches(row.count + column.count - goal.depth, place, goal.needed(slices))
 }
 
 // Says whether `count` terms of 2^place units make `needed`. Those under one unit don't count.
@@ -223,7 +236,7 @@ inline fn are_terms_enough(
     highest = highest_of(terms)
 
     proof if highest + shift >= 0 {
-      shares_weigh(row, column, shift, terms, highest, from, block_size)
+      block_is_weighed(row, column, shift, terms, highest, from, block_size)
       pow2_is_shift(highest + shift)
     } else {
       small_terms_weigh(row, column, shift, depth, from, from + block_size)
@@ -275,11 +288,11 @@ inline fn highest_of(terms: Terms) -> i16 {
 inline fn weigh(terms: Terms, highest: i16) -> Int {
   proved require every term in terms { term <= highest }
 
-  claim result == shares(terms, highest, block_size)
+  claim result == block_weight(terms, highest, block_size)
 
   var sum = u16(0)
   for at in 0..block_size {
-    invariant sum == shares(terms, highest, at) and sum <= 256 * at
+    invariant sum == block_weight(terms, highest, at) and sum <= 256 * at
 
     sum +%= u16(256) >> min(u16.wrap(highest -% terms[at]), 15)
   }

@@ -20,9 +20,9 @@ inline fn Quota.of(slices: Count, goal: Goal) -> Quota? {
   claim if result is some(quota) { quota.is_for(slices, goal) }
 
   // Shares whose product is 1 are worth 2^place half units.
-  place = goal.relative - 3 + 8 * slices - 2 * share_bits + 1
+  place = goal.term_place(slices, 2 * share_bits) + 1
   if place < 0 { return none }
-  needed = 5 * slices * goal.depth
+  needed = goal.needed(slices)
 
   // What's overlooked is half a unit, or a 512th of a term that isn't plenty. That's 2 at most.
   overlooked = if place > max(u64(needed).bit_width() - 9, 0) { 0 } else { 2 }

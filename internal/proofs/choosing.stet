@@ -1,4 +1,6 @@
 // What the search shows about the exponents. proofs/accuracy.stet says what that means for entries.
+//
+// These work out an entry's units for themselves, and not by `Goal`'s methods, which they check.
 
 part of choosing
 
@@ -150,12 +152,12 @@ proof fn small_terms_weigh(
 }
 
 // What `weigh` makes of a block's first terms.
-spec fn shares(terms: [i16], highest: Int, count: Int) -> Int {
+spec fn block_weight(terms: [i16], highest: Int, count: Int) -> Int {
   decreases max(count, 0)
   claim result >= 0
 
   if count <= 0 { return 0 }
-  shares(terms, highest, count - 1) + whole((terms.get(count - 1) else 0) - highest + 8)
+  block_weight(terms, highest, count - 1) + whole((terms.get(count - 1) else 0) - highest + 8)
 }
 
 spec fn is_block(terms: [i16], row: Outline, column: Outline, from: Int) -> Bool {
@@ -165,7 +167,7 @@ spec fn is_block(terms: [i16], row: Outline, column: Outline, from: Int) -> Bool
 }
 
 // Each term that `weigh` leaves out is under a 256th of the highest.
-proof fn shares_weigh(
+proof fn block_is_weighed(
   row: Outline,
   column: Outline,
   shift: Int,
@@ -180,11 +182,13 @@ proof fn shares_weigh(
 
   spec added = weight(row, column, shift, from + count) - weight(row, column, shift, from)
   spec power = pow2(highest + shift)
-  claim 0 <= added - shares(terms, highest, count) * power <= count * power
-  claim if any at in 0..count { terms[at] == highest } { shares(terms, highest, count) >= 256 }
+  claim 0 <= added - block_weight(terms, highest, count) * power <= count * power
+  claim if any at in 0..count { terms[at] == highest } {
+    block_weight(terms, highest, count) >= 256
+  }
 
   if count == 0 { return }
-  shares_weigh(row, column, shift, terms, highest, from, count - 1)
+  block_is_weighed(row, column, shift, terms, highest, from, count - 1)
   term = row.at(from + count - 1) + column.at(from + count - 1)
   prove terms[count - 1] == term
   pow2_step(0, 8)
