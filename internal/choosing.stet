@@ -4,6 +4,10 @@
 // count is enough if that many can be found in the allowance, with each number rounded down to a
 // power of two. The search may overlook most of them, since one more slice needs at most twice as
 // many and has 256 times as many. So the choice is never more than one over the least count.
+//
+// There are three ways to find an entry's units, each slower than the one before: from its lines'
+// bulks, which reads no terms; from its heaviest terms, as shares (shares.stet); and by weighing
+// its terms a block at a time. Only the last ever raises the count.
 
 part shares
 part proofs/choosing
@@ -85,6 +89,7 @@ pub fn slice_count(rows: [Outline], columns: [Outline], goal: Goal) -> Count {
   slices
 }
 
+// Does the same for one core's part of the product, a row at a time.
 simd fn count_for_part(rows: [Outline], columns: [Outline], goal: Goal) -> Count {
   proved require are_valid(rows, goal.depth), are_valid(columns, goal.depth)
 
@@ -92,9 +97,31 @@ simd fn count_for_part(rows: [Outline], columns: [Outline], goal: Goal) -> Count
   claim result == 1 or is_any_scarce(result - 1, rows, columns, goal)
 
   simd512.enable()
+  weakest = weakest_bulk(columns, goal.depth)
+  var slices: Count = 1, column_shares = List<List<Share>>()
+  for i, row in rows {
+    invariant are_covered_by(slices, rows[..i], columns, goal)
+    invariant slices == 1 or is_any_scarce(slices - 1, rows, columns, goal)
+    invariant are_unmade_or_shares_of(column_shares, columns)
 
-  // Every column's bulk is as good as this. With dense matrices, that settles a row at a time.
-  var weakest = Bulk { count: goal.depth, drop: 0 }
+    if is_row_plainly_enough(slices, row, columns, weakest, goal) { continue }
+
+    // The first row goes without shares, since it has yet to set a count for them to meet.
+    if i > 0 and quota_for_row(slices, row, columns, weakest, goal) is some(quota) {
+      slices = raised_by_shares(slices, row, columns, edit column_shares, quota, goal)
+    } else {
+      slices = raised_for_row(slices, row, columns, goal)
+    }
+  }
+
+  slices
+}
+
+// Returns a bulk that every column's is as good as.
+inline fn weakest_bulk(columns: [Outline], depth: Size) -> Bulk {
+  claim is_weakest(result, columns)
+
+  var weakest = Bulk { count: depth, drop: 0 }
   for column in columns {
     weakest = Bulk {
       count: min(weakest.count, column.bulk.count),
@@ -102,50 +129,54 @@ simd fn count_for_part(rows: [Outline], columns: [Outline], goal: Goal) -> Count
     }
   }
 
-  var slices: Count = 1, column_shares = List<List<Share>>()
-  for i, row in rows {
-    invariant are_covered_by(slices, rows[..i], columns, goal)
-    invariant column_shares.size == 0 or column_shares.size == columns.size
-    invariant every j, shares in column_shares { are_shares_of(shares, columns[j]) }
+  weakest
+}
 
-    if are_bulks_enough(slices, row.bulk, weakest, goal) {
-      prove every column in columns { is_covered_by(slices, row, column, goal) } by {
-        bulks_cover(slices, row, column, weakest, goal)
-      }
+// Tries to settle a whole row at once, as is usually possible with dense matrices.
+inline fn is_row_plainly_enough(
+  slices: Count,
+  row: Outline,
+  columns: [Outline],
+  weakest: Bulk,
+  goal: Goal,
+) -> Bool {
+  proved require row.is_valid(goal.depth), are_valid(columns, goal.depth)
+  proved require is_weakest(weakest, columns)
 
-      continue
-    }
+  claim if result { is_row_covered_by(slices, row, columns, goal) }
 
-    // Shares pay if there are several dense columns to read, once the first row has set the count.
-    tries_shares = i > 0
-      and columns.size >= 8
-      and row.bulk.count + weakest.count > goal.depth
-      and not columns.all(column => is_plainly_enough(slices, row, column, goal))
-    quota = if tries_shares { Quota.of(slices, goal) } else { none }
-    row_shares = if quota is none { List<Share>() } else { shares_of(row) }
-    if quota is not none and column_shares.is_empty() { column_shares = columns.map(shares_of) }
-
-    // They're given up for the rest of the row if they fail more often than they succeed.
-    var credit = 3
-    spec before_row = slices
-    for j, column in columns {
-      invariant slices >= before_row
-      invariant every earlier in columns[..j] { is_covered_by(slices, row, earlier, goal) }
-
-      if credit > 0 and quota is some(wanted) {
-        if wanted.is_met(row_shares, column_shares[j]) {
-          proof quota_covers(before_row, row, column, row_shares, column_shares[j], wanted, goal)
-          credit += 1
-          continue
-        }
-
-        credit -= 1
-      }
-
-      while not is_enough(slices, row, column, goal) { slices += 1 }
-    }
+  if not are_bulks_enough(slices, row.bulk, weakest, goal) { return false }
+  prove every column in columns { is_covered_by(slices, row, column, goal) } by {
+    bulks_cover(slices, row, column, weakest, goal)
   }
 
+  true
+}
+
+// Returns the first count from `least` on that's enough for all of a row's entries.
+inline fn raised_for_row(least: Count, row: Outline, columns: [Outline], goal: Goal) -> Count {
+  proved require row.is_valid(goal.depth), are_valid(columns, goal.depth)
+
+  claim is_raised(least, result, row, columns, goal)
+
+  var slices = least
+  for j, column in columns {
+    invariant is_raised(least, slices, row, columns[..j], goal)
+
+    slices = raised_for_entry(slices, row, column, goal)
+  }
+
+  slices
+}
+
+inline fn raised_for_entry(least: Count, row: Outline, column: Outline, goal: Goal) -> Count {
+  proved require row.is_valid(goal.depth), column.is_valid(goal.depth)
+
+  claim result >= least and is_covered(result, row, column, goal)
+  claim result == least or is_scarce(result - 1, row, column, goal)
+
+  var slices = least
+  while not is_enough(slices, row, column, goal) { slices += 1 }
   slices
 }
 

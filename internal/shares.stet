@@ -9,11 +9,71 @@ part of choosing
 // A factor's *share* is 2^this if it has its line's top exponent, and half as much for each under.
 const share_bits = 5
 
+// Making a row's shares only pays if it has at least this many entries to settle.
+const fewest_columns = 8
+
+// Shares are given up for the rest of a row once they've failed this many more times than they've
+// succeeded.
+const starting_credit = 3
+
 type Share = i8 where 0 <= it <= 1 << share_bits
 
 // The products of an entry's shares are enough if the first `quarter` add up to more than `early`,
 // or all of them to more than `late`.
 data Quota { quarter: Size, early: Int, late: Int }
+
+// Returns the quota for a row's entries, or none if shares wouldn't pay. They do if the row and its
+// columns are dense enough for their bulks to overlap, and some entry needs its terms read.
+inline fn quota_for_row(
+  slices: Count,
+  row: Outline,
+  columns: [Outline],
+  weakest: Bulk,
+  goal: Goal,
+) -> Quota? {
+  proved require row.is_valid(goal.depth), are_valid(columns, goal.depth)
+
+  claim if result is some(quota) { quota.is_for(slices, goal) }
+
+  if columns.size < fewest_columns or row.bulk.count + weakest.count <= goal.depth { return none }
+  if columns.all(column => is_plainly_enough(slices, row, column, goal)) { return none }
+  Quota.of(slices, goal)
+}
+
+// Gives the same count as `raised_for_row`, but passes over the entries that meet the quota. Most
+// products never need the columns' shares, so those are empty until the first call makes them.
+inline fn raised_by_shares(
+  least: Count,
+  row: Outline,
+  columns: [Outline],
+  edit column_shares: List<List<Share>>,
+  quota: Quota,
+  goal: Goal,
+) -> Count {
+  proved require row.is_valid(goal.depth), are_valid(columns, goal.depth)
+  proved require are_unmade_or_shares_of(column_shares, columns), quota.is_for(least, goal)
+
+  claim is_raised(least, result, row, columns, goal)
+  claim are_unmade_or_shares_of(column_shares, columns)
+
+  row_shares = shares_of(row)
+  if column_shares.is_empty() { column_shares = columns.map(shares_of) }
+
+  var slices = least, credit = starting_credit
+  for j, column in columns {
+    invariant is_raised(least, slices, row, columns[..j], goal)
+
+    if credit > 0 and quota.is_met(row_shares, column_shares[j]) {
+      proof quota_covers(least, row, column, row_shares, column_shares[j], quota, goal)
+      credit += 1
+    } else {
+      credit -= 1
+      slices = raised_for_entry(slices, row, column, goal)
+    }
+  }
+
+  slices
+}
 
 // Returns none if shares are worth too little to be any use with this count.
 inline fn Quota.of(slices: Count, goal: Goal) -> Quota? {

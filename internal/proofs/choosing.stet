@@ -64,6 +64,24 @@ pub spec fn is_any_scarce(slices: Int, rows: [Outline], columns: [Outline], goal
   }
 }
 
+spec fn is_row_covered_by(slices: Int, row: Outline, columns: [Outline], goal: Goal) -> Bool {
+  every column in columns { is_covered_by(slices, row, column, goal) }
+}
+
+// Says that a count has been raised from `least` to cover a row, and only for an entry that was
+// scarce.
+spec fn is_raised(least: Int, slices: Int, row: Outline, columns: [Outline], goal: Goal) -> Bool {
+  slices >= least
+    and is_row_covered_by(slices, row, columns, goal)
+    and (slices == least or any column in columns { is_scarce(slices - 1, row, column, goal) })
+}
+
+spec fn is_weakest(bulk: Bulk, columns: [Outline]) -> Bool {
+  every column in columns {
+    bulk.count <= column.bulk.count and bulk.drop >= column.bulk.drop
+  }
+}
+
 pub spec fn are_valid(lines: [Outline], depth: Int) -> Bool {
   every line in lines { line.is_valid(depth) }
 }
@@ -202,6 +220,11 @@ proof fn block_is_weighed(
 spec fn are_shares_of(shares: [Share], line: Outline) -> Bool {
   shares.size == line.exponents.size
     and every step, share in shares { share == whole(share_bits - (line.top - line.at(step))) }
+}
+
+spec fn are_unmade_or_shares_of(lists: [List<Share>], lines: [Outline]) -> Bool {
+  (lists.size == 0 or lists.size == lines.size)
+    and every at, shares in lists { are_shares_of(shares, lines[at]) }
 }
 
 spec fn shares_sum(row: [Share], column: [Share], count: Int) -> Int {
