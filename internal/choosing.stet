@@ -175,7 +175,10 @@ inline fn raised_for_entry(least: Count, row: Outline, column: Outline, goal: Go
   claim result >= least and is_covered(result, row, column, goal)
   claim result == least or is_scarce(result - 1, row, column, goal)
 
-  var slices = least
+  // Nearly every entry stops here, and that's faster outside the loop.
+  if is_enough(least, row, column, goal) { return least }
+
+  var slices: Count = least + 1
   while not is_enough(slices, row, column, goal) { slices += 1 }
   slices
 }
