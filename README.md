@@ -288,7 +288,7 @@ Each density has its electron count and its equations checked, to 0.001. Then it
 within 0.01 of the ground state's in every entry, by a bound that allows for the gap between the
 occupied orbitals and the empty ones, the device's errors and the check's own rounding. The demo gives
 up if a check fails. The checks are only tested, and the bound's argument is in a comment above
-`is_sure` in demo/density.stet.
+`is_sure` in demo/checks.stet.
 
 **Where the gap is too small to be sure, the demo says that it couldn't find the density,** even if it
 would have been right. It always says so of a level that's only partly full, which has no gap. The

@@ -2,6 +2,7 @@
 
 import ozaki { Accelerator, SliceCount, Simulator }
 import unicode
+import ./algebra
 import ./density { Density, NotFound }
 import ./molecule { flake }
 
@@ -41,7 +42,7 @@ fn compare_slice_counts(best: Density) {
     var device = Simulator.new()
     outcome: List<Text> = {
       found = solve(edit device, slices)
-      [found.energy.to_fixed(11), scientific(density.distance(found.matrix, best.matrix))]
+      [found.energy.to_fixed(11), scientific(algebra.distance(found.matrix, best.matrix))]
     } catch NotFound(_) {
       ["not found"]
     }

@@ -2,7 +2,8 @@
 // if one that's found is off by more than 0.01, or if eight slices don't find one.
 
 import ozaki { Accelerator, Simulator }
-import ../../demo/density { NotFound, distance, ground_state }
+import ../../demo/algebra { distance }
+import ../../demo/density { NotFound, ground_state }
 import ../../demo/molecule { Molecule }
 
 fn main() {
