@@ -1,4 +1,5 @@
 import ozaki { Accelerator, Simulator }
+import ./density { energy_range }
 import ./jacobi { Orbital, density_of, orbitals }
 import ./molecule { Molecule, flake }
 
@@ -9,7 +10,9 @@ fn check_orbitals(hamiltonian: Matrix, occupied: [Orbital], fermi_level: F64) ->
   density = density_of(occupied, hamiltonian.rows)
   x = Matrix { ..density, entries: density.entries.map(entry => entry / 2.0) }
   square = ozaki.multiply(x, x)
-  check(hamiltonian, occupied.size, Candidate { x, square, fermi_level }, 8).0
+  (lowest, highest) = energy_range(hamiltonian)
+  candidate = Candidate { x, square, fermi_level, energy_width: highest - lowest }
+  check(hamiltonian, occupied.size, candidate, 8).0
 }
 
 test "the check passes the lowest orbitals, and no others at any Fermi level" {

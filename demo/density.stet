@@ -38,8 +38,9 @@ pub fn ground_state(hamiltonian: Matrix, pairs: Size, slices: SliceCount) -> Den
 
   size = hamiltonian.rows
   (lowest, highest) = energy_range(hamiltonian)
+  energy_width = highest - lowest
   var x = Matrix.filled_by(size, size, (i, j) => {
-    ((if i == j { highest } else { 0.0 }) - hamiltonian.at(i, j)) / (highest - lowest)
+    ((if i == j { highest } else { 0.0 }) - hamiltonian.at(i, j)) / energy_width
   })
 
   var steps = List<Step>()
@@ -55,8 +56,8 @@ pub fn ground_state(hamiltonian: Matrix, pairs: Size, slices: SliceCount) -> Den
         products += 1
       }
 
-      fermi_level = highest - watershed(steps) * (highest - lowest)
-      candidate = Candidate { x, square, fermi_level }
+      fermi_level = highest - watershed(steps) * energy_width
+      candidate = Candidate { x, square, fermi_level, energy_width }
       (energy, residual) = check(hamiltonian, pairs, candidate, fine_slices)
       matrix = Matrix { ..x, entries: x.entries.map(entry => 2.0 * entry) }
       return Density { matrix, energy, residual, products }
