@@ -109,8 +109,8 @@ pub fn quote(left: Matrix, right: Matrix, accuracy: Accuracy = Accuracy {}) -> S
     every fewer in 1..result - 1 { not suffices(left, right, accuracy, fewer) }
   }
 
-  // This last one isn't a promise to callers. It's for clearing's proof (proofs/margins.stet).
-  claim if succeeds { has_margin_on_count(left, right, accuracy, result) }
+  // This last one isn't a promise to callers. It's for clearing's proof (proofs/slack.stet).
+  claim if succeeds { has_slack_on_count(left, right, accuracy, result) }
 
   if left.columns != right.rows { fail :mismatched(left.columns, right.rows) }
   if count_for_product(left, right, accuracy) is some(slices) { return slices }

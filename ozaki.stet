@@ -18,8 +18,8 @@ part internal/clearing
 part internal/device_work
 part proofs/accuracy
 part proofs/clearing
-part proofs/margins
 part proofs/product
+part proofs/slack
 
 import ./internal/arithmetic { pow2_step }
 import ./internal/doubles { Parts, exactly, parts_of, size_bits }
@@ -152,10 +152,8 @@ pub fn multiply(left: Matrix, right: Matrix, slices: SliceCount = 8) -> Product 
   claim 2 * depth_so_far() <= slices * (slices + 1) * left.columns
   claim if slices * left.columns <= 65_536 { Accelerator.multiply.calls.size <= slices }
 
-  // This last one isn't a promise to callers. It's for clearing's proof (proofs/margins.stet).
-  claim if succeeds and is_device_exact() {
-    has_margin_on_bound(result.matrix, left, right, slices)
-  }
+  // This last one isn't a promise to callers. It's for clearing's proof (proofs/slack.stet).
+  claim if succeeds and is_device_exact() { has_slack_on_bound(result.matrix, left, right, slices) }
 
   if left.columns != right.rows { fail :mismatched(left.columns, right.rows) }
   rows = scales.of_rows(left) else fail not_finite(left, :left)

@@ -20,7 +20,7 @@ const strip_width = 32
 
 // `self` is the product of `left` and `right`, as `multiply` gave it.
 fn Product.cleared(take self, left: Matrix, right: Matrix, accuracy: Accuracy) -> Product {
-  proved require @is_of(left, right), has_margin_on_count(left, right, accuracy, @slices)
+  proved require @is_of(left, right), has_slack_on_count(left, right, accuracy, @slices)
 
   claim result.is_cleared_from(old self, accuracy)
   claim every row in 0..left.rows {
@@ -63,7 +63,7 @@ fn Product.mark_band(
   bottom: Size,
   edit are_sure: [Bool],
 ) {
-  proved require @is_of(left, right), has_margin_on_count(left, right, accuracy, @slices)
+  proved require @is_of(left, right), has_slack_on_count(left, right, accuracy, @slices)
   proved require top <= bottom <= left.rows
 
   claim @are_marks_right(are_sure, top, left, right, accuracy)

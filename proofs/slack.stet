@@ -1,10 +1,10 @@
-// Two margins by which `multiply` and `quote` beat their promises in bound.stet. Neither is
+// Two ways in which `multiply` and `quote` beat their promises in bound.stet. Neither is
 // promised to callers. Clearing's proof needs them, to settle most small entries without reading
 // their terms.
 
 part of ozaki
 
-// The first margin is that a finite entry's error is within a *tight* bound, which has 4.25 in
+// The first is that a finite entry's error is within a *tight* bound, which has 4.25 in
 // place of the stated bound's 5. So even where the stated bound uses up the whole absolute part,
 // there's room left to clear a small enough entry.
 spec fn is_within_tight_bound(
@@ -21,7 +21,7 @@ spec fn is_within_tight_bound(
     <= tight_quarters * slices * left.columns * scales + 4 * rounding_of(entry) * pow2(8 * slices)
 }
 
-spec fn has_margin_on_bound(product: Matrix, left: Matrix, right: Matrix, slices: Int) -> Bool {
+spec fn has_slack_on_bound(product: Matrix, left: Matrix, right: Matrix, slices: Int) -> Bool {
   every row in 0..left.rows {
     every column in 0..right.columns {
       is_within_tight_bound(product.term(:left, row, column), left, right, slices, row, column)
@@ -54,7 +54,7 @@ spec fn larger_part(left: Matrix, right: Matrix, accuracy: Accuracy, row: Int, c
   )
 }
 
-spec fn has_margin_on_count(left: Matrix, right: Matrix, accuracy: Accuracy, slices: Int) -> Bool {
+spec fn has_slack_on_count(left: Matrix, right: Matrix, accuracy: Accuracy, slices: Int) -> Bool {
   every row in 0..left.rows {
     every column in 0..right.columns {
       larger_part_suffices_at(left, right, accuracy, slices, row, column)
