@@ -33,7 +33,8 @@ None.
   1e400, is 0 with eight slices.
 - `error_bound` is infinite if the bound is too large for a double, as it is for that 0.
 - An entry that rounds to zero or is cleared is 0, and never -0.
-- `multiply` has no limit on its slice count.
+- `multiply` and `quote` have no limit on the slice count.
+- Slices that would be all zeros at the end aren't made, so small whole numbers take one device call.
 - Choosing a count never works out a product in floating point.
 - A matrix may have no rows or no columns. A sum of no terms is 0.
 - A slice count or a limit under 1, or an index outside a matrix, is the caller's bug, and panics.
