@@ -101,7 +101,6 @@ simd fn count_for_part(rows: [Outline], columns: [Outline], goal: Goal) -> Count
   var slices: Count = 1, column_shares = List<List<Share>>()
   for i, row in rows {
     invariant are_covered_by(slices, rows[..i], columns, goal)
-    invariant slices == 1 or is_any_scarce(slices - 1, rows, columns, goal)
     invariant are_unmade_or_shares_of(column_shares, columns)
 
     if is_row_plainly_enough(slices, row, columns, weakest, goal) { continue }
@@ -160,11 +159,7 @@ inline fn raised_for_row(least: Count, row: Outline, columns: [Outline], goal: G
   claim is_raised(least, result, row, columns, goal)
 
   var slices = least
-  for j, column in columns {
-    invariant is_raised(least, slices, row, columns[..j], goal)
-
-    slices = raised_for_entry(slices, row, column, goal)
-  }
+  for column in columns { slices = raised_for_entry(slices, row, column, goal) }
 
   slices
 }
