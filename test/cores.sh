@@ -5,8 +5,8 @@ set -e
 work=$(mktemp -d)
 trap 'rm -rf "$work"' EXIT
 
-stet build test/programs/awkward.stet -o "$work/widest"
-stet build test/programs/awkward.stet --no-avx512 -o "$work/narrower"
+stet build tests/programs/awkward.stet -o "$work/widest"
+stet build tests/programs/awkward.stet --no-avx512 -o "$work/narrower"
 
 STET_CORES=1 "$work/widest" > "$work/expected"
 for cores in 2 3 4 16; do

@@ -4,5 +4,5 @@ set -e
 work=$(mktemp -d)
 trap 'rm -rf "$work"' EXIT
 
-stet build test/programs/gaps.stet -o "$work/gaps"
+stet build tests/programs/gaps.stet -o "$work/gaps"
 "$work/gaps"
